@@ -1,0 +1,3 @@
+// Decides when stories go live or come down across a publisher's titles.
+
+pub module
