@@ -1,3 +1,33 @@
 // Decides when stories go live or come down across a publisher's titles.
+//
+// The publisher's system keeps the content and the clock, and reports what happens to a Scheduler.
 
-pub module
+// A panic would cost the caller its Scheduler, and all that it had reported.
+must only panic explicitly
+
+part reports, decisions
+
+import ./story { Revision, Story }
+import ./terms { Id, Place, Window }
+
+// Everything that has been reported. Several goroutines may call one Scheduler at once.
+pub type Scheduler { stories: Map<Id, Story> = Map(), bookings: Map<Place, Booking> = Map() }
+  claim every place, _ in @bookings { @stories.has(place.story) }
+
+// What has been agreed and approved for one place.
+data Booking { window: Window, approved: Revision? = none }
+
+// Why a call was refused. A call that's refused changes nothing.
+pub type Problem = unknown_story(Id) | unknown_revision(Id) | not_scheduled(Place)
+
+pub Problem is Shown {
+  fn text(self) -> Text {
+    match self {
+      :unknown_story(story) => "story {story} hasn't been added"
+      :unknown_revision(revision) => "the story has no revision {revision}"
+      :not_scheduled(place) => "{place} hasn't been scheduled"
+    }
+  }
+}
+
+export fn Scheduler.new() -> Scheduler { Scheduler {} }

@@ -1,0 +1,27 @@
+// Works out what a place may show at a given time. Nothing here changes the Scheduler.
+
+part of embargo
+
+// Exactly what to show in a place.
+pub data Content { revision: Id }
+
+pub type Decision = show(Content) | hold(Reason)
+
+// Why a place may show nothing. If several apply, the first in this list is given.
+pub type Reason = window_closed | embargoed | window_not_open | not_approved
+
+// Says what a place may show at a time, or why it may show nothing, going by the reports so far.
+export fn Scheduler.decide(self, place: Place, now: Moment) -> Decision fails Problem {
+  booking = @bookings.get(place) else fail :not_scheduled(place)
+  @decision(place, booking, now)
+}
+
+fn Scheduler.decision(self, place: Place, booking: Booking, now: Moment) -> Decision {
+  story = @stories.get(place.story) else panic("only a known story can be scheduled")
+  if booking.window.has_closed(now) { return :hold(:window_closed) }
+  if story.is_embargoed(now) { return :hold(:embargoed) }
+  if not booking.window.has_opened(now) { return :hold(:window_not_open) }
+
+  revision = booking.approved else return :hold(:not_approved)
+  :show(Content { revision: revision.id })
+}

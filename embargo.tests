@@ -1,0 +1,73 @@
+const alpha = Place { story: "reef", title: "alpha" }
+const beta = Place { story: "reef", title: "beta" }
+
+fn hour(count: Int) -> Moment { Moment.epoch() + 1h * count }
+
+fn text_only(revision: Id) -> Content { Content { revision } }
+
+// A story with two revisions, of which r1 is approved for each place.
+fn approved_in(places: [Place]) -> Scheduler {
+  var scheduler = Scheduler.new()
+  scheduler.add_story("reef")
+  scheduler.add_revision("reef", Revision { id: "r1" })
+  scheduler.add_revision("reef", Revision { id: "r2" })
+  for place in places {
+    scheduler.schedule(place, Window {})
+    scheduler.approve(place, "r1")
+  }
+
+  scheduler
+}
+
+test "an approval is for one revision in one title" {
+  var scheduler = approved_in([alpha])
+  scheduler.schedule(beta, Window {})
+  scheduler.add_revision("reef", Revision { id: "r3" })
+  expect scheduler.decide(alpha, hour(0)) == :show(text_only("r1"))
+  expect scheduler.decide(beta, hour(0)) == :hold(:not_approved)
+}
+
+test "revoking an approval leaves a later one, and brings back no earlier one" {
+  var scheduler = approved_in([alpha])
+  scheduler.approve(alpha, "r2")
+  scheduler.revoke_approval(alpha, "r1")
+  expect scheduler.decide(alpha, hour(0)) == :show(text_only("r2"))
+  scheduler.approve(alpha, "r1")
+  scheduler.revoke_approval(alpha, "r1")
+  expect scheduler.decide(alpha, hour(0)) == :hold(:not_approved)
+}
+
+test "a story waits for the last of its embargoes" {
+  var scheduler = approved_in([alpha])
+  scheduler.set_embargo("reef", "journal", hour(9))
+  scheduler.set_embargo("reef", "court", hour(5))
+  scheduler.add_story("reef")
+  expect scheduler.decide(alpha, hour(9) - 1us) == :hold(:embargoed)
+  expect scheduler.decide(alpha, hour(9)) is :show(_)
+
+  scheduler.set_embargo("reef", "journal", hour(1))
+  expect scheduler.decide(alpha, hour(4)) == :hold(:embargoed)
+  expect scheduler.decide(alpha, hour(5)) is :show(_)
+}
+
+test "an edition runs between its agreed dates" {
+  var scheduler = approved_in([alpha])
+  scheduler.schedule(alpha, Window { from: hour(2), until: hour(4) })
+  expect scheduler.decide(alpha, hour(2) - 1us) == :hold(:window_not_open)
+  expect scheduler.decide(alpha, each(hour(2), hour(4) - 1us)) is :show(_)
+  expect scheduler.decide(alpha, hour(4)) == :hold(:window_closed)
+}
+
+test "a report about something unknown is refused" {
+  var scheduler = approved_in([alpha])
+  expect scheduler.set_embargo("reed", "journal", hour(1)) fails :unknown_story("reed")
+  expect scheduler.add_revision("reed", Revision { id: "r1" }) fails :unknown_story("reed")
+  expect scheduler.schedule(Place { ..alpha, story: "reed" }, Window {}) fails :unknown_story(
+    "reed"
+  )
+  expect scheduler.approve(alpha, "r9") fails :unknown_revision("r9")
+  expect scheduler.revoke_approval(alpha, "r9") fails :unknown_revision("r9")
+  expect scheduler.approve(beta, "r1") fails :not_scheduled(_)
+  expect scheduler.decide(beta, hour(0)) fails :not_scheduled(_)
+  expect scheduler == approved_in([alpha])
+}

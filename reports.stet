@@ -1,0 +1,48 @@
+// What the publisher's system tells the Scheduler.
+
+part of embargo
+
+// Makes a story known. Other reports refuse an unknown story, so that a mistyped id can't leave the
+// real one without its embargo. Adding a story again changes nothing.
+export fn Scheduler.add_story(edit self, story: Id) {
+  if not @stories.has(story) { @stories[story] = Story {} }
+}
+
+// Records a revision. It isn't shown anywhere until it's approved there.
+export fn Scheduler.add_revision(edit self, story: Id, revision: Revision) fails Problem {
+  edit known = @stories.get(story) else fail :unknown_story(story)
+  known.revisions[revision.id] = revision
+}
+
+// Keeps a story private in every title until a time. Setting the same embargo again moves it, and
+// a time in the past lifts it. The story waits for all of its embargoes.
+export fn Scheduler.set_embargo(edit self, story: Id, embargo: Id, until: Moment) fails Problem {
+  edit known = @stories.get(story) else fail :unknown_story(story)
+  known.embargoes[embargo] = until
+}
+
+// Sets or changes the dates between which a place may show its story.
+export fn Scheduler.schedule(edit self, place: Place, window: Window) fails Problem {
+  if not @stories.has(place.story) { fail :unknown_story(place.story) }
+  @bookings.get_or_insert(place, Booking { window }).window = window
+}
+
+// Approves a revision for one place, instead of any that was approved there before.
+export fn Scheduler.approve(edit self, place: Place, revision: Id) fails Problem {
+  approved = @revision(place.story, revision)
+  edit booking = @bookings.get(place) else fail :not_scheduled(place)
+  booking.approved = approved
+}
+
+// Takes back a revision's approval, which leaves the place with nothing to show. If another
+// revision has been approved there since, that one stays.
+export fn Scheduler.revoke_approval(edit self, place: Place, revision: Id) fails Problem {
+  revoked = @revision(place.story, revision)
+  edit booking = @bookings.get(place) else fail :not_scheduled(place)
+  if booking.approved == revoked { booking.approved = none }
+}
+
+fn Scheduler.revision(self, story: Id, revision: Id) -> Revision fails Problem {
+  known = @stories.get(story) else fail :unknown_story(story)
+  known.revisions.get(revision) else fail :unknown_revision(revision)
+}

@@ -1,0 +1,14 @@
+// What's known of a story, whichever titles it runs in.
+
+import ./terms { Id }
+
+// One version of an edition's or a teaser's content, which the publisher's system keeps.
+pub data Revision { id: Id }
+
+pub data Story {
+  revisions: Map<Id, Revision> = Map(),
+  // When each embargo lifts. Sources set theirs independently, so a story can have several.
+  embargoes: Map<Id, Moment> = Map(),
+}
+
+pub fn Story.is_embargoed(self, now: Moment) -> Bool { @embargoes.any((_, until) => now < until) }

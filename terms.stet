@@ -1,0 +1,24 @@
+// The words that the rest of the library shares.
+
+// The publisher's own name for a story, a title, a revision, a picture or an agreement.
+// Ids are compared byte for byte.
+pub type Id = Text where not it.is_empty(), "can't be empty"
+
+// A span of time that includes `from` and excludes `until`. An end that's left out is open.
+pub data Window { from: Moment? = none, until: Moment? = none }
+  where is_in_order(from, until), "can't end before it starts"
+
+fn is_in_order(from: Moment?, until: Moment?) -> Bool {
+  not (from is some(start) and until is some(end) and end < start)
+}
+
+pub fn Window.has_opened(self, now: Moment) -> Bool { not (@from is some(start) and now < start) }
+
+pub fn Window.has_closed(self, now: Moment) -> Bool { @until is some(end) and end <= now }
+
+// Where something can appear: a story's edition in one title.
+pub data Place { story: Id, title: Id }
+
+pub Place is Shown {
+  fn text(self) -> Text { "{@story} in {@title}" }
+}
