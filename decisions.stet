@@ -3,12 +3,21 @@
 part of embargo
 
 // Exactly what to show in a place.
-pub data Content { revision: Id }
+pub data Content {
+  revision: Id,
+  // The picture for each of the revision's slots, in order. An optional slot may have none.
+  pictures: List<Id?>,
+}
 
 pub type Decision = show(Content) | hold(Reason)
 
 // Why a place may show nothing. If several apply, the first in this list is given.
-pub type Reason = window_closed | embargoed | window_not_open | not_approved
+pub type Reason =
+  | window_closed
+  | embargoed
+  | window_not_open
+  | not_approved
+  | unlicensed(picture: Id)
 
 // Says what a place may show at a time, or why it may show nothing, going by the reports so far.
 export fn Scheduler.decide(self, place: Place, now: Moment) -> Decision fails Problem {
@@ -23,5 +32,10 @@ fn Scheduler.decision(self, place: Place, booking: Booking, now: Moment) -> Deci
   if not booking.window.has_opened(now) { return :hold(:window_not_open) }
 
   revision = booking.approved else return :hold(:not_approved)
-  :show(Content { revision: revision.id })
+  if revision.slots.first_where(slot => @rights.blocks(slot, place.title, now)) is some(blocked) {
+    return :hold(:unlicensed(picture: blocked.pictures[0]))
+  }
+
+  chosen = revision.slots.map(slot => @rights.choose(slot, place.title, now))
+  :show(Content { revision: revision.id, pictures: chosen })
 }

@@ -7,25 +7,37 @@ must only panic explicitly
 
 part reports, decisions
 
+import ./pictures { License, Rights }
 import ./story { Revision, Story }
 import ./terms { Id, Place, Window }
 
 // Everything that has been reported. Several goroutines may call one Scheduler at once.
-pub type Scheduler { stories: Map<Id, Story> = Map(), bookings: Map<Place, Booking> = Map() }
+pub type Scheduler {
+  stories: Map<Id, Story> = Map(),
+  bookings: Map<Place, Booking> = Map(),
+  rights: Rights = Rights {},
+}
   claim every place, _ in @bookings { @stories.has(place.story) }
 
 // What has been agreed and approved for one place.
 data Booking { window: Window, approved: Revision? = none }
 
 // Why a call was refused. A call that's refused changes nothing.
-pub type Problem = unknown_story(Id) | unknown_revision(Id) | not_scheduled(Place)
+pub type Problem =
+  | unknown_story(Id)
+  | unknown_revision(Id)
+  | revision_changed(Id)
+  | not_scheduled(Place)
+  | unknown_license(Id)
 
 pub Problem is Shown {
   fn text(self) -> Text {
     match self {
       :unknown_story(story) => "story {story} hasn't been added"
       :unknown_revision(revision) => "the story has no revision {revision}"
+      :revision_changed(revision) => "revision {revision} was already added with other pictures"
       :not_scheduled(place) => "{place} hasn't been scheduled"
+      :unknown_license(license) => "the picture has no license {license}"
     }
   }
 }

@@ -1,9 +1,11 @@
+import ./pictures { Slot }
+
 const alpha = Place { story: "reef", title: "alpha" }
 const beta = Place { story: "reef", title: "beta" }
 
 fn hour(count: Int) -> Moment { Moment.epoch() + 1h * count }
 
-fn text_only(revision: Id) -> Content { Content { revision } }
+fn text_only(revision: Id) -> Content { Content { revision, pictures: [] } }
 
 // A story with two revisions, of which r1 is approved for each place.
 fn approved_in(places: [Place]) -> Scheduler {
@@ -70,4 +72,61 @@ test "a report about something unknown is refused" {
   expect scheduler.approve(beta, "r1") fails :not_scheduled(_)
   expect scheduler.decide(beta, hour(0)) fails :not_scheduled(_)
   expect scheduler == approved_in([alpha])
+}
+
+// Alpha's approved revision has one slot. Its picture is licensed until hour 10, and its fallback
+// until hour 20.
+fn illustrated(is_optional: Bool = false) -> Scheduler {
+  var scheduler = approved_in([alpha])
+  slot = Slot { pictures: ["agency", "staff"], is_optional }
+  scheduler.add_revision("reef", Revision { id: "art", slots: [slot] })
+  scheduler.approve(alpha, "art")
+  scheduler.set_license("agency", "deal", alpha_license(0, 10))
+  scheduler.set_license("staff", "deal", alpha_license(0, 20))
+  scheduler
+}
+
+fn alpha_license(from: Int, until: Int) -> License {
+  License { titles: ["alpha"], window: Window { from: hour(from), until: hour(until) } }
+}
+
+fn pictured(picture: Id?) -> Content { Content { revision: "art", pictures: [picture] } }
+
+test "a lapsed picture gives way to its fallback, and then holds the edition" {
+  scheduler = illustrated()
+  expect scheduler.decide(alpha, hour(10) - 1us) == :show(pictured("agency"))
+  expect scheduler.decide(alpha, hour(10)) == :show(pictured("staff"))
+  expect scheduler.decide(alpha, hour(each(-1, 20))) == :hold(:unlicensed(picture: "agency"))
+}
+
+test "an optional picture is dropped, and the edition stays" {
+  expect illustrated(is_optional: true).decide(alpha, hour(20)) == :show(pictured(none))
+}
+
+test "a license covers only the titles that it names" {
+  var scheduler = illustrated()
+  scheduler.schedule(beta, Window {})
+  scheduler.approve(beta, "art")
+  expect scheduler.decide(beta, hour(1)) is :hold(:unlicensed(_))
+}
+
+test "a renewal that starts as a license ends leaves no gap" {
+  var scheduler = illustrated()
+  scheduler.set_license("agency", "renewal", alpha_license(10, 30))
+  expect scheduler.decide(alpha, hour(each(9, 10, 29))) == :show(pictured("agency"))
+}
+
+test "revoking a license affects only its own picture" {
+  var scheduler = illustrated()
+  for _ in 0..2 { scheduler.revoke_license("agency", "deal") }
+  expect scheduler.revoke_license("staff", "dael") fails :unknown_license("dael")
+  expect scheduler.revoke_license("stuff", "deal") fails :unknown_license("deal")
+  expect scheduler.decide(alpha, hour(1)) == :show(pictured("staff"))
+}
+
+test "a revision can be reported again, but not changed" {
+  var scheduler = illustrated()
+  scheduler.add_revision("reef", Revision { id: "r1" })
+  expect scheduler.add_revision("reef", Revision { id: "art" }) fails :revision_changed("art")
+  expect scheduler == illustrated()
 }

@@ -8,9 +8,14 @@ export fn Scheduler.add_story(edit self, story: Id) {
   if not @stories.has(story) { @stories[story] = Story {} }
 }
 
-// Records a revision. It isn't shown anywhere until it's approved there.
+// Records a revision. It isn't shown anywhere until it's approved there. A revision can't be
+// changed, since an approval would then cover something that nobody had seen.
 export fn Scheduler.add_revision(edit self, story: Id, revision: Revision) fails Problem {
   edit known = @stories.get(story) else fail :unknown_story(story)
+  if known.revisions.get(revision.id) is some(earlier) and earlier != revision {
+    fail :revision_changed(revision.id)
+  }
+
   known.revisions[revision.id] = revision
 }
 
@@ -40,6 +45,19 @@ export fn Scheduler.revoke_approval(edit self, place: Place, revision: Id) fails
   revoked = @revision(place.story, revision)
   edit booking = @bookings.get(place) else fail :not_scheduled(place)
   if booking.approved == revoked { booking.approved = none }
+}
+
+// Records one of a picture's licenses, or changes its terms. Any valid one lets the picture run.
+export fn Scheduler.set_license(edit self, picture: Id, id: Id, license: License) {
+  @rights.licenses.get_or_insert(picture, Map())[id] = license
+}
+
+// Ends one of a picture's licenses at once. An unknown one is refused, so that a mistyped id can't
+// leave the picture up unnoticed.
+export fn Scheduler.revoke_license(edit self, picture: Id, id: Id) fails Problem {
+  edit licenses = @rights.licenses.get(picture) else fail :unknown_license(id)
+  edit license = licenses.get(id) else fail :unknown_license(id)
+  license.titles = []  // It stays on record, so that the report can be repeated.
 }
 
 fn Scheduler.revision(self, story: Id, revision: Id) -> Revision fails Problem {

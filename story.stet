@@ -1,9 +1,10 @@
 // What's known of a story, whichever titles it runs in.
 
+import ./pictures { Slot }
 import ./terms { Id }
 
 // One version of an edition's or a teaser's content, which the publisher's system keeps.
-pub data Revision { id: Id }
+pub data Revision { id: Id, slots: List<Slot> = [] }
 
 pub data Story {
   revisions: Map<Id, Revision> = Map(),
