@@ -2,14 +2,11 @@
 
 part of embargo
 
-// Exactly what to show in a place.
-pub data Content {
-  revision: Id,
-  // The picture for each of the revision's slots, in order. An optional slot may have none.
-  pictures: List<Id?>,
-}
-
 pub type Decision = show(Content) | hold(Reason)
+
+fn Decision.content(self) -> Content? {
+  if self is :show(content) { content } else { none }
+}
 
 // Why a place may show nothing. If several apply, the first in this list is given.
 pub type Reason =

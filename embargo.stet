@@ -5,11 +5,12 @@
 // A panic would cost the caller its Scheduler, and all that it had reported.
 must only panic explicitly
 
-part reports, decisions
+part reports, decisions, instructions
 
+import ./history { Action, History }
 import ./pictures { License, Rights }
 import ./story { Revision, Story }
-import ./terms { Id, Place, Window }
+import ./terms { Content, Id, Place, Window }
 
 // Everything that has been reported. Several goroutines may call one Scheduler at once.
 pub type Scheduler {
@@ -19,8 +20,8 @@ pub type Scheduler {
 }
   claim every place, _ in @bookings { @stories.has(place.story) }
 
-// What has been agreed and approved for one place.
-data Booking { window: Window, approved: Revision? = none }
+// What has been agreed, approved and instructed for one place.
+data Booking { window: Window, approved: Revision? = none, history: History }
 
 // Why a call was refused. A call that's refused changes nothing.
 pub type Problem =
@@ -29,6 +30,8 @@ pub type Problem =
   | revision_changed(Id)
   | not_scheduled(Place)
   | unknown_license(Id)
+  | unknown_instruction
+  | confirmed_too_early(issued_at: Moment)
 
 pub Problem is Shown {
   fn text(self) -> Text {
@@ -38,6 +41,8 @@ pub Problem is Shown {
       :revision_changed(revision) => "revision {revision} was already added with other pictures"
       :not_scheduled(place) => "{place} hasn't been scheduled"
       :unknown_license(license) => "the picture has no license {license}"
+      :unknown_instruction => "no such instruction was issued"
+      :confirmed_too_early(issued_at) => "the instruction wasn't issued until {issued_at}"
     }
   }
 }

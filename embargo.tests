@@ -130,3 +130,105 @@ test "a revision can be reported again, but not changed" {
   expect scheduler.add_revision("reef", Revision { id: "art" }) fails :revision_changed("art")
   expect scheduler == illustrated()
 }
+
+// Polls, and confirms every instruction at once.
+fn Scheduler.run(edit self, now: Moment) -> List<(Place, Action)> {
+  instructions = @poll(now)
+  for instruction in instructions { @confirm(instruction, now) }
+  instructions.map(instruction => (instruction.place, instruction.action))
+}
+
+fn Scheduler.poll_one(edit self, now: Moment) -> Instruction {
+  instructions = @poll(now)
+  expect instructions.size == 1
+  instructions[0]
+}
+
+test "an edition is published, replaced, withdrawn and published again as its rights change" {
+  var scheduler = illustrated()
+  expect scheduler.run(hour(0)) == [(alpha, :publish(pictured("agency")))]
+  expect scheduler.run(hour(9)) == []
+  expect scheduler.run(hour(10)) == [(alpha, :replace(pictured("staff")))]
+  expect scheduler.run(hour(20)) == [(alpha, :withdraw)]
+  expect scheduler.run(hour(21)) == []
+  scheduler.set_license("agency", "renewal", alpha_license(22, 30))
+  expect scheduler.run(hour(22)) == [(alpha, :publish(pictured("agency")))]
+}
+
+test "an instruction is repeated until it's confirmed" {
+  var scheduler = approved_in([alpha])
+  publish = scheduler.poll_one(hour(0))
+  expect scheduler.poll(hour(1)) == [publish] and not scheduler.is_live(alpha)
+  scheduler.confirm(publish, hour(1))
+  expect scheduler.poll(hour(2)) == [] and scheduler.is_live(alpha)
+}
+
+test "an unconfirmed publication is withdrawn too, since it may have happened" {
+  var scheduler = approved_in([alpha])
+  _ = scheduler.poll(hour(0))
+  scheduler.set_embargo("reef", "court", hour(5))
+  expect scheduler.poll(hour(1)) == [Instruction { place: alpha, number: 1, action: :withdraw }]
+}
+
+test "only what's confirmed to be live is replaced" {
+  var scheduler = approved_in([alpha])
+  _ = scheduler.poll(hour(0))
+  scheduler.approve(alpha, "r2")
+  expect scheduler.run(hour(1)) == [(alpha, :publish(text_only("r2")))]
+  scheduler.approve(alpha, "r1")
+  expect scheduler.run(hour(2)) == [(alpha, :replace(text_only("r1")))]
+}
+
+test "a publication that's confirmed after its withdrawal is withdrawn again, once" {
+  var scheduler = approved_in([alpha])
+  slow = scheduler.poll_one(hour(0))
+  scheduler.revoke_approval(alpha, "r1")
+  expect scheduler.run(hour(1)) == [(alpha, :withdraw)]
+  scheduler.confirm(slow, hour(2))
+  expect scheduler.run(hour(2)) == [(alpha, :withdraw)]
+  scheduler.confirm(slow, hour(3))
+  expect scheduler.run(hour(3)) == []
+}
+
+test "a withdrawal that's confirmed late is followed by a new publication" {
+  var scheduler = approved_in([alpha])
+  _ = scheduler.run(hour(0))
+  scheduler.set_embargo("reef", "court", hour(2))
+  slow = scheduler.poll_one(hour(1))
+  _ = scheduler.run(hour(2))
+  scheduler.confirm(slow, hour(3))
+  expect not scheduler.is_live(alpha)
+  expect scheduler.run(hour(3)) == [(alpha, :publish(text_only("r1")))]
+}
+
+test "a confirmation that can't be true is refused" {
+  var scheduler = approved_in([alpha])
+  publish = scheduler.poll_one(hour(1))
+  other_revision = Instruction { ..publish, action: :publish(text_only("r2")) }
+  expect scheduler.confirm(other_revision, hour(1)) fails :unknown_instruction
+  expect scheduler.confirm(Instruction { ..publish, number: 1 }, hour(1)) fails :unknown_instruction
+  expect scheduler.confirm(Instruction { ..publish, place: beta }, hour(1)) fails :not_scheduled(_)
+  expect scheduler.confirm(publish, hour(1) - 1us) fails :confirmed_too_early(_)
+  expect scheduler.poll(hour(1)) == [publish]
+}
+
+test "a story that went up by a wrong clock comes down when the clock is put right" {
+  var scheduler = approved_in([alpha])
+  scheduler.set_embargo("reef", "journal", hour(5))
+  _ = scheduler.run(hour(1_000_000))
+  expect scheduler.run(hour(1)) == [(alpha, :withdraw)]
+}
+
+test "an instruction that was issued by a wrong clock is renewed, so that it can be confirmed" {
+  var scheduler = approved_in([alpha])
+  _ = scheduler.poll(hour(1_000_000))
+  expect scheduler.run(hour(1)) == [(alpha, :publish(text_only("r1")))]
+}
+
+test "withdrawals come before publications" {
+  var scheduler = approved_in([alpha, beta])
+  scheduler.schedule(alpha, Window { from: hour(1) })
+  scheduler.schedule(beta, Window { until: hour(1) })
+  _ = scheduler.run(hour(0))
+  expect scheduler.run(hour(1)) == [(beta, :withdraw), (alpha, :publish(text_only("r1")))]
+}

@@ -29,7 +29,7 @@ export fn Scheduler.set_embargo(edit self, story: Id, embargo: Id, until: Moment
 // Sets or changes the dates between which a place may show its story.
 export fn Scheduler.schedule(edit self, place: Place, window: Window) fails Problem {
   if not @stories.has(place.story) { fail :unknown_story(place.story) }
-  @bookings.get_or_insert(place, Booking { window }).window = window
+  @bookings.get_or_insert(place, Booking { window, history: History() }).window = window
 }
 
 // Approves a revision for one place, instead of any that was approved there before.

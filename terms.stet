@@ -22,3 +22,10 @@ pub data Place { story: Id, title: Id }
 pub Place is Shown {
   fn text(self) -> Text { "{@story} in {@title}" }
 }
+
+// Exactly what to show in a place.
+pub data Content {
+  revision: Id,
+  // The picture for each of the revision's slots, in order. An optional slot may have none.
+  pictures: List<Id?>,
+}

@@ -1,0 +1,74 @@
+// The instructions that one place has been given, and which of them the system has carried out.
+
+import ./terms { Content }
+
+pub type Action =
+  // Make the place public with this content, over anything that's there.
+  | publish(Content)
+  // Change what a live place shows, without taking it down.
+  | replace(Content)
+  // Take the place down, if it's up.
+  | withdraw
+
+pub data Entry { action: Action, issued_at: Moment, confirmed_at: Moment? = none }
+
+// An instruction's number is its position here. The last one supersedes all the others.
+pub type History { pub readonly entries: List<Entry> = [] }
+
+pub fn History.new() -> History { History {} }
+
+pub fn Action.content(self) -> Content? {
+  match self {
+    :publish(content) | :replace(content) => content
+    :withdraw => none
+  }
+}
+
+// What the place shows once its last instruction has been carried out.
+pub fn History.target(self) -> Content? { (try @entries.last()).action.content() }
+
+// Whether the place is confirmed to be up, and hasn't been told to come down since.
+pub fn History.is_live(self) -> Bool {
+  last = @entries.last() else return false
+  match last.action {
+    :publish(_) => last.confirmed_at is not none
+    :replace(_) => true
+    :withdraw => false
+  }
+}
+
+// Whether the last instruction has yet to be confirmed.
+pub fn History.is_pending(self) -> Bool {
+  @entries.last() is some(last) and last.confirmed_at is none
+}
+
+// Whether it takes a new instruction to have the place show `wanted`. One that was issued before
+// the clock went back is renewed, since an honest confirmation of it would be refused as too early.
+pub fn History.needs_instruction(self, wanted: Content?, now: Moment) -> Bool {
+  @target() != wanted or (@is_pending() and now < @entries[@entries.size - 1].issued_at)
+}
+
+// Issues the instruction that has the place show `wanted`.
+pub fn History.issue(edit self, wanted: Content?, now: Moment) {
+  @entries.push(Entry { action: action_for(wanted, @is_live()), issued_at: now })
+}
+
+// Records that an instruction was carried out. Only its first confirmation counts.
+pub fn History.confirm(edit self, number: Size, at: Moment) {
+  require number < @entries.size
+
+  if @entries[number].confirmed_at is not none { return }
+  @entries[number].confirmed_at = at
+
+  // A superseded instruction may have been carried out after the last one, and undone it.
+  done = @entries[number].action.content()
+  if done != @target() {
+    is_still_live = @is_live() and done is not none
+    @entries.push(Entry { action: action_for(@target(), is_still_live), issued_at: at })
+  }
+}
+
+fn action_for(wanted: Content?, is_live: Bool) -> Action {
+  content = wanted else return :withdraw
+  if is_live { :replace(content) } else { :publish(content) }
+}
