@@ -13,6 +13,8 @@ pub type Reason =
   | window_closed
   | embargoed
   | window_not_open
+  // Another title has the story first. The end isn't known until its publication is confirmed.
+  | exclusive(title: Id, until: Moment?)
   | not_approved
   | unlicensed(picture: Id)
 
@@ -28,6 +30,10 @@ fn Scheduler.decision(self, place: Place, booking: Booking, now: Moment) -> Deci
   if story.is_embargoed(now) { return :hold(:embargoed) }
   if not booking.window.has_opened(now) { return :hold(:window_not_open) }
 
+  if story.exclusive is some(exclusive) and exclusive.title != place.title {
+    if @exclusive_wait(place.story, exclusive, now) is some(reason) { return :hold(reason) }
+  }
+
   revision = booking.approved else return :hold(:not_approved)
   if revision.slots.first_where(slot => @rights.blocks(slot, place.title, now)) is some(blocked) {
     return :hold(:unlicensed(picture: blocked.pictures[0]))
@@ -35,4 +41,18 @@ fn Scheduler.decision(self, place: Place, booking: Booking, now: Moment) -> Deci
 
   chosen = revision.slots.map(slot => @rights.choose(slot, place.title, now))
   :show(Content { revision: revision.id, pictures: chosen })
+}
+
+// Why a story's sister titles still have to wait, if they do.
+fn Scheduler.exclusive_wait(self, story: Id, exclusive: Exclusive, now: Moment) -> Reason? {
+  start =
+    @exclusive_start(story, exclusive) else return :exclusive(title: exclusive.title, until: none)
+
+  if now - start >= exclusive.period { return none }
+  :exclusive(title: exclusive.title, until: start + exclusive.period)
+}
+
+fn Scheduler.exclusive_start(self, story: Id, exclusive: Exclusive) -> Moment? {
+  first = try @bookings.get(Place { story, title: exclusive.title })
+  first.history.first_published()
 }

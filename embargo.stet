@@ -9,7 +9,7 @@ part reports, decisions, instructions
 
 import ./history { Action, History }
 import ./pictures { License, Rights }
-import ./story { Revision, Story }
+import ./story { Exclusive, Revision, Story }
 import ./terms { Content, Id, Place, Window }
 
 // Everything that has been reported. Several goroutines may call one Scheduler at once.

@@ -232,3 +232,56 @@ test "withdrawals come before publications" {
   _ = scheduler.run(hour(0))
   expect scheduler.run(hour(1)) == [(beta, :withdraw), (alpha, :publish(text_only("r1")))]
 }
+
+// Alpha has the story to itself for a day.
+fn alpha_first(places: [Place]) -> Scheduler {
+  var scheduler = approved_in(places)
+  scheduler.set_exclusive("reef", Exclusive { title: "alpha", period: 24h })
+  scheduler
+}
+
+test "an exclusive period starts when publication is confirmed, not when it's instructed" {
+  var scheduler = alpha_first([beta, alpha])
+  publish = scheduler.poll_one(hour(0))
+  expect scheduler.poll(hour(100)) == [publish]
+  expect scheduler.decide(beta, hour(100)) == :hold(:exclusive(title: "alpha", until: none))
+
+  scheduler.confirm(publish, hour(100))
+  scheduler.confirm(publish, hour(each(0, 110)))
+  expect scheduler.decide(beta, hour(110)) == :hold(:exclusive(title: "alpha", until: hour(124)))
+  expect scheduler.run(hour(124) - 1us) == []
+  expect scheduler.run(hour(124)) == [(beta, :publish(text_only("r1")))]
+}
+
+test "withdrawing and republishing neither shortens nor restarts an exclusive period" {
+  var scheduler = alpha_first([alpha, beta])
+  _ = scheduler.run(hour(0))
+  scheduler.revoke_approval(alpha, "r1")
+  expect scheduler.run(hour(1)) == [(alpha, :withdraw)]
+  scheduler.approve(alpha, "r2")
+  expect scheduler.run(hour(23)) == [(alpha, :publish(text_only("r2")))]
+  expect scheduler.run(hour(24)) == [(beta, :publish(text_only("r1")))]
+}
+
+test "a confirmed withdrawal doesn't start an exclusive period" {
+  var scheduler = alpha_first([alpha, beta])
+  _ = scheduler.poll(hour(0))
+  scheduler.revoke_approval(alpha, "r1")
+  expect scheduler.run(hour(1)) == [(alpha, :withdraw)]
+  expect scheduler.run(hour(100)) == []
+}
+
+test "sisters wait for a first title that never publishes, until its exclusive is removed" {
+  var scheduler = alpha_first([beta])
+  expect scheduler.run(hour(100)) == []
+  scheduler.set_exclusive("reef", none)
+  expect scheduler.run(hour(100)) == [(beta, :publish(text_only("r1")))]
+}
+
+test "lengthening an exclusive period takes a sister down again" {
+  var scheduler = alpha_first([alpha, beta])
+  for now in [0, 24] { _ = scheduler.run(hour(now)) }
+  scheduler.set_exclusive("reef", Exclusive { title: "alpha", period: 48h })
+  expect scheduler.run(hour(25)) == [(beta, :withdraw)]
+  expect scheduler.run(hour(48)) == [(beta, :publish(text_only("r1")))]
+}

@@ -37,6 +37,18 @@ pub fn History.is_live(self) -> Bool {
   }
 }
 
+// The earliest time at which the place is confirmed to have shown anything.
+pub fn History.first_published(self) -> Moment? {
+  var earliest: Moment? = none
+  for entry in @entries {
+    if entry.action is :withdraw { continue }
+    at = entry.confirmed_at else continue
+    earliest = min(earliest else at, at)
+  }
+
+  earliest
+}
+
 // Whether the last instruction has yet to be confirmed.
 pub fn History.is_pending(self) -> Bool {
   @entries.last() is some(last) and last.confirmed_at is none

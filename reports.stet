@@ -26,6 +26,13 @@ export fn Scheduler.set_embargo(edit self, story: Id, embargo: Id, until: Moment
   known.embargoes[embargo] = until
 }
 
+// Gives a story to one title first, or with none, to all titles alike. A period that has already
+// started keeps its start when its length is changed.
+export fn Scheduler.set_exclusive(edit self, story: Id, exclusive: Exclusive?) fails Problem {
+  edit known = @stories.get(story) else fail :unknown_story(story)
+  known.exclusive = exclusive
+}
+
 // Sets or changes the dates between which a place may show its story.
 export fn Scheduler.schedule(edit self, place: Place, window: Window) fails Problem {
   if not @stories.has(place.story) { fail :unknown_story(place.story) }
