@@ -16,7 +16,10 @@ pub type Reason =
   // Another title has the story first. The end isn't known until its publication is confirmed.
   | exclusive(title: Id, until: Moment?)
   | not_approved
+  // Neither this picture nor any of its fallbacks is licensed, and its slot isn't optional.
   | unlicensed(picture: Id)
+  // A teaser's edition isn't confirmed to be up, or has to come down.
+  | story_not_live
 
 // Says what a place may show at a time, or why it may show nothing, going by the reports so far.
 export fn Scheduler.decide(self, place: Place, now: Moment) -> Decision fails Problem {
@@ -25,6 +28,19 @@ export fn Scheduler.decide(self, place: Place, now: Moment) -> Decision fails Pr
 }
 
 fn Scheduler.decision(self, place: Place, booking: Booking, now: Moment) -> Decision {
+  own = @own_decision(place, booking, now)
+  if own is :hold(_) or place.kind is :edition { return own }
+  if @stays_live(Place { ..place, kind: :edition }, now) { own } else { :hold(:story_not_live) }
+}
+
+// Whether an edition is live, and a poll at this time would leave it so.
+fn Scheduler.stays_live(self, edition: Place, now: Moment) -> Bool {
+  booking = @bookings.get(edition) else return false
+  booking.history.is_live() and @own_decision(edition, booking, now) is :show(_)
+}
+
+// Applies the rules that editions and teasers have in common.
+fn Scheduler.own_decision(self, place: Place, booking: Booking, now: Moment) -> Decision {
   story = @stories.get(place.story) else panic("only a known story can be scheduled")
   if booking.window.has_closed(now) { return :hold(:window_closed) }
   if story.is_embargoed(now) { return :hold(:embargoed) }

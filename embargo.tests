@@ -2,6 +2,8 @@ import ./pictures { Slot }
 
 const alpha = Place { story: "reef", title: "alpha" }
 const beta = Place { story: "reef", title: "beta" }
+const alpha_teaser = Place { ..alpha, kind: :teaser(name: "front") }
+const beta_teaser = Place { ..beta, kind: :teaser(name: "front") }
 
 fn hour(count: Int) -> Moment { Moment.epoch() + 1h * count }
 
@@ -284,4 +286,39 @@ test "lengthening an exclusive period takes a sister down again" {
   scheduler.set_exclusive("reef", Exclusive { title: "alpha", period: 48h })
   expect scheduler.run(hour(25)) == [(beta, :withdraw)]
   expect scheduler.run(hour(48)) == [(beta, :publish(text_only("r1")))]
+}
+
+test "a teaser goes up once its edition is confirmed, and comes down before it" {
+  var scheduler = approved_in([alpha, alpha_teaser])
+  scheduler.schedule(alpha, Window { until: hour(5) })
+  scheduler.approve(alpha_teaser, "r2")
+  publish = scheduler.poll_one(hour(0))
+  expect scheduler.decide(alpha_teaser, hour(1)) == :hold(:story_not_live)
+  scheduler.confirm(publish, hour(1))
+  expect scheduler.run(hour(1)) == [(alpha_teaser, :publish(text_only("r2")))]
+  expect scheduler.run(hour(5)) == [(alpha_teaser, :withdraw), (alpha, :withdraw)]
+}
+
+test "a teaser stays up while its edition's picture is being replaced" {
+  var scheduler = illustrated()
+  scheduler.schedule(alpha_teaser, Window {})
+  scheduler.approve(alpha_teaser, "r2")
+  for now in [0, 1] { _ = scheduler.run(hour(now)) }
+  for now in [10, 11] { expect scheduler.poll_one(hour(now)).action is :replace(_) }
+  expect scheduler.is_live(alpha_teaser)
+}
+
+test "a teaser's own pictures need licenses" {
+  var scheduler = illustrated()
+  scheduler.approve(alpha, "r1")
+  scheduler.schedule(alpha_teaser, Window {})
+  scheduler.approve(alpha_teaser, "art")
+  for now in [0, 1] { _ = scheduler.run(hour(now)) }
+  expect scheduler.run(hour(20)) == [(alpha_teaser, :withdraw)]
+}
+
+test "a story that's live in one title isn't teased in another" {
+  var scheduler = approved_in([alpha, beta_teaser])
+  _ = scheduler.run(hour(0))
+  expect scheduler.run(hour(1)) == []
 }

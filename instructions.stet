@@ -56,11 +56,12 @@ fn Scheduler.pending(self) -> List<Instruction> {
   pending
 }
 
-// What may no longer be shown is dealt with before anything new goes up.
+// What may no longer be shown is dealt with before anything new goes up, and a teaser comes down
+// before its edition does.
 fn urgency(instruction: Instruction) -> Int {
   match instruction.action {
-    :withdraw => 0
-    :replace(_) => 1
-    :publish(_) => 2
+    :withdraw => if instruction.place.kind is :teaser(_) { 0 } else { 1 }
+    :replace(_) => 2
+    :publish(_) => 3
   }
 }

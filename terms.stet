@@ -16,11 +16,19 @@ pub fn Window.has_opened(self, now: Moment) -> Bool { not (@from is some(start) 
 
 pub fn Window.has_closed(self, now: Moment) -> Bool { @until is some(end) and end <= now }
 
-// Where something can appear: a story's edition in one title.
-pub data Place { story: Id, title: Id }
+// A title has one edition of a story, and may have teasers for it, each with its own name.
+pub type Kind = edition | teaser(name: Id)
+
+// Where something can appear: a story's edition in one title, or a teaser for that edition.
+pub data Place { story: Id, title: Id, kind: Kind = :edition }
 
 pub Place is Shown {
-  fn text(self) -> Text { "{@story} in {@title}" }
+  fn text(self) -> Text {
+    match @kind {
+      :edition => "{@story} in {@title}"
+      :teaser(name) => "teaser {name} for {@story} in {@title}"
+    }
+  }
 }
 
 // Exactly what to show in a place.
