@@ -322,3 +322,19 @@ test "a story that's live in one title isn't teased in another" {
   _ = scheduler.run(hour(0))
   expect scheduler.run(hour(1)) == []
 }
+
+test "each kind of deadline is given in its turn" {
+  var scheduler = illustrated()
+  scheduler.set_embargo("reef", "journal", hour(2))
+  scheduler.set_exclusive("reef", Exclusive { title: "alpha", period: 12h })
+  scheduler.schedule(beta, Window { from: hour(7), until: hour(30) })
+  _ = scheduler.run(hour(3))
+
+  var deadlines = List<Moment>(), now = hour(-1)
+  while scheduler.next_deadline(now) is some(next) {
+    deadlines.push(next)
+    now = next
+  }
+
+  expect deadlines == [0, 2, 7, 10, 15, 20, 30].map(hour)
+}
