@@ -7,6 +7,7 @@ must only panic explicitly
 
 part reports, decisions, instructions, deadlines
 
+import bytes { Bytes }
 import ./history { Action, History }
 import ./pictures { License, Rights }
 import ./story { Exclusive, Revision, Story }
@@ -20,6 +21,8 @@ pub type Scheduler {
 }
   claim every place, _ in @bookings { @stories.has(place.story) }
 
+Scheduler is Bytes { is_saved = true }
+
 // What has been agreed, approved and instructed for one place.
 data Booking { window: Window, approved: Revision? = none, history: History }
 
@@ -32,6 +35,7 @@ pub type Problem =
   | unknown_license(Id)
   | unknown_instruction
   | confirmed_too_early(issued_at: Moment)
+  | unreadable_snapshot
 
 pub Problem is Shown {
   fn text(self) -> Text {
@@ -43,8 +47,18 @@ pub Problem is Shown {
       :unknown_license(license) => "the picture has no license {license}"
       :unknown_instruction => "no such instruction was issued"
       :confirmed_too_early(issued_at) => "the instruction wasn't issued until {issued_at}"
+      :unreadable_snapshot => "the snapshot can't be read"
     }
   }
 }
 
 export fn Scheduler.new() -> Scheduler { Scheduler {} }
+
+// Returns a snapshot of everything. Store one after a poll and before carrying out its
+// instructions, since a Scheduler can't withdraw a publication that it doesn't remember.
+export fn Scheduler.save(self) -> List<u8> { bytes.encode(self) }
+
+// Carries on from a snapshot. Its unconfirmed instructions are judged again at the next poll.
+export fn restore(snapshot: [u8]) -> Scheduler fails Problem {
+  bytes.try_decode<Scheduler>(snapshot) else fail :unreadable_snapshot
+}

@@ -338,3 +338,19 @@ test "each kind of deadline is given in its turn" {
 
   expect deadlines == [0, 2, 7, 10, 15, 20, 30].map(hour)
 }
+
+test "a restored scheduler remembers its exclusive periods and unconfirmed instructions" {
+  var scheduler = alpha_first([alpha, alpha_teaser, beta])
+  _ = scheduler.run(hour(0))
+  tease = scheduler.poll_one(hour(1))
+
+  var restored = restore(scheduler.save())
+  expect restored.poll(hour(23)) == [tease]
+  restored.confirm(tease, hour(23))
+  expect restored.run(hour(24)) == [(beta, :publish(text_only("r1")))]
+}
+
+test "a snapshot that's cut short is refused" {
+  snapshot = illustrated().save()
+  for size in 0..snapshot.size { expect restore(snapshot[..size]) fails :unreadable_snapshot }
+}

@@ -1,5 +1,6 @@
 // The instructions that one place has been given, and which of them the system has carried out.
 
+import bytes { Bytes }
 import ./terms { Content }
 
 pub type Action =
@@ -14,6 +15,8 @@ pub data Entry { action: Action, issued_at: Moment, confirmed_at: Moment? = none
 
 // An instruction's number is its position here. The last one supersedes all the others.
 pub type History { pub readonly entries: List<Entry> = [] }
+
+pub History is Bytes
 
 pub fn History.new() -> History { History {} }
 

@@ -1,5 +1,7 @@
 // The words that the rest of the library shares.
 
+import bytes { Bytes }
+
 // The publisher's own name for a story, a title, a revision, a picture or an agreement.
 // Ids are compared byte for byte.
 pub type Id = Text where not it.is_empty(), "can't be empty"
@@ -21,6 +23,8 @@ pub type Kind = edition | teaser(name: Id)
 
 // Where something can appear: a story's edition in one title, or a teaser for that edition.
 pub data Place { story: Id, title: Id, kind: Kind = :edition }
+
+pub Place is Bytes
 
 pub Place is Shown {
   fn text(self) -> Text {
