@@ -1,0 +1,129 @@
+package main
+
+import (
+	"errors"
+	"maps"
+	"testing"
+	"time"
+
+	"stet/embargo"
+)
+
+type site = map[embargo.Place]string
+
+// newsroom is a Publisher with a fake site, store and clock.
+type newsroom struct {
+	Publisher
+	now         time.Time
+	site        site
+	snapshot    []byte
+	isStoreDown bool
+	titleDown   string
+}
+
+var errOutage = errors.New("outage")
+
+func newNewsroom(t *testing.T) *newsroom {
+	scheduler, err := embargo.NewScheduler()
+	check(t, err)
+	n := &newsroom{site: site{}}
+	n.Publisher = Publisher{scheduler, func() time.Time { return n.now }, n.store, n.carryOut}
+	t.Cleanup(func() { n.Scheduler.Close() })
+	return n
+}
+
+func (n *newsroom) store(snapshot []byte) error {
+	if n.isStoreDown {
+		return errOutage
+	}
+	n.snapshot = snapshot
+	return nil
+}
+
+func (n *newsroom) carryOut(instruction embargo.Instruction) error {
+	switch {
+	case instruction.Place.Title == n.titleDown:
+		return errOutage
+	case instruction.Action == embargo.ActionWithdraw{}:
+		delete(n.site, instruction.Place)
+	default:
+		n.site[instruction.Place] = describe(instruction.Action)
+	}
+	return nil
+}
+
+func (n *newsroom) syncAt(t *testing.T, sinceLaunch time.Duration, want error) {
+	t.Helper()
+	n.now = launch.Add(sinceLaunch)
+	if _, err := n.Sync(); !errors.Is(err, want) {
+		t.Fatalf("Sync gave %v, want %v", err, want)
+	}
+}
+
+func (n *newsroom) expectSite(t *testing.T, want site) {
+	t.Helper()
+	if !maps.Equal(n.site, want) {
+		t.Fatalf("the site has %v, want %v", n.site, want)
+	}
+}
+
+func check(t *testing.T, err error) {
+	t.Helper()
+	if err != nil {
+		t.Fatal(err)
+	}
+}
+
+var (
+	ocean, travel = edition("reef", "ocean"), edition("reef", "travel")
+	front         = teaser("reef", "ocean")
+	twoTitles     = []string{"ocean", "travel"}
+)
+
+const original = "publish r7 + reef-agency.jpg"
+
+func TestExclusivePeriodRunsFromTheRealPublicationAndSurvivesARestart(t *testing.T) {
+	n := newNewsroom(t)
+	check(t, reportFeature(n.Scheduler, "reef", twoTitles))
+	n.titleDown = "ocean"
+	n.syncAt(t, 0, errOutage)
+	n.expectSite(t, site{})
+	n.titleDown = ""
+	n.syncAt(t, day, nil)
+
+	check(t, n.Scheduler.Close())
+	restored, err := embargo.Restore(n.snapshot)
+	check(t, err)
+	n.Scheduler = restored
+
+	n.syncAt(t, 3*day-time.Nanosecond, nil)
+	n.expectSite(t, site{ocean: original, front: "publish blurb"})
+	n.syncAt(t, 3*day, nil)
+	n.expectSite(t, site{ocean: original, front: "publish blurb", travel: original})
+}
+
+func TestOneTitlesOutageDoesNotHoldUpAnothersWithdrawal(t *testing.T) {
+	n := newNewsroom(t)
+	check(t, reportFeature(n.Scheduler, "reef", twoTitles))
+	n.syncAt(t, 0, nil)
+	n.syncAt(t, 2*day, nil)
+	n.titleDown = "ocean"
+	n.syncAt(t, 30*day, errOutage)
+	n.expectSite(t, site{ocean: original, front: "publish blurb"})
+	n.titleDown = ""
+	n.syncAt(t, 30*day, nil)
+	n.expectSite(t, site{})
+}
+
+func TestOnlyWithdrawalsGoAheadWhileTheStoreIsDown(t *testing.T) {
+	n := newNewsroom(t)
+	check(t, reportFeature(n.Scheduler, "reef", twoTitles))
+	n.syncAt(t, 0, nil)
+	n.isStoreDown = true
+	check(t, n.Scheduler.RevokeApproval(ocean, "r7"))
+	n.syncAt(t, 2*day, errOutage)
+	n.expectSite(t, site{})
+	n.isStoreDown = false
+	n.syncAt(t, 2*day, nil)
+	n.expectSite(t, site{travel: original})
+}
