@@ -5,4 +5,5 @@ set -e
 stet build --lib go embargo.stet -o dist/go
 cd hosts/go
 go vet .
-go test -race -count=1 .
+go test -count=1 .
+go test -count=1 -race -short .

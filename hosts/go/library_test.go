@@ -1,0 +1,112 @@
+package main
+
+import (
+	"errors"
+	"fmt"
+	"math"
+	"sync"
+	"testing"
+	"time"
+
+	"stet/embargo"
+)
+
+var sixTitles = []string{"ocean", "travel", "weekend", "science", "family", "photo"}
+
+func TestBadArgumentsAreRefusedAndLoseNothing(t *testing.T) {
+	n := newNewsroom(t)
+	s := n.Scheduler
+	check(t, reportFeature(s, "reef", twoTitles))
+	earlier := launch.Add(-day)
+	for name, err := range map[string]error{
+		"empty id":         s.AddStory(""),
+		"invalid UTF-8":    s.AddStory("\xff"),
+		"no kind":          s.Schedule(embargo.Place{Story: "reef", Title: "ocean"}, embargo.Window{}),
+		"backward window":  s.Schedule(ocean, embargo.Window{From: &launch, Until: &earlier}),
+		"negative period":  s.SetExclusive("reef", &embargo.Exclusive{Title: "ocean", Period: -day}),
+		"empty slot":       s.AddRevision("reef", embargo.Revision{ID: "r8", Slots: []embargo.Slot{{}}}),
+		"overflowing time": s.SetEmbargo("reef", "forever", time.Unix(math.MaxInt64/2, 0)),
+	} {
+		if !errors.Is(err, embargo.ErrInvalidArgument) {
+			t.Errorf("%s gave %v", name, err)
+		}
+	}
+	n.syncAt(t, 0, nil)
+	n.expectSite(t, site{ocean: original, front: "publish blurb"})
+}
+
+func TestProblemsAreGoErrors(t *testing.T) {
+	err := newNewsroom(t).Scheduler.SetEmbargo("reed", "journal", launch)
+	var unknown embargo.ProblemUnknownStory
+	if !errors.As(err, &unknown) || err.Error() != "story reed hasn't been added" {
+		t.Fatalf("got %v", err)
+	}
+}
+
+func TestAnEmbargoIsAnInstantWhateverItsZone(t *testing.T) {
+	n := newNewsroom(t)
+	check(t, reportFeature(n.Scheduler, "reef", twoTitles))
+	newYork := time.FixedZone("EST", -5*60*60)
+	check(t, n.Scheduler.SetEmbargo("reef", "court", time.Date(2027, time.March, 1, 9, 0, 0, 0, newYork)))
+	n.syncAt(t, 5*time.Hour-time.Nanosecond, nil)
+	n.expectSite(t, site{})
+	n.syncAt(t, 5*time.Hour, nil)
+	n.expectSite(t, site{ocean: original, front: "publish blurb"})
+}
+
+func TestDesksReportWhileThePublisherSyncs(t *testing.T) {
+	const desks = 8
+	n := newNewsroom(t)
+	want := site{}
+	var running sync.WaitGroup
+	for desk := range desks {
+		story := fmt.Sprint("story", desk)
+		want[edition(story, "ocean")] = "publish r7 + " + story + "-agency.jpg"
+		want[teaser(story, "ocean")] = "publish blurb"
+		running.Add(1)
+		go func() {
+			defer running.Done()
+			for range 20 { // Every report can be repeated.
+				if err := reportFeature(n.Scheduler, story, sixTitles); err != nil {
+					t.Error(err)
+				}
+			}
+		}()
+	}
+	for range 50 {
+		n.syncAt(t, 0, nil)
+	}
+	running.Wait()
+	n.syncAt(t, 0, nil)
+	n.expectSite(t, want)
+}
+
+func TestTenThousandFeaturesInSixTitles(t *testing.T) {
+	if testing.Short() {
+		t.Skip("too slow under the race detector")
+	}
+
+	const stories = 10_000
+	n := newNewsroom(t)
+	for story := range stories {
+		check(t, reportFeature(n.Scheduler, fmt.Sprint("story", story), sixTitles))
+	}
+	for _, stage := range []struct{ days, placesEach int }{{-1, 0}, {0, 2}, {2, 7}, {7, 7}, {30, 0}} {
+		n.syncAt(t, time.Duration(stage.days)*day, nil)
+		if len(n.site) != stories*stage.placesEach {
+			t.Fatalf("%d places are live on day %d", len(n.site), stage.days)
+		}
+
+		start := time.Now()
+		_, err := n.Scheduler.Poll(n.now)
+		check(t, err)
+		polled := time.Now()
+		check(t, n.save())
+		t.Logf("day %d: a poll took %v, and saving %d bytes took %v",
+			stage.days, polled.Sub(start), len(n.snapshot), time.Since(polled))
+	}
+
+	restored, err := embargo.Restore(n.snapshot)
+	check(t, err)
+	check(t, restored.Close())
+}
