@@ -227,6 +227,15 @@ test "an instruction that was issued by a wrong clock is renewed, so that it can
   expect scheduler.run(hour(1)) == [(alpha, :publish(text_only("r1")))]
 }
 
+test "a superseded publication is undone even if the clock went back before it was confirmed" {
+  var scheduler = approved_in([alpha])
+  slow = scheduler.poll_one(hour(5))
+  scheduler.revoke_approval(alpha, "r1")
+  expect scheduler.run(hour(3)) == [(alpha, :withdraw)]
+  scheduler.confirm(slow, hour(4))
+  expect scheduler.run(hour(4)) == [(alpha, :withdraw)]
+}
+
 test "withdrawals come before publications" {
   var scheduler = approved_in([alpha, beta])
   scheduler.schedule(alpha, Window { from: hour(1) })

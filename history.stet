@@ -13,8 +13,12 @@ pub type Action =
 
 pub data Entry { action: Action, issued_at: Moment, confirmed_at: Moment? = none }
 
+// A superseded instruction that's confirmed may have been carried out after the last one, and have
+// undone it. The place is then in doubt until it's given a new instruction.
+type Doubt = settled | may_be_stale | may_be_down
+
 // An instruction's number is its position here. The last one supersedes all the others.
-pub type History { pub readonly entries: List<Entry> = [] }
+pub type History { pub readonly entries: List<Entry> = [], doubt: Doubt = :settled }
 
 pub History is Bytes
 
@@ -32,6 +36,7 @@ pub fn History.target(self) -> Content? { (try @entries.last()).action.content()
 
 // Whether the place is confirmed to be up, and hasn't been told to come down since.
 pub fn History.is_live(self) -> Bool {
+  if @doubt == :may_be_down { return false }
   last = @entries.last() else return false
   match last.action {
     :publish(_) => last.confirmed_at is not none
@@ -57,15 +62,18 @@ pub fn History.is_pending(self) -> Bool {
   @entries.last() is some(last) and last.confirmed_at is none
 }
 
-// Whether it takes a new instruction to have the place show `wanted`. One that was issued before
-// the clock went back is renewed, since an honest confirmation of it would be refused as too early.
+// Whether it takes a new instruction to have the place show `wanted`.
 pub fn History.needs_instruction(self, wanted: Content?, now: Moment) -> Bool {
-  @target() != wanted or (@is_pending() and now < @entries[@entries.size - 1].issued_at)
+  if @doubt != :settled or @target() != wanted { return true }
+
+  // After the clock has gone back, an honest confirmation of the last one would be too early.
+  @is_pending() and now < @entries[@entries.size - 1].issued_at
 }
 
 // Issues the instruction that has the place show `wanted`.
 pub fn History.issue(edit self, wanted: Content?, now: Moment) {
   @entries.push(Entry { action: action_for(wanted, @is_live()), issued_at: now })
+  @doubt = :settled
 }
 
 // Records that an instruction was carried out. Only its first confirmation counts.
@@ -75,12 +83,9 @@ pub fn History.confirm(edit self, number: Size, at: Moment) {
   if @entries[number].confirmed_at is not none { return }
   @entries[number].confirmed_at = at
 
-  // A superseded instruction may have been carried out after the last one, and undone it.
   done = @entries[number].action.content()
-  if done != @target() {
-    is_still_live = @is_live() and done is not none
-    @entries.push(Entry { action: action_for(@target(), is_still_live), issued_at: at })
-  }
+  if done == @target() or @doubt == :may_be_down { return }
+  @doubt = if done is none { :may_be_down } else { :may_be_stale }
 }
 
 fn action_for(wanted: Content?, is_live: Bool) -> Action {

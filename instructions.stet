@@ -25,8 +25,15 @@ export fn Scheduler.confirm(edit self, instruction: Instruction, at: Moment) fai
   edit booking = @bookings.get(instruction.place) else fail :not_scheduled(instruction.place)
   entry = booking.history.entries.get(instruction.number) else fail :unknown_instruction
   if entry.action != instruction.action { fail :unknown_instruction }
-  if at < entry.issued_at { fail :confirmed_too_early(issued_at: entry.issued_at) }
-  booking.history.confirm(instruction.number, at)
+
+  // A time that's too early would shorten an exclusive period. A pending instruction is refused, as
+  // it will be given again. Any other won't be, so it's recorded as done when it was issued.
+  is_last = instruction.number == booking.history.entries.size - 1
+  if at < entry.issued_at and is_last and booking.history.is_pending() {
+    fail :confirmed_too_early(issued_at: entry.issued_at)
+  }
+
+  booking.history.confirm(instruction.number, max(at, entry.issued_at))
 }
 
 // Whether a place is confirmed to be up, and hasn't been told to come down since.

@@ -1,0 +1,257 @@
+// Runs the Scheduler beside a plain model of SPEC.md, and a site that carries out its instructions
+// late, out of order or never. The model counts in whole hours, and calls none of the library's
+// rules.
+
+import random
+import ./embargo { Instruction, Scheduler }
+import ./pictures { License, Slot }
+import ./story { Exclusive, Revision }
+import ./terms { Content, Id, Place, Window }
+
+const stories: List<Id> = ["reef", "dune"]
+const titles: List<Id> = ["alpha", "beta"]
+const picture_ids: List<Id> = ["agency", "staff"]
+const contracts: List<Id> = ["first", "second"]
+const last_hour = 24
+
+const places: List<Place> = [
+  Place { story: "reef", title: "alpha", kind: :teaser(name: "front") },
+  Place { story: "reef", title: "alpha" },
+  Place { story: "reef", title: "beta" },
+  Place { story: "reef", title: "beta", kind: :teaser(name: "front") },
+  Place { story: "dune", title: "alpha" },
+  Place { story: "dune", title: "beta" },
+]
+
+const revisions: List<Revision> = [
+  Revision { id: "plain" },
+  Revision { id: "lead", slots: [Slot { pictures: ["agency", "staff"] }] },
+  Revision {
+    id: "spread",
+    slots: [
+      Slot { pictures: ["agency"], is_optional: true },
+      Slot { pictures: ["staff", "agency"] },
+    ],
+  },
+]
+
+data Span { from: Int?, until: Int? }
+
+fn Span.has(self, now: Int) -> Bool { (@from else -1) <= now < (@until else 999) }
+
+fn Span.window(self) -> Window { Window { from: @from.map(hour), until: @until.map(hour) } }
+
+fn hour(count: Int) -> Moment { Moment.epoch() + 1h * count }
+
+type Model {
+  spans: Map<Place, Span> = Map(),
+  approvals: Map<Place, Revision> = Map(),
+  embargoes: Map<(Id, Id), Int> = Map(),
+  exclusives: Map<Id, (Id, Int)> = Map(),
+  licenses: Map<(Id, Id), (List<Id>, Span)> = Map(),
+  site: Map<Place, Content> = Map(),
+  publications: List<(Place, Int)> = [],
+}
+
+fn Model.is_licensed(self, picture: Id, title: Id, now: Int) -> Bool {
+  @licenses.any((key, grant) => key.0 == picture and grant.0.has(title) and grant.1.has(now))
+}
+
+// What a place should show, once the site has caught up.
+fn Model.allowed(self, place: Place, now: Int) -> Content? {
+  revision = try @approvals.get(place)
+  if not @spans[place].has(now) { return none }
+  if @embargoes.any((key, until) => key.0 == place.story and now < until) { return none }
+  if place.kind != :edition and @allowed(edition_of(place), now) is none { return none }
+  if @exclusives.get(place.story) is some((title, hours)) and title != place.title {
+    first = Place { story: place.story, title }
+    if not @publications.any(((published, at)) => published == first and at + hours <= now) {
+      return none
+    }
+  }
+
+  var chosen = List<Id?>()
+  for slot in revision.slots {
+    licensed = slot.pictures.filter(picture => @is_licensed(picture, place.title, now))
+    if licensed.is_empty() and not slot.is_optional { return none }
+    chosen.push(licensed.first())
+  }
+
+  Content { revision: revision.id, pictures: chosen }
+}
+
+fn edition_of(place: Place) -> Place { Place { story: place.story, title: place.title } }
+
+fn outcome(instruction: Instruction) -> Content? {
+  match instruction.action {
+    :publish(content) | :replace(content) => content
+    :withdraw => none
+  }
+}
+
+type Trial {
+  rng: random.Rng,
+  scheduler: Scheduler,
+  model: Model = Model {},
+  now: Int = 0,
+  // Instructions that the site has been given, and hasn't carried out.
+  backlog: List<Instruction> = [],
+  // Every instruction so far, with the hour at which it was first given.
+  issued: List<(Instruction, Int)> = [],
+}
+
+fn pick<T: Copy + Owned>(edit rng: random.Rng, choices: [T]) -> T {
+  require not choices.is_empty()
+
+  choices[rng.below(choices.size)]
+}
+
+// Most spans are open at each end, since a run in which nothing is allowed shows little.
+fn Trial.any_span(edit self) -> Span {
+  from = @rng.below(last_hour)
+  Span {
+    from: if @rng.below(4) == 0 { from } else { none },
+    until: if @rng.below(3) == 0 { from + @rng.below(8) } else { none },
+  }
+}
+
+fn Trial.report(edit self) {
+  place = pick(edit @rng, places)
+  revision = pick(edit @rng, revisions)
+  picture = pick(edit @rng, picture_ids)
+  contract = pick(edit @rng, contracts)
+  span = @any_span()
+  hours = @rng.below(4)
+  match @rng.below(12) {
+    0..=2 => {
+      @scheduler.approve(place, revision.id)
+      @model.approvals[place] = revision
+    }
+    3 => {
+      @scheduler.revoke_approval(place, revision.id)
+      @model.approvals.retain((at, approved) => at != place or approved != revision)
+    }
+    4 => {
+      @scheduler.schedule(place, span.window())
+      @model.spans[place] = span
+    }
+    5 => {
+      @scheduler.set_embargo(place.story, contract, hour(@now + hours))
+      @model.embargoes[(place.story, contract)] = @now + hours
+    }
+    6 => {
+      @scheduler.set_exclusive(place.story, Exclusive { title: place.title, period: 1h * hours })
+      @model.exclusives[place.story] = (place.title, hours)
+    }
+    7 => {
+      @scheduler.set_exclusive(place.story, none)
+      _ = @model.exclusives.swap_remove(place.story)
+    }
+    8 => if @model.licenses.swap_remove((picture, contract)) is not none {
+      @scheduler.revoke_license(picture, contract)
+    }
+    else => {
+      covered: List<Id> = if @rng.below(3) == 0 { [place.title] } else { titles }
+      @scheduler.set_license(picture, contract, License { titles: covered, window: span.window() })
+      @model.licenses[(picture, contract)] = (covered, span)
+    }
+  }
+}
+
+// Polls, and expects the site to be right if just these instructions are carried out.
+fn Trial.poll(edit self) -> List<Instruction> {
+  instructions = @scheduler.poll(hour(@now))
+  for place in places {
+    given = instructions.filter(instruction => instruction.place == place)
+    expect given.size <= 1
+    shown: Content? = if given is [only] { outcome(only) } else { @model.site.get(place) }
+
+    // A teaser may still be waiting for its edition. `catch_up` sees that it goes up in the end.
+    if place.kind != :edition and shown is none { continue }
+    expect shown == @model.allowed(place, @now)
+    expect place.kind == :edition or @model.site.has(edition_of(place))
+  }
+
+  for at, instruction in instructions {
+    if instruction.action is :replace(_) { expect @model.site.has(instruction.place) }
+    if instruction.action is :withdraw {
+      expect instructions[at + 1..].all(later => edition_of(later.place) != instruction.place)
+    }
+
+    @backlog.push_unique(instruction)
+    if not @issued.any(given => given.0 == instruction) { @issued.push((instruction, @now)) }
+  }
+
+  instructions
+}
+
+fn Trial.carry_out(edit self, instruction: Instruction) {
+  @backlog.retain(other => other != instruction)
+  if outcome(instruction) is some(content) {
+    @model.site[instruction.place] = content
+  } else {
+    _ = @model.site.swap_remove(instruction.place)
+  }
+
+  given_here = @issued.filter(given => given.0.place == instruction.place)
+  issued_at = given_here[instruction.number].1
+  if @now < issued_at and instruction.number == given_here.size - 1 {
+    expect @scheduler.confirm(instruction, hour(@now)) fails :confirmed_too_early(_)
+    return
+  }
+
+  @scheduler.confirm(instruction, hour(@now))
+  if instruction.action != :withdraw {
+    @model.publications.push((instruction.place, max(@now, issued_at)))
+  }
+}
+
+// Three rounds are enough for a first title, then its sister, and then the sister's teaser.
+fn Trial.catch_up(edit self) {
+  for _ in 0..3 {
+    for instruction in @poll() { @carry_out(instruction) }
+  }
+
+  expect @poll() == []
+  for place in places {
+    expect @model.site.get(place) == @model.allowed(place, @now)
+    expect @scheduler.is_live(place) == @model.site.has(place)
+  }
+
+  deadline = @scheduler.next_deadline(hour(@now)) else hour(999)
+  expect deadline > hour(@now)
+  for later in @now..@now + 8 {
+    if hour(later) >= deadline { break }
+    expect places.all(place => @model.allowed(place, later) == @model.site.get(place))
+  }
+}
+
+fn Trial.step(edit self) {
+  match @rng.below(20) {
+    0..=7 => @report()
+    8..=11 => _ = @poll()
+    12..=14 => if not @backlog.is_empty() {
+      instruction = pick(edit @rng, @backlog)
+      @carry_out(instruction)
+    }
+    15..=17 => @now = max(@now + pick(edit @rng, [1, 1, 2, -1]), 0)
+    18 => @catch_up()
+    else => @scheduler = embargo.restore(@scheduler.save())
+  }
+}
+
+test "the scheduler keeps an unreliable site in line with the model" (seed: u32) {
+  var trial = Trial { rng: random.new(seed), scheduler: Scheduler.new() }
+  for id in stories {
+    trial.scheduler.add_story(id)
+    for revision in revisions { trial.scheduler.add_revision(id, revision) }
+  }
+
+  for place in places {
+    trial.scheduler.schedule(place, Window {})
+    trial.model.spans[place] = Span { from: none, until: none }
+  }
+
+  for _ in 0..200 { trial.step() }
+  trial.catch_up()
+}
