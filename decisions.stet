@@ -23,11 +23,17 @@ pub type Reason =
 
 // Says what a place may show at a time, or why it may show nothing, going by the reports so far.
 export fn Scheduler.decide(self, place: Place, now: Moment) -> Decision fails Problem {
+  claim succeeds == @bookings.has(place)
+  claim if succeeds { @is_right(place, result.content(), now) }
+
   booking = @bookings.get(place) else fail :not_scheduled(place)
   @decision(place, booking, now)
 }
 
 fn Scheduler.decision(self, place: Place, booking: Booking, now: Moment) -> Decision {
+  proved require @bookings.get(place) == booking
+  claim @is_right(place, result.content(), now)
+
   own = @own_decision(place, booking, now)
   if own is :hold(_) or place.kind is :edition { return own }
   if @stays_live(Place { ..place, kind: :edition }, now) { own } else { :hold(:story_not_live) }
@@ -41,6 +47,10 @@ fn Scheduler.stays_live(self, edition: Place, now: Moment) -> Bool {
 
 // Applies the rules that editions and teasers have in common.
 fn Scheduler.own_decision(self, place: Place, booking: Booking, now: Moment) -> Decision {
+  proved require @bookings.get(place) == booking
+  claim (result is :show(_)) == @is_cleared(place, now)
+  claim if result is :show(content) { @is_right_content(place, content, now) }
+
   story = @stories.get(place.story) else panic("only a known story can be scheduled")
   if booking.window.has_closed(now) { return :hold(:window_closed) }
   if story.is_embargoed(now) { return :hold(:embargoed) }

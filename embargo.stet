@@ -5,11 +5,11 @@
 // A panic would cost the caller its Scheduler, and all that it had reported.
 must only panic explicitly
 
-part reports, decisions, instructions, deadlines
+part reports, decisions, instructions, deadlines, rules
 
 import bytes { Bytes }
 import ./history { Action, History }
-import ./pictures { License, Rights }
+import ./pictures { License, Rights, Slot }
 import ./story { Exclusive, Revision, Story }
 import ./terms { Content, Id, Place, Window }
 

@@ -1,5 +1,3 @@
-import ./pictures { Slot }
-
 const alpha = Place { story: "reef", title: "alpha" }
 const beta = Place { story: "reef", title: "beta" }
 const alpha_teaser = Place { ..alpha, kind: :teaser(name: "front") }

@@ -19,6 +19,7 @@ type Doubt = settled | may_be_stale | may_be_down
 
 // An instruction's number is its position here. The last one supersedes all the others.
 pub type History { pub readonly entries: List<Entry> = [], doubt: Doubt = :settled }
+  claim if @entries.last() is some(last) and last.action is :replace(_) { has_stayed_up(@entries) }
 
 pub History is Bytes
 
@@ -36,6 +37,9 @@ pub fn History.target(self) -> Content? { (try @entries.last()).action.content()
 
 // Whether the place is confirmed to be up, and hasn't been told to come down since.
 pub fn History.is_live(self) -> Bool {
+  claim if result { has_stayed_up(@entries) }
+  claim if @target() is not none and not @is_pending() and @doubt == :settled { result }
+
   if @doubt == :may_be_down { return false }
   last = @entries.last() else return false
   match last.action {
@@ -45,8 +49,27 @@ pub fn History.is_live(self) -> Bool {
   }
 }
 
+// What being live means, for the claims.
+fn has_stayed_up(entries: [Entry]) -> Bool {
+  any at, entry in entries {
+    entry.action is :publish(_)
+      and entry.confirmed_at is not none
+      and every later in at..entries.size { entries[later].action is not :withdraw }
+  }
+}
+
 // The earliest time at which the place is confirmed to have shown anything.
 pub fn History.first_published(self) -> Moment? {
+  claim every entry in @entries {
+    if entry.action is not :withdraw and entry.confirmed_at is some(at) {
+      result is some(first) and first <= at
+    }
+  }
+
+  claim result is none or any entry in @entries {
+    entry.action is not :withdraw and entry.confirmed_at == result
+  }
+
   var earliest: Moment? = none
   for entry in @entries {
     if entry.action is :withdraw { continue }

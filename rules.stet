@@ -1,0 +1,80 @@
+// The rules in NOTES.md, as the claims on `poll` and `decide` state them. They read the reports
+// directly, and must not call the code that they judge, or one slip would change both.
+
+part of embargo
+
+// Rules 1 to 5: whether a place may show anything.
+spec fn Scheduler.may_run(self, place: Place, now: Moment) -> Bool {
+  edition = Place { story: place.story, title: place.title, kind: :edition }
+  @is_cleared(place, now)
+    and (place.kind is :edition or (@is_up(edition) and @is_cleared(edition, now)))
+}
+
+// A place's own terms are met, whatever its edition is doing.
+spec fn Scheduler.is_cleared(self, place: Place, now: Moment) -> Bool {
+  booking = @bookings.get(place) else return false
+  story = @stories.get(place.story) else return false
+  revision = booking.approved else return false
+  is_within(booking.window, now)
+    and (every _, until in story.embargoes { until <= now })
+    and (if story.exclusive is some(exclusive) { @has_waited(place, exclusive, now) } else { true })
+    and every slot in revision.slots {
+      slot.is_optional
+        or any picture in slot.pictures { is_licensed(@rights, picture, place.title, now) }
+    }
+}
+
+// Rules 1 and 5: the content is the approved revision, with the right picture in each slot.
+spec fn Scheduler.is_right_content(self, place: Place, content: Content, now: Moment) -> Bool {
+  booking = @bookings.get(place) else return false
+  revision = booking.approved else return false
+  content.revision == revision.id
+    and content.pictures.size == revision.slots.size
+    and every at, slot in revision.slots {
+      is_right_picture(@rights, slot, content.pictures[at], place.title, now)
+    }
+}
+
+// Rule 6: a place shows the right content if it may run, and otherwise nothing.
+spec fn Scheduler.is_right(self, place: Place, shown: Content?, now: Moment) -> Bool {
+  content = shown else return not @may_run(place, now)
+  @may_run(place, now) and @is_right_content(place, content, now)
+}
+
+spec fn is_within(window: Window, now: Moment) -> Bool {
+  (if window.from is some(from) { from <= now } else { true })
+    and (if window.until is some(until) { now < until } else { true })
+}
+
+// Rule 3: this is the first title, or its edition was confirmed at least a full period ago.
+spec fn Scheduler.has_waited(self, place: Place, exclusive: Exclusive, now: Moment) -> Bool {
+  if place.title == exclusive.title { return true }
+  first = @bookings.get(Place { story: place.story, title: exclusive.title }) else return false
+  any entry in first.history.entries {
+    entry.action is not :withdraw
+      and entry.confirmed_at is some(at)
+      and at.micros() + exclusive.period.micros() <= now.micros()
+  }
+}
+
+// Rule 4: a publication was confirmed, and no withdrawal has been issued since. This one helper is
+// shared with the code, and has claims of its own.
+spec fn Scheduler.is_up(self, place: Place) -> Bool {
+  @bookings.get(place) is some(booking) and booking.history.is_live()
+}
+
+spec fn is_licensed(rights: Rights, picture: Id, title: Id, now: Moment) -> Bool {
+  licenses = rights.licenses.get(picture) else return false
+  any _, license in licenses { license.titles.has(title) and is_within(license.window, now) }
+}
+
+// Rule 5: a slot shows the first of its pictures that's licensed, and is empty only if none is.
+spec fn is_right_picture(rights: Rights, slot: Slot, shown: Id?, title: Id, now: Moment) -> Bool {
+  chosen = shown
+    else return every picture in slot.pictures { not is_licensed(rights, picture, title, now) }
+
+  is_licensed(rights, chosen, title, now) and any at, picture in slot.pictures {
+    picture == chosen
+      and every earlier in 0..at { not is_licensed(rights, slot.pictures[earlier], title, now) }
+  }
+}
