@@ -12,11 +12,47 @@ pub data Instruction {
 // Returns what the system has to do, in order, to make every place right at this time. An
 // instruction is returned again at each poll, until it's confirmed or superseded.
 export fn Scheduler.poll(edit self, now: Moment) -> List<Instruction> {
-  for place, wanted in @changes(now) {
-    edit booking = @bookings.get(place) else panic("only a scheduled place can change")
-    booking.history.issue(wanted, now)
+  // Every place has been told to show just what the rules allow.
+  claim every place, booking in @bookings {
+    (old self).is_right(place, booking.history.target(), now)
   }
 
+  // No instruction breaks a rule, even one that's repeated from an earlier poll.
+  claim every given in result {
+    (old self).is_right(given.place, given.action.content(), now)
+  }
+
+  // The system is given exactly the instructions that it has yet to confirm.
+  claim every given in result { @is_awaited(given) }
+  claim every place, booking in @bookings {
+    if booking.history.is_pending() {
+      any given in result { given.place == place }
+    }
+  }
+
+  // A poll only adds unconfirmed instructions, and leaves the reports alone.
+  claim identical(self, Scheduler { ..old self, bookings: @bookings })
+  claim every place, before in old @bookings {
+    @bookings.get(place) is some(after) and is_only_instructed(before, after, now)
+  }
+
+  // No reader is left with a teaser that leads nowhere.
+  claim every place, booking in @bookings {
+    if place.kind is :teaser(_) and booking.history.target() is not none {
+      @is_up(Place { story: place.story, title: place.title })
+    }
+  }
+
+  // Teasers come down before anything happens to an edition.
+  claim every first, edition in result {
+    every second, teaser in result {
+      if edition.place.kind is :edition and teaser.place.kind is :teaser(_) {
+        teaser.action is not :withdraw or second < first
+      }
+    }
+  }
+
+  @issue(@changes(now), now)
   @pending().sorted_by(urgency)
 }
 
@@ -43,6 +79,11 @@ export fn Scheduler.is_live(self, place: Place) -> Bool {
 
 // The places that need a new instruction, each with what it should show.
 fn Scheduler.changes(self, now: Moment) -> Map<Place, Content?> {
+  claim every place, wanted in result { @bookings.has(place) and @is_right(place, wanted, now) }
+  claim every place, booking in @bookings {
+    result.has(place) or @is_right(place, booking.history.target(), now)
+  }
+
   var changes = Map<Place, Content?>()
   for place, booking in @bookings {
     wanted = @decision(place, booking, now).content()
@@ -52,7 +93,51 @@ fn Scheduler.changes(self, now: Moment) -> Map<Place, Content?> {
   changes
 }
 
+fn Scheduler.issue(edit self, changes: Map<Place, Content?>, now: Moment) {
+  claim identical(self, Scheduler { ..old self, bookings: @bookings })
+  claim every place, _ in old @bookings { @bookings.has(place) }
+  claim every place, after in @bookings {
+    (old @bookings).get(place) is some(before)
+      and if changes.get(place) is some(wanted) {
+        is_told(before, after, wanted, now)
+      } else {
+        after == before
+      }
+  }
+
+  for place, wanted in changes {
+    invariant identical(self, Scheduler { ..old self, bookings: @bookings })
+    invariant every other, _ in old @bookings { @bookings.has(other) }
+    invariant every other, after in @bookings {
+      (old @bookings).get(other) is some(before)
+        and if changes.get(other) is some(content) and not _rest.has(other) {
+          is_told(before, after, content, now)
+        } else {
+          after == before
+        }
+    }
+
+    edit booking = @bookings.get(place) else panic("only a scheduled place can change")
+    booking.history.issue(wanted, now)
+  }
+}
+
+// A booking has been given one instruction, to show `wanted`. Only a withdrawal stops it being
+// live.
+spec fn is_told(before: Booking, after: Booking, wanted: Content?, now: Moment) -> Bool {
+  is_only_instructed(before, after, now)
+    and after.history.target() == wanted
+    and after.history.is_live() == (before.history.is_live() and wanted is not none)
+}
+
 fn Scheduler.pending(self) -> List<Instruction> {
+  claim every given in result { @is_awaited(given) }
+  claim every place, booking in @bookings {
+    if booking.history.is_pending() {
+      any given in result { given.place == place }
+    }
+  }
+
   var pending = List<Instruction>()
   for place, booking in @bookings {
     if not booking.history.is_pending() { continue }

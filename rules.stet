@@ -78,3 +78,23 @@ spec fn is_right_picture(rights: Rights, slot: Slot, shown: Id?, title: Id, now:
       and every earlier in 0..at { not is_licensed(rights, slot.pictures[earlier], title, now) }
   }
 }
+
+// Rule 6: this is its place's last instruction, and hasn't been confirmed.
+spec fn Scheduler.is_awaited(self, instruction: Instruction) -> Bool {
+  booking = @bookings.get(instruction.place) else return false
+  last = booking.history.entries.last() else return false
+  instruction.number == booking.history.entries.size - 1
+    and instruction.action == last.action
+    and last.confirmed_at is none
+}
+
+// A booking is as it was, apart from at most one new instruction, which is unconfirmed.
+spec fn is_only_instructed(before: Booking, after: Booking, now: Moment) -> Bool {
+  if after == before { return true }
+  last = after.history.entries.last() else return false
+  after.window == before.window
+    and after.approved == before.approved
+    and after.history.entries == before.history.entries + [last]
+    and last.issued_at == now
+    and last.confirmed_at is none
+}
