@@ -58,6 +58,16 @@ export fn Scheduler.poll(edit self, now: Moment) -> List<Instruction> {
 
 // Reports that an instruction was carried out, and when. Repeating a report changes nothing.
 export fn Scheduler.confirm(edit self, instruction: Instruction, at: Moment) fails Problem {
+  claim if fails { identical(self, old self) }
+
+  // A first confirmation is never recorded as earlier than the system said.
+  claim if succeeds {
+    before = (old @bookings)[instruction.place].history.entries[instruction.number]
+    after = @bookings[instruction.place].history.entries[instruction.number]
+    after.action == instruction.action
+      and after.confirmed_at == (before.confirmed_at else max(at, before.issued_at))
+  }
+
   edit booking = @bookings.get(instruction.place) else fail :not_scheduled(instruction.place)
   entry = booking.history.entries.get(instruction.number) else fail :unknown_instruction
   if entry.action != instruction.action { fail :unknown_instruction }

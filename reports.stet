@@ -5,12 +5,18 @@ part of embargo
 // Makes a story known. Other reports refuse an unknown story, so that a mistyped id can't leave the
 // real one without its embargo. Adding a story again changes nothing.
 export fn Scheduler.add_story(edit self, story: Id) {
+  claim @stories.has(story)
+  claim if (old @stories).has(story) { identical(self, old self) }
+
   if not @stories.has(story) { @stories[story] = Story {} }
 }
 
 // Records a revision. It isn't shown anywhere until it's approved there. A revision can't be
 // changed, since an approval would then cover something that nobody had seen.
 export fn Scheduler.add_revision(edit self, story: Id, revision: Revision) fails Problem {
+  claim if fails { identical(self, old self) }
+  claim if succeeds { @stories[story].revisions.get(revision.id) == revision }
+
   edit known = @stories.get(story) else fail :unknown_story(story)
   if known.revisions.get(revision.id) is some(earlier) and earlier != revision {
     fail :revision_changed(revision.id)
@@ -22,6 +28,10 @@ export fn Scheduler.add_revision(edit self, story: Id, revision: Revision) fails
 // Keeps a story private in every title until a time. Setting the same embargo again moves it, and
 // a time in the past lifts it. The story waits for all of its embargoes.
 export fn Scheduler.set_embargo(edit self, story: Id, embargo: Id, until: Moment) fails Problem {
+  claim succeeds == (old @stories).has(story)
+  claim if fails { identical(self, old self) }
+  claim if succeeds { @stories[story].embargoes.get(embargo) == until }
+
   edit known = @stories.get(story) else fail :unknown_story(story)
   known.embargoes[embargo] = until
 }
@@ -29,18 +39,35 @@ export fn Scheduler.set_embargo(edit self, story: Id, embargo: Id, until: Moment
 // Gives a story to one title first, or with none, to all titles alike. A period that has already
 // started keeps its start when its length is changed.
 export fn Scheduler.set_exclusive(edit self, story: Id, exclusive: Exclusive?) fails Problem {
+  claim succeeds == (old @stories).has(story)
+  claim if fails { identical(self, old self) }
+  claim if succeeds { @stories[story].exclusive == exclusive }
+
   edit known = @stories.get(story) else fail :unknown_story(story)
   known.exclusive = exclusive
 }
 
 // Sets or changes the dates between which a place may show its story.
 export fn Scheduler.schedule(edit self, place: Place, window: Window) fails Problem {
+  claim succeeds == (old @stories).has(place.story)
+  claim if fails { identical(self, old self) }
+  claim if succeeds { @bookings[place].window == window }
+
   if not @stories.has(place.story) { fail :unknown_story(place.story) }
   @bookings.get_or_insert(place, Booking { window, history: History() }).window = window
 }
 
 // Approves a revision for one place, instead of any that was approved there before.
 export fn Scheduler.approve(edit self, place: Place, revision: Id) fails Problem {
+  claim if fails { identical(self, old self) }
+  claim if succeeds {
+    @bookings[place].approved == @stories[place.story].revisions[revision]
+  }
+
+  claim every other: Place {
+    other == place or @bookings.get(other) == (old @bookings).get(other)
+  }
+
   approved = @revision(place.story, revision)
   edit booking = @bookings.get(place) else fail :not_scheduled(place)
   booking.approved = approved
@@ -49,6 +76,11 @@ export fn Scheduler.approve(edit self, place: Place, revision: Id) fails Problem
 // Takes back a revision's approval, which leaves the place with nothing to show. If another
 // revision has been approved there since, that one stays.
 export fn Scheduler.revoke_approval(edit self, place: Place, revision: Id) fails Problem {
+  claim if fails { identical(self, old self) }
+  claim if succeeds {
+    @bookings[place].approved != @stories[place.story].revisions[revision]
+  }
+
   revoked = @revision(place.story, revision)
   edit booking = @bookings.get(place) else fail :not_scheduled(place)
   if booking.approved == revoked { booking.approved = none }
@@ -56,12 +88,17 @@ export fn Scheduler.revoke_approval(edit self, place: Place, revision: Id) fails
 
 // Records one of a picture's licenses, or changes its terms. Any valid one lets the picture run.
 export fn Scheduler.set_license(edit self, picture: Id, id: Id, license: License) {
+  claim @rights.licenses[picture][id] == license
+
   @rights.licenses.get_or_insert(picture, Map())[id] = license
 }
 
 // Ends one of a picture's licenses at once. An unknown one is refused, so that a mistyped id can't
 // leave the picture up unnoticed.
 export fn Scheduler.revoke_license(edit self, picture: Id, id: Id) fails Problem {
+  claim if fails { identical(self, old self) }
+  claim if succeeds { @rights.licenses[picture][id].titles.is_empty() }
+
   edit licenses = @rights.licenses.get(picture) else fail :unknown_license(id)
   edit license = licenses.get(id) else fail :unknown_license(id)
   license.titles = []  // It stays on record, so that the report can be repeated.
