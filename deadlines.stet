@@ -6,27 +6,61 @@ part of embargo
 // period starts or ends. Until then, only a report or a confirmation can change a decision. Pass
 // the time of the last poll, and not a later one, or a deadline could fall between the two.
 export fn Scheduler.next_deadline(self, now: Moment) -> Moment? {
-  var next: Moment? = none
-  for id, story in @stories {
-    for _, until in story.embargoes { next = sooner(next, until, now) }
-    if story.exclusive is some(exclusive) and @exclusive_start(id, exclusive) is some(start) {
-      next = sooner(next, start + exclusive.period, now)
-    }
+  claim if result is some(deadline) { now < deadline }
+  claim every id, story in @stories { @is_story_steady(id, story, now, result) }
+  claim every _, booking in @bookings { is_steady(booking.window, now, result) }
+  claim every _, licenses in @rights.licenses {
+    every _, license in licenses { is_steady(license.window, now, result) }
   }
 
-  for _, booking in @bookings { next = sooner(next, next_edge(booking.window, now), now) }
-  for _, licenses in @rights.licenses {
-    for _, license in licenses { next = sooner(next, next_edge(license.window, now), now) }
-  }
+  of_stories = @stories.filter_map((id, story) => @next_for_story(id, story, now)).min()
+  of_bookings = @bookings.filter_map((_, booking) => next_edge(booking.window, now)).min()
+  of_licenses = @rights.licenses.filter_map((_, licenses) => next_for_picture(licenses, now)).min()
+  sooner(of_stories, sooner(of_bookings, of_licenses))
+}
 
-  next
+fn Scheduler.next_for_story(self, id: Id, story: Story, now: Moment) -> Moment? {
+  claim if result is some(deadline) { now < deadline }
+  claim @is_story_steady(id, story, now, result)
+
+  next_embargo = story.embargoes.filter_map((_, until) => if_future(until, now)).min()
+  exclusive = story.exclusive else return next_embargo
+  start = @exclusive_start(id, exclusive) else return next_embargo
+  sooner(next_embargo, if_future(start + exclusive.period, now))
+}
+
+fn next_for_picture(licenses: Map<Id, License>, now: Moment) -> Moment? {
+  claim if result is some(deadline) { now < deadline }
+  claim every _, license in licenses { is_steady(license.window, now, result) }
+
+  licenses.filter_map((_, license) => next_edge(license.window, now)).min()
 }
 
 fn next_edge(window: Window, now: Moment) -> Moment? {
-  if window.has_opened(now) { window.until } else { window.from }
+  sooner(if_future(window.from, now), if_future(window.until, now))
 }
 
-// Returns `deadline` if it's still to come and is before `next`, and otherwise `next`.
-fn sooner(next: Moment?, deadline: Moment?, now: Moment) -> Moment? {
-  if deadline is some(at) and now < at { min(next else at, at) } else { next }
+fn if_future(time: Moment?, now: Moment) -> Moment? {
+  if time is some(at) and now < at { at } else { none }
+}
+
+fn sooner(first: Moment?, second: Moment?) -> Moment? {
+  if first is some(one) and second is some(other) { min(one, other) } else { first else second }
+}
+
+// A system that polls at `now`, and next at `wake`, doesn't sleep through `time`.
+spec fn is_not_missed(time: Moment?, now: Moment, wake: Moment?) -> Bool {
+  at = time else return true
+  at <= now or (wake is some(woken) and woken <= at)
+}
+
+spec fn is_steady(window: Window, now: Moment, wake: Moment?) -> Bool {
+  is_not_missed(window.from, now, wake) and is_not_missed(window.until, now, wake)
+}
+
+spec fn Scheduler.is_story_steady(self, id: Id, story: Story, now: Moment, wake: Moment?) -> Bool {
+  if not every _, until in story.embargoes { is_not_missed(until, now, wake) } { return false }
+  exclusive = story.exclusive else return true
+  start = @exclusive_start(id, exclusive) else return true
+  is_not_missed(start + exclusive.period, now, wake)
 }

@@ -62,7 +62,11 @@ export fn Scheduler.new() -> Scheduler { Scheduler {} }
 
 // Returns a snapshot of everything. Store one after a poll and before carrying out its
 // instructions, since a Scheduler can't withdraw a publication that it doesn't remember.
-export fn Scheduler.save(self) -> List<u8> { bytes.encode(self) }
+export fn Scheduler.save(self) -> List<u8> {
+  claim restore(result) == self
+
+  bytes.encode(self)
+}
 
 // Carries on from a snapshot. Its unconfirmed instructions are judged again at the next poll.
 export fn restore(snapshot: [u8]) -> Scheduler fails Problem {
