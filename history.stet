@@ -26,6 +26,12 @@ pub History is Bytes
 pub fn History.new() -> History { History {} }
 
 pub fn Action.content(self) -> Content? {
+  claim if result is some(content) {
+    self == :publish(content) or self == :replace(content)
+  } else {
+    self == :withdraw
+  }
+
   match self {
     :publish(content) | :replace(content) => content
     :withdraw => none
@@ -33,7 +39,12 @@ pub fn Action.content(self) -> Content? {
 }
 
 // What the place shows once its last instruction has been carried out.
-pub fn History.target(self) -> Content? { (try @entries.last()).action.content() }
+pub fn History.target(self) -> Content? {
+  claim result
+    == if @entries.is_empty() { none } else { @entries[@entries.size - 1].action.content() }
+
+  (try @entries.last()).action.content()
+}
 
 // Whether the place is confirmed to be up, and hasn't been told to come down since.
 pub fn History.is_live(self) -> Bool {
@@ -82,6 +93,8 @@ pub fn History.first_published(self) -> Moment? {
 
 // Whether the last instruction has yet to be confirmed.
 pub fn History.is_pending(self) -> Bool {
+  claim result == (@entries.size > 0 and @entries[@entries.size - 1].confirmed_at is none)
+
   @entries.last() is some(last) and last.confirmed_at is none
 }
 

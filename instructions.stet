@@ -68,6 +68,18 @@ export fn Scheduler.confirm(edit self, instruction: Instruction, at: Moment) fai
       and after.confirmed_at == (before.confirmed_at else max(at, before.issued_at))
   }
 
+  // It confirms no other instruction.
+  claim every other: Place {
+    other == instruction.place or @bookings.get(other) == (old @bookings).get(other)
+  }
+
+  claim if succeeds {
+    every number, before in (old @bookings)[instruction.place].history.entries {
+      number == instruction.number
+        or @bookings[instruction.place].history.entries.get(number) == before
+    }
+  }
+
   edit booking = @bookings.get(instruction.place) else fail :not_scheduled(instruction.place)
   entry = booking.history.entries.get(instruction.number) else fail :unknown_instruction
   if entry.action != instruction.action { fail :unknown_instruction }
