@@ -16,3 +16,19 @@ SPEC.md leaves these open. Each has the answer that the library gives today.
 4. A teaser appears only while its story is live.
 5. A picture with no valid license is replaced or withdrawn.
 6. What may no longer be shown comes down, and what may be shown goes up. The system is told so at every poll until it confirms.
+
+## Other rules
+- A story may appear at the very instant that its embargo, or an exclusive period, ends. A license or a place's dates include their start and exclude their end.
+- Times are cut to whole microseconds, and ids are compared byte for byte.
+- A story's embargoes cover all of its titles and teasers. Each has an id, and setting it again moves it, earlier or later.
+- An embargo or an exclusive that's reported or lengthened after publication takes down what it covers, until it ends.
+- A story has at most one exclusive. If it's given to another title, it runs from that title's earliest confirmed publication.
+- A revision can't be changed once it's added. Its fallback pictures are part of it, and so are approved with it.
+- A new revision changes nothing until it's approved. The last approval reported wins, and revoking it doesn't bring back an earlier one.
+- When a license is renewed, the preferred picture, or the withdrawn edition, comes back with no new approval.
+- A license covers its picture in the titles that it lists, in any story. An empty list covers none.
+- A report that names an unknown story, revision, place or license is refused.
+- An unconfirmed publication may have happened, so it's withdrawn like a confirmed one. Only a live place is told to replace.
+- An edition's withdrawal doesn't wait for its teaser's to be confirmed.
+- Only an instruction's first confirmation counts. One dated before the instruction was issued is refused, or if the instruction has been superseded, counts from when it was issued.
+- If a superseded instruction is confirmed, and differs from the last one, the next poll gives that place a new instruction.
