@@ -52,7 +52,7 @@ It's also proved that an accepted report is recorded, that a refused one changes
 
 ## What's only tested or checked
 - Tested against a plain model: that a report leaves the other reports alone, and that a site ends up right when it carries out instructions late or out of order, or its clock goes back.
-- Tested by examples: which reports are refused, the reason given for a hold, the Go binding, concurrent callers and the caller in hosts/go.
+- Tested by examples: which reports are refused, the reason given for a hold, the generated Go (the proofs are about the Stet source), concurrent callers and the caller in hosts/go.
 - Checked on every call: that ids aren't empty, dates are in order, periods aren't negative and slots have a picture. A bad one gives `ErrInvalidArgument`.
 
 The library can't see your site or check your clock. A lapsed picture stays up until you poll and act, so report a license as ending early if you need a margin.
