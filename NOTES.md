@@ -8,6 +8,7 @@ SPEC.md leaves these open. Each has the answer that the library gives today.
 - **May one title tease another title's edition?** No. A teaser needs the story to be live in its own title, so a sister can't trail it during an exclusive period.
 - **When a picture has no licensed fallback, is the picture withdrawn, or the whole edition?** The edition, unless the approved revision marks that picture as optional.
 - **What if the system's clock goes back?** Each poll is judged at the time that it's given. Refusing earlier times would let one wrong date, far in the future, leave embargoed stories up for good.
+- **Is a second confirmation a repeated message, or was a second copy carried out?** The library can't tell, so it assumes a second copy. A repeated message can then cost a needless instruction, and take a teaser down until its edition is confirmed again. The other guess would leave a revoked revision up for good.
 
 ## Rules that always hold
 1. Only the exact revision that was approved for an edition or a teaser is published there.
@@ -30,5 +31,5 @@ SPEC.md leaves these open. Each has the answer that the library gives today.
 - A report that names an unknown story, revision, place or license is refused.
 - An unconfirmed publication may have happened, so it's withdrawn like a confirmed one. Only a live place is told to replace.
 - An edition's withdrawal doesn't wait for its teaser's to be confirmed.
-- Only an instruction's first confirmation counts. One dated before the instruction was issued is refused, or if the instruction has been superseded, counts from when it was issued.
-- If a superseded instruction is confirmed, and differs from the last one, the next poll gives that place a new instruction.
+- An instruction is dated by its first confirmation. One dated before the instruction was issued is refused, or if the instruction has been superseded, counts from when it was issued.
+- Each time that a superseded instruction is confirmed, and differs from the last one, the next poll gives that place a new instruction.

@@ -179,15 +179,49 @@ test "only what's confirmed to be live is replaced" {
   expect scheduler.run(hour(2)) == [(alpha, :replace(text_only("r1")))]
 }
 
-test "a publication that's confirmed after its withdrawal is withdrawn again, once" {
+test "a publication that's confirmed after its withdrawal is withdrawn again, once each time" {
   var scheduler = approved_in([alpha])
   slow = scheduler.poll_one(hour(0))
   scheduler.revoke_approval(alpha, "r1")
   expect scheduler.run(hour(1)) == [(alpha, :withdraw)]
-  scheduler.confirm(slow, hour(2))
-  expect scheduler.run(hour(2)) == [(alpha, :withdraw)]
-  scheduler.confirm(slow, hour(3))
-  expect scheduler.run(hour(3)) == []
+  for now in [2, 3] {
+    scheduler.confirm(slow, hour(now))
+    expect scheduler.run(hour(now)) == [(alpha, :withdraw)]
+    expect scheduler.run(hour(now)) == []
+  }
+}
+
+test "a second copy of a publication is undone, if it's carried out after the withdrawal" {
+  // With no gap, not even its time tells the second confirmation from a repeat of the first.
+  gap = each(0, 1)
+  var scheduler = approved_in([alpha])
+  first = scheduler.poll_one(hour(0))
+  second = scheduler.poll_one(hour(0))
+  scheduler.confirm(first, hour(0))
+  scheduler.revoke_approval(alpha, "r1")
+  expect scheduler.run(hour(gap)) == [(alpha, :withdraw)]
+  scheduler.confirm(second, hour(2 * gap))
+  expect scheduler.run(hour(2 * gap)) == [(alpha, :withdraw)]
+  expect scheduler.run(hour(2 * gap)) == []
+}
+
+test "a second copy of a withdrawal is undone, and the teaser waits for that" {
+  var scheduler = approved_in([alpha, alpha_teaser])
+  _ = scheduler.run(hour(0))
+  scheduler.set_embargo("reef", "court", hour(2))
+  second = scheduler.poll_one(hour(1))
+  for now in [1, 2, 2] { _ = scheduler.run(hour(now)) }
+  scheduler.confirm(second, hour(3))
+  expect scheduler.run(hour(3)) == [(alpha_teaser, :withdraw), (alpha, :publish(text_only("r1")))]
+  expect scheduler.run(hour(3)) == [(alpha_teaser, :publish(text_only("r1")))]
+}
+
+test "a second copy that brings back a lapsed picture is undone" {
+  var scheduler = illustrated()
+  second = scheduler.poll_one(hour(0))
+  for now in [0, 10] { _ = scheduler.run(hour(now)) }
+  scheduler.confirm(second, hour(11))
+  expect scheduler.run(hour(11)) == [(alpha, :replace(pictured("staff")))]
 }
 
 test "a withdrawal that's confirmed late is followed by a new publication" {

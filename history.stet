@@ -112,12 +112,12 @@ pub fn History.issue(edit self, wanted: Content?, now: Moment) {
   @doubt = :settled
 }
 
-// Records that an instruction was carried out. Only its first confirmation counts.
+// Records that an instruction was carried out. Its first confirmation dates it. A later one may be
+// of a second copy, so it raises the same doubt.
 pub fn History.confirm(edit self, number: Size, at: Moment) {
   require number < @entries.size
 
-  if @entries[number].confirmed_at is not none { return }
-  @entries[number].confirmed_at = at
+  if @entries[number].confirmed_at is none { @entries[number].confirmed_at = at }
 
   done = @entries[number].action.content()
   if done == @target() or @doubt == :may_be_down { return }

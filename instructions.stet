@@ -56,7 +56,8 @@ export fn Scheduler.poll(edit self, now: Moment) -> List<Instruction> {
   @pending().sorted_by(urgency)
 }
 
-// Reports that an instruction was carried out, and when. Repeating a report changes nothing.
+// Reports that an instruction was carried out, and when. Report every copy that's carried out,
+// since a late one may have undone a newer instruction. The next poll then puts the place right.
 export fn Scheduler.confirm(edit self, instruction: Instruction, at: Moment) fails Problem {
   claim if fails { identical(self, old self) }
 

@@ -1,6 +1,6 @@
 // Runs the Scheduler beside a plain model of SPEC.md, and a site that carries out its instructions
-// late, out of order or never. The model counts in whole hours, and calls none of the library's
-// rules.
+// late, out of order, more than once or never. The model counts in whole hours, and calls none of
+// the library's rules.
 
 import random
 import ./embargo { Instruction, Scheduler }
@@ -94,10 +94,11 @@ type Trial {
   scheduler: Scheduler,
   model: Model = Model {},
   now: Int = 0,
-  // Instructions that the site has been given, and hasn't carried out.
+  // What the site has been given and hasn't carried out, with a copy for each poll that gave it.
   backlog: List<Instruction> = [],
   // Every instruction so far, with the hour at which it was first given.
   issued: List<(Instruction, Int)> = [],
+  confirmed: List<Instruction> = [],
 }
 
 fn pick<T: Copy + Owned>(edit rng: random.Rng, choices: [T]) -> T {
@@ -178,7 +179,7 @@ fn Trial.poll(edit self) -> List<Instruction> {
       expect instructions[at + 1..].all(later => edition_of(later.place) != instruction.place)
     }
 
-    @backlog.push_unique(instruction)
+    @backlog.push(instruction)
     if not @issued.any(given => given.0 == instruction) { @issued.push((instruction, @now)) }
   }
 
@@ -186,7 +187,7 @@ fn Trial.poll(edit self) -> List<Instruction> {
 }
 
 fn Trial.carry_out(edit self, instruction: Instruction) {
-  @backlog.retain(other => other != instruction)
+  _ = @backlog.remove(@backlog.find(instruction) else panic("the site wasn't given this"))
   if outcome(instruction) is some(content) {
     @model.site[instruction.place] = content
   } else {
@@ -195,13 +196,15 @@ fn Trial.carry_out(edit self, instruction: Instruction) {
 
   given_here = @issued.filter(given => given.0.place == instruction.place)
   issued_at = given_here[instruction.number].1
-  if @now < issued_at and instruction.number == given_here.size - 1 {
+  is_first = not @confirmed.has(instruction)
+  if is_first and @now < issued_at and instruction.number == given_here.size - 1 {
     expect @scheduler.confirm(instruction, hour(@now)) fails :confirmed_too_early(_)
     return
   }
 
   @scheduler.confirm(instruction, hour(@now))
-  if instruction.action != :withdraw {
+  @confirmed.push_unique(instruction)
+  if is_first and instruction.action != :withdraw {
     @model.publications.push((instruction.place, max(@now, issued_at)))
   }
 }
@@ -231,7 +234,9 @@ fn Trial.step(edit self) {
     0..=7 => @report()
     8..=11 => _ = @poll()
     12..=14 => if not @backlog.is_empty() {
-      instruction = pick(edit @rng, @backlog)
+      // Old copies pile up, and would otherwise crowd out the recent instructions.
+      reach = if @rng.below(2) == 0 { 4 } else { @backlog.size }
+      instruction = pick(edit @rng, @backlog.last_items(reach))
       @carry_out(instruction)
     }
     15..=17 => @now = max(@now + pick(edit @rng, [1, 1, 2, -1]), 0)

@@ -13,7 +13,10 @@ type Publisher struct {
 	Scheduler *embargo.Scheduler
 	Now       func() time.Time
 	Store     func(snapshot []byte) error
-	CarryOut  func(embargo.Instruction) error
+
+	// CarryOut mustn't return, even with an error, while the instruction could still take effect.
+	// One that landed later, unconfirmed, could undo a newer one without the Scheduler knowing.
+	CarryOut func(embargo.Instruction) error
 }
 
 // Sync carries out instructions until there are none left, and returns the next deadline, if any.
