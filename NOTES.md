@@ -33,3 +33,4 @@ SPEC.md leaves these open. Each has the answer that the library gives today.
 - An edition's withdrawal doesn't wait for its teaser's to be confirmed.
 - An instruction is dated by its first confirmation. One dated before the instruction was issued is refused, or if the instruction has been superseded, counts from when it was issued.
 - Each time that a superseded instruction is confirmed, and differs from the last one, the next poll gives that place a new instruction.
+- A snapshot has a checksum, and one that doesn't match it is refused. A snapshot that was saved before checksums were added is still restored, though damage to it may go unnoticed.

@@ -10,6 +10,7 @@ part reports, decisions, instructions, deadlines, rules
 import bytes { Bytes }
 import ./history { Action, History }
 import ./pictures { License, Rights, Slot }
+import ./seal { seal, unseal }
 import ./story { Exclusive, Revision, Story }
 import ./terms { Content, Id, Place, Window }
 
@@ -65,10 +66,12 @@ export fn Scheduler.new() -> Scheduler { Scheduler {} }
 export fn Scheduler.save(self) -> List<u8> {
   claim restore(result) == self
 
-  bytes.encode(self)
+  seal(bytes.encode(self))
 }
 
-// Carries on from a snapshot. Its unconfirmed instructions are judged again at the next poll.
+// Carries on from a snapshot, unless it's damaged. Its unconfirmed instructions are judged again at
+// the next poll.
 export fn restore(snapshot: [u8]) -> Scheduler fails Problem {
-  bytes.try_decode<Scheduler>(snapshot) else fail :unreadable_snapshot
+  contents = unseal(snapshot) else fail :unreadable_snapshot
+  bytes.try_decode<Scheduler>(contents) else fail :unreadable_snapshot
 }

@@ -1,3 +1,5 @@
+import codec
+
 const alpha = Place { story: "reef", title: "alpha" }
 const beta = Place { story: "reef", title: "beta" }
 const alpha_teaser = Place { ..alpha, kind: :teaser(name: "front") }
@@ -394,4 +396,45 @@ test "a restored scheduler remembers its exclusive periods and unconfirmed instr
 test "a snapshot that's cut short is refused" {
   snapshot = illustrated().save()
   for size in 0..snapshot.size { expect restore(snapshot[..size]) fails :unreadable_snapshot }
+}
+
+test "a snapshot with any one byte changed, dropped or added is refused" {
+  var scheduler = illustrated()
+  scheduler.set_exclusive("reef", Exclusive { title: "alpha", period: 24h })
+  _ = scheduler.run(hour(0))
+  scheduler.set_embargo("reef", "court", hour(5))
+  snapshot = scheduler.save()
+  expect restore(snapshot) == scheduler
+
+  for at in 0..snapshot.size {
+    expect restore(snapshot[..at] + snapshot[at + 1..]) fails :unreadable_snapshot
+    expect restore(snapshot[..at + 1] + snapshot[at..]) fails :unreadable_snapshot
+    for bits in 1..=255 {
+      var damaged = copy snapshot
+      damaged[at] ^= u8(bits)
+      expect restore(damaged) fails :unreadable_snapshot
+    }
+  }
+}
+
+test "a snapshot with a right checksum and unreadable contents is refused" {
+  expect restore(seal("not a scheduler")) fails :unreadable_snapshot
+}
+
+// Saved by the first release: alpha is live, and has since been embargoed until hour 5.
+const first_release_hex = "8382202c37d8d0817faf6062836c2d552f503b45616c7068614472656566c0190583af"
+  + "1674a0aecb82b815fa9be0e082d85dd8f44272316082abed65f1a1035f219beabffa00"
+  + "c1c817828eb9c4da4272316000c0c66762447265656683d44949de37f2e06442723182"
+  + "d85dd8f44272316042723282d85dd8f4427232606245636f7572741c0034e23004"
+
+test "a snapshot that's already stored, with a checksum or without, can still be restored" {
+  header = each("", "454d4231117a4770")
+  var restored = restore(codec.from_hex(header + first_release_hex) else panic("not hex"))
+  expect restored.run(hour(1)) == [(alpha, :withdraw)]
+  expect restored.run(hour(5)) == [(alpha, :publish(text_only("r1")))]
+}
+
+test "a snapshot from before checksums is recognized, whatever it holds" {
+  scheduler = each(Scheduler.new(), illustrated(), alpha_first([alpha, beta]))
+  expect restore(bytes.encode(scheduler)) == scheduler
 }

@@ -4,6 +4,7 @@ import (
 	"errors"
 	"fmt"
 	"math"
+	"slices"
 	"sync"
 	"testing"
 	"time"
@@ -40,6 +41,20 @@ func TestProblemsAreGoErrors(t *testing.T) {
 	var unknown embargo.ProblemUnknownStory
 	if !errors.As(err, &unknown) || err.Error() != "story reed hasn't been added" {
 		t.Fatalf("got %v", err)
+	}
+}
+
+func TestASnapshotWithAnyBitFlippedIsRefused(t *testing.T) {
+	n := newNewsroom(t)
+	check(t, reportFeature(n.Scheduler, "reef", twoTitles))
+	n.syncAt(t, -day, nil)
+	for bit := range 8 * len(n.snapshot) {
+		damaged := slices.Clone(n.snapshot)
+		damaged[bit/8] ^= 1 << (bit % 8)
+		var unreadable embargo.ProblemUnreadableSnapshot
+		if _, err := embargo.Restore(damaged); !errors.As(err, &unreadable) {
+			t.Fatalf("with bit %d flipped, Restore gave %v", bit, err)
+		}
 	}
 }
 

@@ -1,0 +1,44 @@
+// Wraps a snapshot in a checksum, since damage can turn an embargo into another valid time.
+// A sealed snapshot is "EMB1", the big-endian CRC-32C of its contents, and then the contents.
+
+import crc
+
+const marker: u32 = 0x454d_4231
+const header_size = 8
+const crc32c_tables = crc.Crc.of(0x82f6_3b78)
+
+// How every snapshot began before they were sealed. It has no byte in common with the marker.
+const unsealed_start: u32 = 0x8382_202c
+
+pub fn seal(contents: [u8]) -> List<u8> {
+  claim is_seal_of(result, contents)
+
+  var snapshot = List<u8>()
+  snapshot.put_be32(marker)
+  snapshot.put_be32(checksum(contents))
+  snapshot.extend(contents)
+  snapshot
+}
+
+// Returns a snapshot's contents, or none if it's damaged. One that was saved before snapshots were
+// sealed can't be checked, but refusing it would lose track of everything that's live.
+pub fn unseal(snapshot: [u8]) -> [u8]? {
+  if snapshot.be32(0) == unsealed_start { return snapshot }
+  if snapshot.size < header_size or snapshot.be32(0) != marker { return none }
+  contents = snapshot[header_size..]
+  if snapshot.be32(4) == checksum(contents) { contents } else { none }
+}
+
+// Once it's compiled to Go, this is about four times as fast as `crc.crc32c`.
+fn checksum(contents: [u8]) -> u32 {
+  claim result == crc.crc32c_of(0, contents)
+
+  ~crc32c_tables.update_portable(0xffff_ffff, contents)
+}
+
+pub spec fn is_seal_of(snapshot: [u8], contents: [u8]) -> Bool {
+  snapshot.size >= header_size
+    and snapshot.be32(0) == marker
+    and snapshot.be32(4) == crc.crc32c_of(0, contents)
+    and snapshot[header_size..] == contents
+}
