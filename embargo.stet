@@ -62,7 +62,7 @@ pub Problem is Shown {
 export fn Scheduler.new() -> Scheduler { Scheduler {} }
 
 // Returns a snapshot of everything. Store one after a poll and before carrying out its
-// instructions, since a Scheduler can't withdraw a publication that it doesn't remember.
+// publications, since a Scheduler can't withdraw one that it doesn't remember.
 export fn Scheduler.save(self) -> List<u8> {
   claim restore(result) == self
 

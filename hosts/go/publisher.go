@@ -46,8 +46,9 @@ func (p *Publisher) carryOutAll(instructions []embargo.Instruction) (int, error)
 	saveErr := p.save()
 	confirmed, errs := 0, []error{saveErr}
 	for _, instruction := range instructions {
-		// Nothing goes up that a crash would make us forget, but a withdrawal can't wait for the store.
-		if saveErr != nil && instruction.Action != (embargo.ActionWithdraw{}) {
+		// No place goes up that a crash would make us forget. A withdrawal or a replacement removes
+		// something that may no longer be shown, so it can't wait for the store.
+		if _, isPublish := instruction.Action.(embargo.ActionPublish); isPublish && saveErr != nil {
 			continue
 		}
 

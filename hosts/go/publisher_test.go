@@ -80,7 +80,10 @@ var (
 	twoTitles     = []string{"ocean", "travel"}
 )
 
-const original = "publish r7 + reef-agency.jpg"
+const (
+	original = "publish r7 + reef-agency.jpg"
+	fallback = "replace with r7 + reef-freelance.jpg"
+)
 
 func TestExclusivePeriodRunsFromTheRealPublicationAndSurvivesARestart(t *testing.T) {
 	n := newNewsroom(t)
@@ -115,7 +118,7 @@ func TestOneTitlesOutageDoesNotHoldUpAnothersWithdrawal(t *testing.T) {
 	n.expectSite(t, site{})
 }
 
-func TestOnlyWithdrawalsGoAheadWhileTheStoreIsDown(t *testing.T) {
+func TestWithdrawalsGoAheadAndPublicationsWaitWhileTheStoreIsDown(t *testing.T) {
 	n := newNewsroom(t)
 	check(t, reportFeature(n.Scheduler, "reef", twoTitles))
 	n.syncAt(t, 0, nil)
@@ -126,4 +129,27 @@ func TestOnlyWithdrawalsGoAheadWhileTheStoreIsDown(t *testing.T) {
 	n.isStoreDown = false
 	n.syncAt(t, 2*day, nil)
 	n.expectSite(t, site{travel: original})
+}
+
+func TestALapsedPictureIsReplacedWhileTheStoreIsDown(t *testing.T) {
+	n := newNewsroom(t)
+	check(t, reportFeature(n.Scheduler, "reef", twoTitles))
+	n.syncAt(t, 0, nil)
+	n.syncAt(t, 2*day, nil)
+	n.isStoreDown = true
+	n.syncAt(t, 8*day, errOutage)
+	n.expectSite(t, site{ocean: fallback, front: "publish blurb", travel: fallback})
+	n.syncAt(t, 30*day, errOutage)
+	n.expectSite(t, site{})
+}
+
+func TestACorrectionReplacesItsRevisionWhileTheStoreIsDown(t *testing.T) {
+	n := newNewsroom(t)
+	check(t, reportFeature(n.Scheduler, "reef", twoTitles))
+	n.syncAt(t, 0, nil)
+	n.isStoreDown = true
+	check(t, n.Scheduler.AddRevision("reef", embargo.Revision{ID: "r8"}))
+	check(t, n.Scheduler.Approve(ocean, "r8"))
+	n.syncAt(t, day, errOutage)
+	n.expectSite(t, site{ocean: "replace with r8", front: "publish blurb"})
 }
