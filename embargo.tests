@@ -393,6 +393,16 @@ test "a restored scheduler remembers its exclusive periods and unconfirmed instr
   expect restored.run(hour(24)) == [(beta, :publish(text_only("r1")))]
 }
 
+test "reissuing instructs each place afresh, and doesn't move an exclusive period" {
+  var scheduler = alpha_first([alpha, alpha_teaser, beta])
+  for _ in 0..2 { _ = scheduler.run(hour(0)) }
+  scheduler.reissue()
+  expect scheduler.run(hour(5)) == [(alpha_teaser, :withdraw), (alpha, :publish(text_only("r1")))]
+  expect scheduler.run(hour(5)) == [(alpha_teaser, :publish(text_only("r1")))]
+  expect scheduler.run(hour(24) - 1us) == []
+  expect scheduler.run(hour(24)) == [(beta, :publish(text_only("r1")))]
+}
+
 test "a snapshot that's cut short is refused" {
   snapshot = illustrated().save()
   for size in 0..snapshot.size { expect restore(snapshot[..size]) fails :unreadable_snapshot }

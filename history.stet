@@ -124,6 +124,11 @@ pub fn History.confirm(edit self, number: Size, at: Moment) {
   @doubt = if done is none { :may_be_down } else { :may_be_stale }
 }
 
+// Records that the place may show anything or nothing, if it has ever been given an instruction.
+pub fn History.lose_track(edit self) {
+  if not @entries.is_empty() { @doubt = :may_be_down }
+}
+
 fn action_for(wanted: Content?, is_live: Bool) -> Action {
   content = wanted else return :withdraw
   if is_live { :replace(content) } else { :publish(content) }

@@ -95,6 +95,13 @@ export fn Scheduler.confirm(edit self, instruction: Instruction, at: Moment) fai
   booking.history.confirm(instruction.number, max(at, entry.issued_at))
 }
 
+// Has the next poll publish or withdraw afresh every place that has ever had an instruction. Call
+// it after restoring a snapshot that may be older than something that was carried out. Teasers come
+// down until their editions are confirmed again.
+export fn Scheduler.reissue(edit self) {
+  for _, edit booking in @bookings { booking.history.lose_track() }
+}
+
 // Whether a place is confirmed to be up, and hasn't been told to come down since.
 export fn Scheduler.is_live(self, place: Place) -> Bool {
   @bookings.get(place) is some(booking) and booking.history.is_live()

@@ -229,8 +229,18 @@ fn Trial.catch_up(edit self) {
   }
 }
 
+// The site is changed by an instruction that a crash has made the scheduler forget.
+fn Trial.lose_instruction(edit self) {
+  place = pick(edit @rng, places)
+  if @model.site.swap_remove(place) is not none and @rng.below(2) == 0 {
+    @model.site[place] = Content { revision: "forgotten", pictures: [] }
+  }
+
+  @scheduler.reissue()
+}
+
 fn Trial.step(edit self) {
-  match @rng.below(20) {
+  match @rng.below(21) {
     0..=7 => @report()
     8..=11 => _ = @poll()
     12..=14 => if not @backlog.is_empty() {
@@ -241,6 +251,7 @@ fn Trial.step(edit self) {
     }
     15..=17 => @now = max(@now + pick(edit @rng, [1, 1, 2, -1]), 0)
     18 => @catch_up()
+    19 => if @rng.below(4) == 0 { @lose_instruction() }  // Rarely, since it would hide other bugs.
     else => @scheduler = embargo.restore(@scheduler.save())
   }
 }

@@ -47,7 +47,8 @@ func (p *Publisher) carryOutAll(instructions []embargo.Instruction) (int, error)
 	confirmed, errs := 0, []error{saveErr}
 	for _, instruction := range instructions {
 		// No place goes up that a crash would make us forget. A withdrawal or a replacement removes
-		// something that may no longer be shown, so it can't wait for the store.
+		// something that may no longer be shown, so it can't wait for the store. If we crash before
+		// the store is back, call Reissue on the restored Scheduler.
 		if _, isPublish := instruction.Action.(embargo.ActionPublish); isPublish && saveErr != nil {
 			continue
 		}

@@ -60,6 +60,14 @@ func (n *newsroom) syncAt(t *testing.T, sinceLaunch time.Duration, want error) {
 	}
 }
 
+func (n *newsroom) restart(t *testing.T) {
+	t.Helper()
+	check(t, n.Scheduler.Close())
+	restored, err := embargo.Restore(n.snapshot)
+	check(t, err)
+	n.Scheduler = restored
+}
+
 func (n *newsroom) expectSite(t *testing.T, want site) {
 	t.Helper()
 	if !maps.Equal(n.site, want) {
@@ -94,11 +102,7 @@ func TestExclusivePeriodRunsFromTheRealPublicationAndSurvivesARestart(t *testing
 	n.titleDown = ""
 	n.syncAt(t, day, nil)
 
-	check(t, n.Scheduler.Close())
-	restored, err := embargo.Restore(n.snapshot)
-	check(t, err)
-	n.Scheduler = restored
-
+	n.restart(t)
 	n.syncAt(t, 3*day-time.Nanosecond, nil)
 	n.expectSite(t, site{ocean: original, front: "publish blurb"})
 	n.syncAt(t, 3*day, nil)
@@ -152,4 +156,24 @@ func TestACorrectionReplacesItsRevisionWhileTheStoreIsDown(t *testing.T) {
 	check(t, n.Scheduler.Approve(ocean, "r8"))
 	n.syncAt(t, day, errOutage)
 	n.expectSite(t, site{ocean: "replace with r8", front: "publish blurb"})
+}
+
+func TestReissuePutsTheSiteRightAfterACrashWhileTheStoreWasDown(t *testing.T) {
+	// The crash forgets a replacement on day 8, or a withdrawal on day 30.
+	for _, crash := range []time.Duration{8 * day, 30 * day} {
+		n := newNewsroom(t)
+		check(t, reportFeature(n.Scheduler, "reef", twoTitles))
+		n.syncAt(t, 0, nil)
+		n.isStoreDown = true
+		n.syncAt(t, crash, errOutage)
+		n.isStoreDown = false
+		n.restart(t)
+		check(t, n.Scheduler.Reissue())
+
+		// With the first picture renewed, the snapshot by itself gives no reason to change ocean.
+		renewal := licenseUntil(launch.Add(60*day), twoTitles)
+		check(t, n.Scheduler.SetLicense("reef-agency.jpg", "contract-3", renewal))
+		n.syncAt(t, 31*day, nil)
+		n.expectSite(t, site{ocean: original, front: "publish blurb", travel: original})
+	}
 }
