@@ -23,7 +23,11 @@ pub type History { pub readonly entries: List<Entry> = [], doubt: Doubt = :settl
 
 pub History is Bytes
 
-pub fn History.new() -> History { History {} }
+pub fn History.new() -> History {
+  claim result.entries.is_empty()
+
+  History {}
+}
 
 pub fn Action.content(self) -> Content? {
   claim if result is some(content) {

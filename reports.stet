@@ -6,7 +6,13 @@ part of embargo
 // real one without its embargo. Adding a story again changes nothing.
 export fn Scheduler.add_story(edit self, story: Id) {
   claim @stories.has(story)
-  claim if (old @stories).has(story) { identical(self, old self) }
+  claim if (old @stories).has(story) {
+    identical(self, old self)
+  } else {
+    @stories[story] == Story {}
+  }
+
+  claim changes_only_story(old self, self, story)
 
   if not @stories.has(story) { @stories[story] = Story {} }
 }
@@ -16,6 +22,12 @@ export fn Scheduler.add_story(edit self, story: Id) {
 export fn Scheduler.add_revision(edit self, story: Id, revision: Revision) fails Problem {
   claim if fails { identical(self, old self) }
   claim if succeeds { @stories[story].revisions.get(revision.id) == revision }
+  claim changes_only_story(old self, self, story)
+  claim if (old @stories).get(story) is some(before) {
+    after = @stories[story]
+    identical(after, Story { ..before, revisions: after.revisions })
+      and changes_only(before.revisions, after.revisions, revision.id)
+  }
 
   edit known = @stories.get(story) else fail :unknown_story(story)
   if known.revisions.get(revision.id) is some(earlier) and earlier != revision {
@@ -31,6 +43,12 @@ export fn Scheduler.set_embargo(edit self, story: Id, embargo: Id, until: Moment
   claim succeeds == (old @stories).has(story)
   claim if fails { identical(self, old self) }
   claim if succeeds { @stories[story].embargoes.get(embargo) == until }
+  claim changes_only_story(old self, self, story)
+  claim if (old @stories).get(story) is some(before) {
+    after = @stories[story]
+    identical(after, Story { ..before, embargoes: after.embargoes })
+      and changes_only(before.embargoes, after.embargoes, embargo)
+  }
 
   edit known = @stories.get(story) else fail :unknown_story(story)
   known.embargoes[embargo] = until
@@ -41,7 +59,11 @@ export fn Scheduler.set_embargo(edit self, story: Id, embargo: Id, until: Moment
 export fn Scheduler.set_exclusive(edit self, story: Id, exclusive: Exclusive?) fails Problem {
   claim succeeds == (old @stories).has(story)
   claim if fails { identical(self, old self) }
-  claim if succeeds { @stories[story].exclusive == exclusive }
+  claim if succeeds {
+    identical(@stories[story], Story { ..(old @stories)[story], exclusive })
+  }
+
+  claim changes_only_story(old self, self, story)
 
   edit known = @stories.get(story) else fail :unknown_story(story)
   known.exclusive = exclusive
@@ -51,7 +73,12 @@ export fn Scheduler.set_exclusive(edit self, story: Id, exclusive: Exclusive?) f
 export fn Scheduler.schedule(edit self, place: Place, window: Window) fails Problem {
   claim succeeds == (old @stories).has(place.story)
   claim if fails { identical(self, old self) }
-  claim if succeeds { @bookings[place].window == window }
+  claim if succeeds {
+    before = (old @bookings).get(place) else Booking { window, approved: none, history: History() }
+    @bookings[place] == Booking { ..before, window }
+  }
+
+  claim changes_only_booking(old self, self, place)
 
   if not @stories.has(place.story) { fail :unknown_story(place.story) }
   @bookings.get_or_insert(place, Booking { window, history: History() }).window = window
@@ -61,12 +88,11 @@ export fn Scheduler.schedule(edit self, place: Place, window: Window) fails Prob
 export fn Scheduler.approve(edit self, place: Place, revision: Id) fails Problem {
   claim if fails { identical(self, old self) }
   claim if succeeds {
-    @bookings[place].approved == @stories[place.story].revisions[revision]
+    named = @stories[place.story].revisions[revision]
+    @bookings[place] == Booking { ..(old @bookings)[place], approved: named }
   }
 
-  claim every other: Place {
-    other == place or @bookings.get(other) == (old @bookings).get(other)
-  }
+  claim changes_only_booking(old self, self, place)
 
   approved = @revision(place.story, revision)
   edit booking = @bookings.get(place) else fail :not_scheduled(place)
@@ -78,8 +104,12 @@ export fn Scheduler.approve(edit self, place: Place, revision: Id) fails Problem
 export fn Scheduler.revoke_approval(edit self, place: Place, revision: Id) fails Problem {
   claim if fails { identical(self, old self) }
   claim if succeeds {
-    @bookings[place].approved != @stories[place.story].revisions[revision]
+    before = (old @bookings)[place]
+    was_approved = before.approved == @stories[place.story].revisions[revision]
+    @bookings[place] == if was_approved { Booking { ..before, approved: none } } else { before }
   }
+
+  claim changes_only_booking(old self, self, place)
 
   revoked = @revision(place.story, revision)
   edit booking = @bookings.get(place) else fail :not_scheduled(place)
@@ -89,6 +119,7 @@ export fn Scheduler.revoke_approval(edit self, place: Place, revision: Id) fails
 // Records one of a picture's licenses, or changes its terms. Any valid one lets the picture run.
 export fn Scheduler.set_license(edit self, picture: Id, id: Id, license: License) {
   claim @rights.licenses[picture][id] == license
+  claim changes_only_license(old self, self, picture, id)
 
   @rights.licenses.get_or_insert(picture, Map())[id] = license
 }
@@ -98,6 +129,7 @@ export fn Scheduler.set_license(edit self, picture: Id, id: Id, license: License
 export fn Scheduler.revoke_license(edit self, picture: Id, id: Id) fails Problem {
   claim if fails { identical(self, old self) }
   claim if succeeds { @rights.licenses[picture][id].titles.is_empty() }
+  claim changes_only_license(old self, self, picture, id)
 
   edit licenses = @rights.licenses.get(picture) else fail :unknown_license(id)
   edit license = licenses.get(id) else fail :unknown_license(id)
@@ -107,4 +139,34 @@ export fn Scheduler.revoke_license(edit self, picture: Id, id: Id) fails Problem
 fn Scheduler.revision(self, story: Id, revision: Id) -> Revision fails Problem {
   known = @stories.get(story) else fail :unknown_story(story)
   known.revisions.get(revision) else fail :unknown_revision(revision)
+}
+
+// No other key is added, dropped or given another value.
+spec fn changes_only<K: Key, V>(before: Map<K, V>, after: Map<K, V>, key: K) -> Bool {
+  every other: K {
+    other == key or identical(after.get(other), before.get(other))
+  }
+}
+
+spec fn changes_only_story(before: Scheduler, after: Scheduler, story: Id) -> Bool {
+  changes_only(before.stories, after.stories, story)
+    and identical(after.bookings, before.bookings)
+    and identical(after.rights, before.rights)
+}
+
+spec fn changes_only_booking(before: Scheduler, after: Scheduler, place: Place) -> Bool {
+  changes_only(before.bookings, after.bookings, place)
+    and identical(after.stories, before.stories)
+    and identical(after.rights, before.rights)
+}
+
+spec fn changes_only_license(before: Scheduler, after: Scheduler, picture: Id, id: Id) -> Bool {
+  changes_only(before.rights.licenses, after.rights.licenses, picture)
+    and changes_only(before.licenses_of(picture), after.licenses_of(picture), id)
+    and identical(after.stories, before.stories)
+    and identical(after.bookings, before.bookings)
+}
+
+spec fn Scheduler.licenses_of(self, picture: Id) -> Map<Id, License> {
+  @rights.licenses.get(picture) else Map()
 }
