@@ -59,6 +59,7 @@ export fn Scheduler.poll(edit self, now: Moment) -> List<Instruction> {
 // Reports that an instruction was carried out, and when. Report every copy that's carried out,
 // since a late one may have undone a newer instruction. The next poll then puts the place right.
 export fn Scheduler.confirm(edit self, instruction: Instruction, at: Moment) fails Problem {
+  claim succeeds == (old self).may_confirm(instruction, at)
   claim if fails { identical(self, old self) }
 
   // A first confirmation is never recorded as earlier than the system said.

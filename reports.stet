@@ -20,6 +20,7 @@ export fn Scheduler.add_story(edit self, story: Id) {
 // Records a revision. It isn't shown anywhere until it's approved there. A revision can't be
 // changed, since an approval would then cover something that nobody had seen.
 export fn Scheduler.add_revision(edit self, story: Id, revision: Revision) fails Problem {
+  claim succeeds == (old self).may_add(story, revision)
   claim if fails { identical(self, old self) }
   claim if succeeds { @stories[story].revisions.get(revision.id) == revision }
   claim changes_only_story(old self, self, story)
@@ -86,6 +87,7 @@ export fn Scheduler.schedule(edit self, place: Place, window: Window) fails Prob
 
 // Approves a revision for one place, instead of any that was approved there before.
 export fn Scheduler.approve(edit self, place: Place, revision: Id) fails Problem {
+  claim succeeds == (old self).knows_both(place, revision)
   claim if fails { identical(self, old self) }
   claim if succeeds {
     named = @stories[place.story].revisions[revision]
@@ -102,6 +104,7 @@ export fn Scheduler.approve(edit self, place: Place, revision: Id) fails Problem
 // Takes back a revision's approval, which leaves the place with nothing to show. If another
 // revision has been approved there since, that one stays.
 export fn Scheduler.revoke_approval(edit self, place: Place, revision: Id) fails Problem {
+  claim succeeds == (old self).knows_both(place, revision)
   claim if fails { identical(self, old self) }
   claim if succeeds {
     before = (old @bookings)[place]
@@ -127,6 +130,7 @@ export fn Scheduler.set_license(edit self, picture: Id, id: Id, license: License
 // Ends one of a picture's licenses at once. An unknown one is refused, so that a mistyped id can't
 // leave the picture up unnoticed.
 export fn Scheduler.revoke_license(edit self, picture: Id, id: Id) fails Problem {
+  claim succeeds == (old self).licenses_of(picture).has(id)
   claim if fails { identical(self, old self) }
   claim if succeeds { @rights.licenses[picture][id].titles.is_empty() }
   claim changes_only_license(old self, self, picture, id)
@@ -139,6 +143,18 @@ export fn Scheduler.revoke_license(edit self, picture: Id, id: Id) fails Problem
 fn Scheduler.revision(self, story: Id, revision: Id) -> Revision fails Problem {
   known = @stories.get(story) else fail :unknown_story(story)
   known.revisions.get(revision) else fail :unknown_revision(revision)
+}
+
+// The story is known, and the revision is either new or just as it was.
+spec fn Scheduler.may_add(self, story: Id, revision: Revision) -> Bool {
+  known = @stories.get(story) else return false
+  not known.revisions.has(revision.id) or known.revisions.get(revision.id) == revision
+}
+
+spec fn Scheduler.knows_both(self, place: Place, revision: Id) -> Bool {
+  @bookings.has(place)
+    and @stories.get(place.story) is some(story)
+    and story.revisions.has(revision)
 }
 
 // No other key is added, dropped or given another value.

@@ -88,6 +88,13 @@ spec fn Scheduler.is_awaited(self, instruction: Instruction) -> Bool {
     and last.confirmed_at is none
 }
 
+// The instruction was issued, and if it's still awaited, not later than `at`.
+spec fn Scheduler.may_confirm(self, instruction: Instruction, at: Moment) -> Bool {
+  booking = @bookings.get(instruction.place) else return false
+  entry = booking.history.entries.get(instruction.number) else return false
+  entry.action == instruction.action and (entry.issued_at <= at or not @is_awaited(instruction))
+}
+
 // A booking is as it was, apart from at most one new instruction, which is unconfirmed.
 spec fn is_only_instructed(before: Booking, after: Booking, now: Moment) -> Bool {
   if after == before { return true }
