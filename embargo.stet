@@ -21,12 +21,6 @@ pub type Scheduler {
   rights: Rights = Rights {},
 }
   claim every place, _ in @bookings { @stories.has(place.story) }
-  // No report makes it forget what it has instructed, or invents a confirmation.
-  claim every method except [poll, issue, confirm, reissue] {
-    every place, before in old @bookings {
-      @bookings.get(place) is some(after) and after.history == before.history
-    }
-  }
 
 Scheduler is Bytes { is_saved = true }
 

@@ -1,0 +1,15 @@
+#!/bin/sh
+# Checks that each method that edits a Scheduler claims keeps_histories, unless it's one of those
+# that issue or confirm instructions.
+
+awk '
+  /fn Scheduler\.[a-z_]+\(/ { method = $0 }
+  /edit self/ && method && method !~ /\.(poll|issue|confirm|reissue)\(/ { lacking = 1 }
+  /^  claim keeps_histories\(old self, self\)$/ { lacking = 0 }
+  /^[^ \/].*}$|^}$/ {
+    if (lacking) { print FILENAME ": no claim of keeps_histories in: " method; failed = 1 }
+    method = ""
+    lacking = 0
+  }
+  END { exit failed }
+' *.stet
