@@ -102,6 +102,8 @@ pub fn History.is_pending(self) -> Bool {
   @entries.last() is some(last) and last.confirmed_at is none
 }
 
+pub spec fn History.is_in_doubt(self) -> Bool { @doubt != :settled }
+
 // Whether it takes a new instruction to have the place show `wanted`.
 pub fn History.needs_instruction(self, wanted: Content?, now: Moment) -> Bool {
   if @doubt != :settled or @target() != wanted { return true }

@@ -30,6 +30,13 @@ export fn Scheduler.poll(edit self, now: Moment) -> List<Instruction> {
     }
   }
 
+  // A place in doubt is given an instruction, and one that's confirmed to be right is left alone.
+  claim every place, after in @bookings {
+    (old @bookings).get(place) is some(before)
+      and after.history.is_pending() == is_owed(before.history, after.history.target())
+      and not after.history.is_in_doubt()
+  }
+
   // A poll only adds unconfirmed instructions, and leaves the reports alone.
   claim identical(self, Scheduler { ..old self, bookings: @bookings })
   claim every place, before in old @bookings {
@@ -67,12 +74,27 @@ export fn Scheduler.confirm(edit self, instruction: Instruction, at: Moment) fai
     before = (old @bookings)[instruction.place].history.entries[instruction.number]
     after = @bookings[instruction.place].history.entries[instruction.number]
     after.action == instruction.action
+      and after.issued_at == before.issued_at
       and after.confirmed_at == (before.confirmed_at else max(at, before.issued_at))
   }
 
-  // It confirms no other instruction.
-  claim every other: Place {
-    other == instruction.place or @bookings.get(other) == (old @bookings).get(other)
+  // Any confirmation of something other than what the place should show puts it in doubt.
+  claim if succeeds {
+    before = (old @bookings)[instruction.place].history
+    @bookings[instruction.place].history.is_in_doubt()
+      == (before.is_in_doubt() or instruction.action.content() != before.target())
+  }
+
+  // However late a withdrawal is, no teaser may then rely on its place.
+  claim if succeeds and instruction.action is :withdraw { not @is_up(instruction.place) }
+
+  // It changes no report, and neither issues nor confirms any other instruction.
+  claim changes_only_booking(old self, self, instruction.place)
+  claim if succeeds {
+    before = (old @bookings)[instruction.place]
+    after = @bookings[instruction.place]
+    after == Booking { ..before, history: after.history }
+      and after.history.entries.size == before.history.entries.size
   }
 
   claim if succeeds {
@@ -100,6 +122,16 @@ export fn Scheduler.confirm(edit self, instruction: Instruction, at: Moment) fai
 // it after restoring a snapshot that may be older than something that was carried out. Teasers come
 // down until their editions are confirmed again.
 export fn Scheduler.reissue(edit self) {
+  claim identical(self, Scheduler { ..old self, bookings: @bookings })
+  claim every place, _ in old @bookings { @bookings.has(place) }
+  claim every place, after in @bookings {
+    (old @bookings).get(place) is some(before)
+      and after == Booking { ..before, history: after.history }
+      and after.history.entries == before.history.entries
+      and (after.history.is_in_doubt() or after.history.entries.is_empty())
+      and not after.history.is_live()
+  }
+
   for _, edit booking in @bookings { booking.history.lose_track() }
 }
 
@@ -113,6 +145,14 @@ fn Scheduler.changes(self, now: Moment) -> Map<Place, Content?> {
   claim every place, wanted in result { @bookings.has(place) and @is_right(place, wanted, now) }
   claim every place, booking in @bookings {
     result.has(place) or @is_right(place, booking.history.target(), now)
+  }
+
+  claim every place, booking in @bookings {
+    if result.get(place) is some(wanted) {
+      is_owed(booking.history, wanted)
+    } else {
+      not booking.history.is_in_doubt()
+    }
   }
 
   var changes = Map<Place, Content?>()
@@ -158,6 +198,8 @@ fn Scheduler.issue(edit self, changes: Map<Place, Content?>, now: Moment) {
 spec fn is_told(before: Booking, after: Booking, wanted: Content?, now: Moment) -> Bool {
   is_only_instructed(before, after, now)
     and after.history.target() == wanted
+    and after.history.is_pending()
+    and not after.history.is_in_doubt()
     and after.history.is_live() == (before.history.is_live() and wanted is not none)
 }
 

@@ -88,6 +88,11 @@ spec fn Scheduler.is_awaited(self, instruction: Instruction) -> Bool {
     and last.confirmed_at is none
 }
 
+// Rule 6: the place isn't known to show `wanted`, so the system has to be told.
+spec fn is_owed(history: History, wanted: Content?) -> Bool {
+  history.is_in_doubt() or history.is_pending() or history.target() != wanted
+}
+
 // The instruction was issued, and if it's still awaited, not later than `at`.
 spec fn Scheduler.may_confirm(self, instruction: Instruction, at: Moment) -> Bool {
   booking = @bookings.get(instruction.place) else return false
