@@ -61,6 +61,18 @@ spec fn is_steady(window: Window, now: Moment, wake: Moment?) -> Bool {
 spec fn Scheduler.is_story_steady(self, id: Id, story: Story, now: Moment, wake: Moment?) -> Bool {
   if not every _, until in story.embargoes { is_not_missed(until, now, wake) } { return false }
   exclusive = story.exclusive else return true
-  start = @exclusive_start(id, exclusive) else return true
-  is_not_missed(start + exclusive.period, now, wake)
+  first = @bookings.get(Place { story: id, title: exclusive.title }) else return true
+  every entry in first.history.entries {
+    if entry.confirmed_at is some(start) and is_first_publication(entry, first.history.entries) {
+      is_not_missed(start + exclusive.period, now, wake)
+    }
+  }
+}
+
+// This reads the confirmations itself, so that a slip in `exclusive_start` can't change it too.
+spec fn is_first_publication(entry: Entry, entries: [Entry]) -> Bool {
+  start = entry.confirmed_at else return false
+  entry.action is not :withdraw and every other in entries {
+    if other.action is not :withdraw and other.confirmed_at is some(at) { start <= at }
+  }
 }

@@ -8,7 +8,7 @@ must only panic explicitly
 part reports, decisions, instructions, deadlines, rules, harms
 
 import bytes { Bytes }
-import ./history { Action, History }
+import ./history { Action, Entry, History }
 import ./pictures { License, Rights, Slot }
 import ./seal { seal, unseal }
 import ./story { Exclusive, Revision, Story }

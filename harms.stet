@@ -24,6 +24,51 @@ pub fn late_work_is_put_right(
   proof_only(is_corrected or confirmed.is_right(done.place, done.action.content(), now))
 }
 
+// While the system sleeps until its deadline, what was right for a place stays right.
+pub proof fn sleeping_is_safe(
+  scheduler: Scheduler,
+  place: Place,
+  shown: Content?,
+  now: Moment,
+  later: Moment,
+) {
+  require now <= later
+  claim if is_before(later, scheduler.next_deadline(now)) {
+    scheduler.is_right(place, shown, later) == scheduler.is_right(place, shown, now)
+  }
+
+  if is_before(later, scheduler.next_deadline(now)) {
+    licenses_stay(scheduler, place.title, now, later)
+    clearance_stays(scheduler, place, now, later)
+    clearance_stays(scheduler, Place { story: place.story, title: place.title }, now, later)
+  }
+}
+
+spec fn is_before(time: Moment, deadline: Moment?) -> Bool {
+  if deadline is some(at) { time < at } else { true }
+}
+
+proof fn licenses_stay(scheduler: Scheduler, title: Id, now: Moment, later: Moment) {
+  require now <= later and is_before(later, scheduler.next_deadline(now))
+  claim every picture: Id {
+    is_licensed(scheduler.rights, picture, title, later)
+      == is_licensed(scheduler.rights, picture, title, now)
+  }
+}
+
+proof fn clearance_stays(scheduler: Scheduler, place: Place, now: Moment, later: Moment) {
+  require now <= later and is_before(later, scheduler.next_deadline(now))
+  claim scheduler.is_cleared(place, later) == scheduler.is_cleared(place, now)
+
+  licenses_stay(scheduler, place.title, now, later)
+  if scheduler.stories.get(place.story) is some(story) and story.exclusive is some(exclusive) {
+    // If any publication is old enough, there's an earliest, whose end the deadline allowed for.
+    _ = scheduler.exclusive_start(place.story, exclusive)
+    prove scheduler.has_waited(place, exclusive, later)
+      == scheduler.has_waited(place, exclusive, now)
+  }
+}
+
 spec fn Scheduler.has_issued(self, instruction: Instruction) -> Bool {
   booking = @bookings.get(instruction.place) else return false
   booking.history.entries.get(instruction.number)?.action == instruction.action
