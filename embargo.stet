@@ -10,7 +10,7 @@ part reports, decisions, instructions, deadlines, rules, harms
 import bytes { Bytes }
 import ./history { Action, Entry, History }
 import ./pictures { License, Rights, Slot }
-import ./seal { seal, unseal }
+import ./seal { differs_only_at, one_changed_byte_breaks_the_seal, seal, unseal }
 import ./story { Exclusive, Revision, Story }
 import ./terms { Content, Id, Place, Window }
 

@@ -44,6 +44,15 @@ pub proof fn sleeping_is_safe(
   }
 }
 
+// No one damaged byte can move an embargo, or anything else in a snapshot.
+pub proof fn damage_is_refused(scheduler: Scheduler, damaged: [u8], at: Size) {
+  claim if differs_only_at(scheduler.save(), damaged, at) { restore(damaged) fails }
+
+  if differs_only_at(scheduler.save(), damaged, at) {
+    one_changed_byte_breaks_the_seal(scheduler.save(), damaged, at)
+  }
+}
+
 spec fn is_before(time: Moment, deadline: Moment?) -> Bool {
   if deadline is some(at) { time < at } else { true }
 }

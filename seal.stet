@@ -11,7 +11,7 @@ const crc32c_tables = crc.Crc.of(0x82f6_3b78)
 const unsealed_start: u32 = 0x8382_202c
 
 pub fn seal(contents: [u8]) -> List<u8> {
-  claim is_seal_of(result, contents)
+  claim is_sealed(result) and result[header_size..] == contents
 
   var snapshot = List<u8>()
   snapshot.put_be32(marker)
@@ -36,9 +36,27 @@ fn checksum(contents: [u8]) -> u32 {
   ~crc32c_tables.update_portable(0xffff_ffff, contents)
 }
 
-pub spec fn is_seal_of(snapshot: [u8], contents: [u8]) -> Bool {
+pub spec fn is_sealed(snapshot: [u8]) -> Bool {
   snapshot.size >= header_size
     and snapshot.be32(0) == marker
-    and snapshot.be32(4) == crc.crc32c_of(0, contents)
-    and snapshot[header_size..] == contents
+    and snapshot.be32(4) == crc.crc32c_of(0, snapshot[header_size..])
+}
+
+pub proof fn one_changed_byte_breaks_the_seal(snapshot: [u8], damaged: [u8], at: Size) {
+  require is_sealed(snapshot) and differs_only_at(snapshot, damaged, at)
+  claim unseal(damaged) is none
+
+  if at >= header_size {
+    contents = snapshot[header_size..]
+    prove damaged[header_size..] == contents.with_item_at(at - header_size, damaged[at])
+    crc.crc32c_shows_change(0, contents, at - header_size, damaged[at])
+  } else {
+    prove damaged[header_size..] == snapshot[header_size..]
+  }
+}
+
+pub spec fn differs_only_at(first: [u8], second: [u8], at: Int) -> Bool {
+  0 <= at < first.size
+    and second.size == first.size
+    and every index in 0..first.size { (first[index] != second[index]) == (index == at) }
 }
