@@ -6,7 +6,7 @@ part of embargo
 // period starts or ends. Until then, only a report or a confirmation can change a decision. Pass
 // the time of the last poll, and not a later one, or a deadline could fall between the two.
 export fn Scheduler.next_deadline(self, now: Moment) -> Moment? {
-  claim if result is some(deadline) { now < deadline }
+  claim if result is some(deadline) { now < deadline and @is_edge(deadline) }
   claim every id, story in @stories { @is_story_steady(id, story, now, result) }
   claim every _, booking in @bookings { is_steady(booking.window, now, result) }
   claim every _, licenses in @rights.licenses {
@@ -20,7 +20,7 @@ export fn Scheduler.next_deadline(self, now: Moment) -> Moment? {
 }
 
 fn Scheduler.next_for_story(self, id: Id, story: Story, now: Moment) -> Moment? {
-  claim if result is some(deadline) { now < deadline }
+  claim if result is some(deadline) { now < deadline and @is_story_edge(id, story, deadline) }
   claim @is_story_steady(id, story, now, result)
 
   next_embargo = story.embargoes.filter_map((_, until) => if_future(until, now)).min()
@@ -30,7 +30,7 @@ fn Scheduler.next_for_story(self, id: Id, story: Story, now: Moment) -> Moment? 
 }
 
 fn next_for_picture(licenses: Map<Id, License>, now: Moment) -> Moment? {
-  claim if result is some(deadline) { now < deadline }
+  claim if result is some(deadline) { now < deadline and is_license_edge(licenses, deadline) }
   claim every _, license in licenses { is_steady(license.window, now, result) }
 
   licenses.filter_map((_, license) => next_edge(license.window, now)).min()
@@ -66,6 +66,32 @@ spec fn Scheduler.is_story_steady(self, id: Id, story: Story, now: Moment, wake:
     if entry.confirmed_at is some(start) and is_first_publication(entry, first.history.entries) {
       is_not_missed(start + exclusive.period, now, wake)
     }
+  }
+}
+
+// Something starts or ends at this time, so a system that wakes for it isn't just spinning.
+spec fn Scheduler.is_edge(self, time: Moment) -> Bool {
+  (any id, story in @stories { @is_story_edge(id, story, time) })
+    or (any _, booking in @bookings { is_window_edge(booking.window, time) })
+    or (any _, licenses in @rights.licenses { is_license_edge(licenses, time) })
+}
+
+spec fn is_window_edge(window: Window, time: Moment) -> Bool {
+  window.from == time or window.until == time
+}
+
+spec fn is_license_edge(licenses: Map<Id, License>, time: Moment) -> Bool {
+  any _, license in licenses { is_window_edge(license.window, time) }
+}
+
+spec fn Scheduler.is_story_edge(self, id: Id, story: Story, time: Moment) -> Bool {
+  if any _, until in story.embargoes { until == time } { return true }
+  exclusive = story.exclusive else return false
+  first = @bookings.get(Place { story: id, title: exclusive.title }) else return false
+  any entry in first.history.entries {
+    is_first_publication(entry, first.history.entries)
+      and entry.confirmed_at is some(start)
+      and start + exclusive.period == time
   }
 }
 

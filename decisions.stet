@@ -5,6 +5,8 @@ part of embargo
 pub type Decision = show(Content) | hold(Reason)
 
 fn Decision.content(self) -> Content? {
+  claim if result is some(content) { self == :show(content) } else { self is :hold(_) }
+
   if self is :show(content) { content } else { none }
 }
 

@@ -53,7 +53,12 @@ pub Problem is Shown {
   }
 }
 
-export fn Scheduler.new() -> Scheduler { Scheduler {} }
+export fn Scheduler.new() -> Scheduler {
+  claim result.stories.is_empty() and result.bookings.is_empty()
+  claim result.rights.licenses.is_empty()
+
+  Scheduler {}
+}
 
 // Returns a snapshot of everything. Store one after a poll and before carrying out its
 // publications, since a Scheduler can't withdraw one that it doesn't remember.

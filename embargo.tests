@@ -331,6 +331,24 @@ test "lengthening an exclusive period takes a sister down again" {
   expect scheduler.run(hour(48)) == [(beta, :publish(text_only("r1")))]
 }
 
+test "when several reasons hold a place, each is given in its turn" {
+  var scheduler = illustrated()
+  scheduler.set_embargo("reef", "court", hour(2))
+  scheduler.set_exclusive("reef", Exclusive { title: "alpha", period: 24h })
+  scheduler.schedule(beta_teaser, Window { until: hour(1) })
+  expect scheduler.decide(beta_teaser, hour(1)) == :hold(:window_closed)
+  scheduler.schedule(beta_teaser, Window { from: hour(3) })
+  expect scheduler.decide(beta_teaser, hour(1)) == :hold(:embargoed)
+  expect scheduler.decide(beta_teaser, hour(2)) == :hold(:window_not_open)
+  expect scheduler.decide(beta_teaser, hour(3)) == :hold(:exclusive(title: "alpha", until: none))
+  scheduler.set_exclusive("reef", none)
+  expect scheduler.decide(beta_teaser, hour(3)) == :hold(:not_approved)
+  scheduler.approve(beta_teaser, "art")
+  expect scheduler.decide(beta_teaser, hour(3)) == :hold(:unlicensed(picture: "agency"))
+  scheduler.approve(beta_teaser, "r1")
+  expect scheduler.decide(beta_teaser, hour(3)) == :hold(:story_not_live)
+}
+
 test "a teaser goes up once its edition is confirmed, and comes down before it" {
   var scheduler = approved_in([alpha, alpha_teaser])
   scheduler.schedule(alpha, Window { until: hour(5) })

@@ -137,6 +137,8 @@ export fn Scheduler.reissue(edit self) {
 
 // Whether a place is confirmed to be up, and hasn't been told to come down since.
 export fn Scheduler.is_live(self, place: Place) -> Bool {
+  claim result == @is_up(place)
+
   @bookings.get(place) is some(booking) and booking.history.is_live()
 }
 
