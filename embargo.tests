@@ -72,6 +72,9 @@ test "a report about something unknown is refused" {
   expect scheduler.approve(alpha, "r9") fails :unknown_revision("r9")
   expect scheduler.revoke_approval(alpha, "r9") fails :unknown_revision("r9")
   expect scheduler.approve(beta, "r1") fails :not_scheduled(_)
+  expect scheduler.revoke_approval(beta, "r1") fails :not_scheduled(_)
+  expect scheduler.approve(Place { ..alpha, story: "reed" }, "r1") fails :unknown_story("reed")
+  expect scheduler.set_exclusive("reed", none) fails :unknown_story("reed")
   expect scheduler.decide(beta, hour(0)) fails :not_scheduled(_)
   expect scheduler == approved_in([alpha])
 }

@@ -72,7 +72,10 @@ proof fn clearance_stays(scheduler: Scheduler, place: Place, now: Moment, later:
   licenses_stay(scheduler, place.title, now, later)
   if scheduler.stories.get(place.story) is some(story) and story.exclusive is some(exclusive) {
     // If any publication is old enough, there's an earliest, whose end the deadline allowed for.
-    _ = scheduler.exclusive_start(place.story, exclusive)
+    if scheduler.bookings.get(Place { story: place.story, title: exclusive.title }) is some(first) {
+      _ = first.history.first_published()
+    }
+
     prove scheduler.has_waited(place, exclusive, later)
       == scheduler.has_waited(place, exclusive, now)
   }
