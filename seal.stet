@@ -48,10 +48,7 @@ pub proof fn one_changed_byte_breaks_the_seal(snapshot: [u8], damaged: [u8], at:
 
   if at >= header_size {
     contents = snapshot[header_size..]
-    prove damaged[header_size..] == contents.with_item_at(at - header_size, damaged[at])
     crc.crc32c_shows_change(0, contents, at - header_size, damaged[at])
-  } else {
-    prove damaged[header_size..] == snapshot[header_size..]
   }
 }
 
