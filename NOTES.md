@@ -9,6 +9,7 @@ SPEC.md leaves these open. Each has the answer that the library gives today.
 - **When a picture has no licensed fallback, is the picture withdrawn, or the whole edition?** The edition, unless the approved revision marks that picture as optional.
 - **What if the system's clock goes back?** Each poll is judged at the time that it's given. Refusing earlier times would let one wrong date, far in the future, leave embargoed stories up for good.
 - **Is a second confirmation a repeated message, or was a second copy carried out?** The library can't tell, so it assumes a second copy. A repeated message can then cost a needless instruction, and take a teaser down until its edition is confirmed again. The other guess would leave a revoked revision up for good.
+- **Should a snapshot that has no checksum be restored?** Yes. The first release saved them that way, and refusing one would lose track of everything that's live. Damage to such a snapshot may go unnoticed.
 
 ## Rules that always hold
 1. Only the exact revision that was approved for an edition or a teaser is published there.
@@ -33,4 +34,3 @@ SPEC.md leaves these open. Each has the answer that the library gives today.
 - An edition's withdrawal doesn't wait for its teaser's to be confirmed.
 - An instruction is dated by its first confirmation. One dated before the instruction was issued is refused, or if the instruction has been superseded, counts from when it was issued.
 - Each time that a superseded instruction is confirmed, and differs from the last one, the next poll gives that place a new instruction.
-- A snapshot has a checksum, and one that doesn't match it is refused. A snapshot that was saved before checksums were added is still restored, though damage to it may go unnoticed.

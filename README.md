@@ -52,11 +52,21 @@ The rules are in [rules.stet](rules.stet). At every poll, going by the time and 
 - Each picture is the first of its slot's choices that's licensed for that title at that time. A slot is empty only if it's optional and none is licensed.
 - A place that no longer meets these rules is told to come down or to replace what it shows, and one that meets them is told to go up. Every place's last instruction is returned until it's confirmed.
 
-It's also proved that an accepted report is recorded, that a refused one changes nothing, that a snapshot reads back as it was saved, and that `NextDeadline` skips no embargo, date, license or end of an exclusive period.
+Of the other calls, it's proved that:
+
+- A report is accepted unless it refers to a story, revision, place or license that hasn't been reported, or would change a revision. It's then recorded, and leaves every other report, instruction and confirmation alone. A refused one changes nothing.
+- A confirmation is accepted exactly when its instruction was issued, unless that's still awaited and the confirmation is dated before it. It changes no report, and confirms no other instruction.
+- If an instruction is confirmed, however late or often, and what it showed isn't right, a poll straight afterwards gives that place a right instruction. If it differs from the place's last instruction, no report or confirmation before the next poll can cancel that.
+- `NextDeadline` is the next time at which an embargo, a date, a license or an exclusive period starts or ends. Until then, time alone changes nothing about what any place may show.
+- After `Reissue`, the next poll instructs every place that has ever had an instruction. No report or confirmation is lost.
+- A snapshot reads back as it was saved, and is refused if any one of its bytes has been changed.
+
+[harms.stet](harms.stet) has the claims that span several calls. The proofs are about the Stet source, and assume that memory doesn't run out. `go doc` lists each call's claims as proved if the package came from `stet release`, since `stet build` skips the proofs.
 
 ## What's only tested or checked
-- Tested against a plain model: that a report leaves the other reports alone, and that a site ends up right when it carries out instructions late or out of order, or its clock goes back.
-- Tested by examples: which reports are refused, the reason given for a hold, the generated Go (the proofs are about the Stet source), concurrent callers and the caller in hosts/go.
+- Tested against a plain model: that a whole site ends up right when it carries out instructions late, out of order or more than once, when its clock goes back, and after `Reissue`.
+- Tested by examples: which error a refusal gives, the reason given for a hold, that older snapshots are still read, the generated Go, concurrent callers, and the caller in hosts/go, including outages of a title or the store, and a crash during the store's.
 - Checked on every call: that ids aren't empty, dates are in order, periods aren't negative and slots have a picture. A bad one gives `ErrInvalidArgument`.
+- Checked on every `Restore`: a 32-bit checksum, which makes wider damage very unlikely to pass. It doesn't stop a forgery, or tell that a snapshot is out of date. Snapshots from before the checksum was added have none, and the library from that time can't read newer ones.
 
-The library can't see your site or check your clock. A lapsed picture stays up until you poll and act, so report a license as ending early if you need a margin.
+The library can't see your site or check your clock, so it can't put right a late copy of an instruction that you carry out and never confirm. A lapsed picture stays up until you poll and act, so report a license as ending early if you need a margin.
