@@ -311,6 +311,17 @@ test "withdrawing and republishing neither shortens nor restarts an exclusive pe
   expect scheduler.run(hour(24)) == [(beta, :publish(text_only("r1")))]
 }
 
+test "a later instruction doesn't shorten an exclusive period, though the clock has gone back" {
+  var scheduler = alpha_first([alpha, beta])
+  _ = scheduler.run(hour(100))
+
+  // A correction gives a replacement, and reissuing gives a second publication.
+  if each(true, false) { scheduler.approve(alpha, "r2") } else { scheduler.reissue() }
+  expect scheduler.run(hour(each(0, 99))).size == 1
+  expect scheduler.run(hour(124) - 1us) == []
+  expect scheduler.run(hour(124)) == [(beta, :publish(text_only("r1")))]
+}
+
 test "a confirmed withdrawal doesn't start an exclusive period" {
   var scheduler = alpha_first([alpha, beta])
   _ = scheduler.poll(hour(0))
