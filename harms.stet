@@ -24,6 +24,24 @@ pub fn late_work_is_put_right(
   proof_only(is_corrected or confirmed.is_right(done.place, done.action.content(), now))
 }
 
+// Once the first title's publication has been confirmed, no other confirmation makes a sister's
+// wait shorter or longer, whatever it's dated.
+pub fn exclusive_period_stays(
+  take scheduler: Scheduler,
+  sister: Place,
+  exclusive: Exclusive,
+  done: Instruction,
+  at: Moment,
+  now: Moment,
+) -> ProofOnly<Bool> {
+  proved require scheduler.has_published(Place { story: sister.story, title: exclusive.title })
+  claim result
+
+  spec had_waited = scheduler.has_waited(sister, exclusive, now)
+  scheduler.confirm(done, at) catch _ {}
+  proof_only(scheduler.has_waited(sister, exclusive, now) == had_waited)
+}
+
 // While the system sleeps until its deadline, what was right for a place stays right.
 pub proof fn sleeping_is_safe(
   scheduler: Scheduler,
@@ -84,4 +102,11 @@ proof fn clearance_stays(scheduler: Scheduler, place: Place, now: Moment, later:
 spec fn Scheduler.has_issued(self, instruction: Instruction) -> Bool {
   booking = @bookings.get(instruction.place) else return false
   booking.history.entries.get(instruction.number)?.action == instruction.action
+}
+
+spec fn Scheduler.has_published(self, place: Place) -> Bool {
+  booking = @bookings.get(place) else return false
+  any entry in booking.history.entries {
+    entry.action is not :withdraw and entry.confirmed_at is not none
+  }
 }

@@ -50,7 +50,7 @@ type Model {
   exclusives: Map<Id, (Id, Int)> = Map(),
   licenses: Map<(Id, Id), (List<Id>, Span)> = Map(),
   site: Map<Place, Content> = Map(),
-  publications: List<(Place, Int)> = [],
+  first_published: Map<Place, Int> = Map(),
 }
 
 fn Model.is_licensed(self, picture: Id, title: Id, now: Int) -> Bool {
@@ -64,10 +64,8 @@ fn Model.allowed(self, place: Place, now: Int) -> Content? {
   if @embargoes.any((key, until) => key.0 == place.story and now < until) { return none }
   if place.kind != :edition and @allowed(edition_of(place), now) is none { return none }
   if @exclusives.get(place.story) is some((title, hours)) and title != place.title {
-    first = Place { story: place.story, title }
-    if not @publications.any(((published, at)) => published == first and at + hours <= now) {
-      return none
-    }
+    start = try @first_published.get(Place { story: place.story, title })
+    if now < start + hours { return none }
   }
 
   var chosen = List<Id?>()
@@ -204,8 +202,8 @@ fn Trial.carry_out(edit self, instruction: Instruction) {
 
   @scheduler.confirm(instruction, hour(@now))
   @confirmed.push_unique(instruction)
-  if is_first and instruction.action != :withdraw {
-    @model.publications.push((instruction.place, max(@now, issued_at)))
+  if instruction.action != :withdraw and not @model.first_published.has(instruction.place) {
+    @model.first_published[instruction.place] = max(@now, issued_at)
   }
 }
 
