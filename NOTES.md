@@ -3,11 +3,12 @@
 ## Open questions
 SPEC.md leaves these open. Each has the answer that the library gives today.
 
-- **Does an exclusive period pause while the first title's edition is down?** No. It runs on the calendar from the earliest confirmed publication, and publishing again doesn't restart it. The publisher can lengthen it.
+- **Does an exclusive period pause while the first title's edition is down?** No. It runs on the calendar from the first publication to be confirmed, and publishing again doesn't restart it. The publisher can lengthen it.
 - **What if the first title never publishes?** Its sisters wait until the publisher removes the exclusive or gives it to another title.
 - **May one title tease another title's edition?** No. A teaser needs the story to be live in its own title, so a sister can't trail it during an exclusive period.
 - **When a picture has no licensed fallback, is the picture withdrawn, or the whole edition?** The edition, unless the approved revision marks that picture as optional.
 - **What if the system's clock goes back?** Each poll is judged at the time that it's given. Refusing earlier times would let one wrong date, far in the future, leave embargoed stories up for good.
+- **May a later confirmation with an earlier date move an exclusive period's start?** No. The library can't tell which date is wrong, and a sister's early publication can't be undone. If the first confirmation was wrongly dated in the future, remove the exclusive and give the sisters a start date.
 - **Is a second confirmation a repeated message, or was a second copy carried out?** The library can't tell, so it assumes a second copy. A repeated message can then cost a needless instruction, and take a teaser down until its edition is confirmed again. The other guess would leave a revoked revision up for good.
 - **Should a snapshot that has no checksum be restored?** Yes. The first release saved them that way, and refusing one would lose track of everything that's live. Damage to such a snapshot may go unnoticed.
 
@@ -24,7 +25,7 @@ SPEC.md leaves these open. Each has the answer that the library gives today.
 - Times are cut to whole microseconds, and ids are compared byte for byte.
 - A story's embargoes cover all of its titles and teasers. Each has an id, and setting it again moves it, earlier or later.
 - An embargo or an exclusive that's reported or lengthened after publication takes down what it covers, until it ends.
-- A story has at most one exclusive. If it's given to another title, it runs from that title's earliest confirmed publication.
+- A story has at most one exclusive. If it's given to another title, it runs from that title's first confirmed publication.
 - A revision can't be changed once it's added. Its fallback pictures are part of it, and so are approved with it.
 - A new revision changes nothing until it's approved. The last approval reported wins, and revoking it doesn't bring back an earlier one.
 - When a license is renewed, the preferred picture, or the withdrawn edition, comes back with no new approval.

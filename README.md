@@ -56,6 +56,7 @@ Of the other calls, it's proved that:
 
 - A report is accepted unless it refers to a story, revision, place or license that hasn't been reported, or would change a revision. It's then recorded, and leaves every other report, instruction and confirmation alone. A refused one changes nothing.
 - A confirmation is accepted exactly when its instruction was issued, unless that's still awaited and the confirmation is dated before it. It changes no report, and confirms no other instruction.
+- Once an exclusive period has started, no confirmation makes it end sooner or later.
 - If an instruction is confirmed, however late or often, and what it showed isn't right, a poll straight afterwards gives that place a right instruction. If it differs from the place's last instruction, no report or confirmation before the next poll can cancel that.
 - `NextDeadline` is the next time at which an embargo, a date, a license or an exclusive period starts or ends. Until then, time alone changes nothing about what any place may show.
 - After `Reissue`, the next poll instructs every place that has ever had an instruction. No report or confirmation is lost.

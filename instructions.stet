@@ -71,11 +71,13 @@ export fn Scheduler.confirm(edit self, instruction: Instruction, at: Moment) fai
 
   // A first confirmation is never recorded as earlier than the system said.
   claim if succeeds {
-    before = (old @bookings)[instruction.place].history.entries[instruction.number]
+    history = (old @bookings)[instruction.place].history
+    before = history.entries[instruction.number]
+    earliest = max(before.issued_at, history.first_published() else before.issued_at)
     after = @bookings[instruction.place].history.entries[instruction.number]
     after.action == instruction.action
       and after.issued_at == before.issued_at
-      and after.confirmed_at == (before.confirmed_at else max(at, before.issued_at))
+      and after.confirmed_at == (before.confirmed_at else max(at, earliest))
   }
 
   // Any confirmation of something other than what the place should show puts it in doubt.
@@ -115,7 +117,9 @@ export fn Scheduler.confirm(edit self, instruction: Instruction, at: Moment) fai
     fail :confirmed_too_early(issued_at: entry.issued_at)
   }
 
-  booking.history.confirm(instruction.number, max(at, entry.issued_at))
+  // Nor is anything dated before the place's first publication, which would move a period's start.
+  since_published = max(at, booking.history.first_published() else at)
+  booking.history.confirm(instruction.number, max(since_published, entry.issued_at))
 }
 
 // Has the next poll publish or withdraw afresh every place that has ever had an instruction. Call
