@@ -177,3 +177,26 @@ func TestReissuePutsTheSiteRightAfterACrashWhileTheStoreWasDown(t *testing.T) {
 		n.expectSite(t, site{ocean: original, front: "publish blurb", travel: original})
 	}
 }
+
+func TestAnEmbargoReportedDuringASyncStopsThePublication(t *testing.T) {
+	n := newNewsroom(t)
+	check(t, reportFeature(n.Scheduler, "reef", twoTitles))
+	n.Store = func([]byte) error { return n.Scheduler.SetEmbargo("reef", "court", launch.Add(day)) }
+	n.CarryOut = func(instruction embargo.Instruction) error {
+		err := n.carryOut(instruction)
+		n.expectSite(t, site{})
+		return err
+	}
+	n.syncAt(t, 0, nil)
+}
+
+func TestAPictureThatLapsesDuringASyncIsNotPublished(t *testing.T) {
+	n := newNewsroom(t)
+	check(t, reportFeature(n.Scheduler, "reef", twoTitles))
+	n.Store = func([]byte) error {
+		n.now = n.now.Add(time.Second)
+		return nil
+	}
+	n.syncAt(t, 7*day-time.Second, nil)
+	n.expectSite(t, site{ocean: "publish r7 + reef-freelance.jpg", front: "publish blurb"})
+}
