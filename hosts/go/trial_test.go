@@ -1,0 +1,169 @@
+package main
+
+import (
+	"errors"
+	"fmt"
+	"math/rand/v2"
+	"strings"
+	"testing"
+	"time"
+
+	"stet/embargo"
+)
+
+// trial runs a Publisher through random reports, delays and outages, which also come in the middle
+// of a Sync. It judges the site by its own record of the reports, and never asks the Scheduler.
+type trial struct {
+	*newsroom
+	t      *testing.T
+	rng    *rand.Rand
+	isCalm bool // The site works, and nothing happens during a Sync.
+
+	approved       map[embargo.Place]string
+	licensedUntil  map[string]time.Time
+	embargoedUntil time.Time
+	exclusiveUntil time.Time // Zero until ocean has published.
+}
+
+var (
+	trialPlaces   = []embargo.Place{ocean, travel, front}
+	trialPictures = []string{"reef-agency.jpg", "reef-freelance.jpg"}
+)
+
+func newTrial(t *testing.T, seed uint64) *trial {
+	r := &trial{
+		newsroom: newNewsroom(t),
+		t:        t,
+		rng:      rand.New(rand.NewPCG(seed, 0)),
+		approved: map[embargo.Place]string{ocean: "r7", travel: "r7", front: "blurb"},
+		licensedUntil: map[string]time.Time{
+			trialPictures[0]: launch.Add(7 * day),
+			trialPictures[1]: launch.Add(30 * day),
+		},
+		embargoedUntil: launch,
+	}
+	check(t, reportFeature(r.Scheduler, "reef", twoTitles))
+	r.now, r.Store, r.CarryOut = launch, r.slowStore, r.unreliableSite
+	return r
+}
+
+// allowed describes what a place may show now, and is empty if it may show nothing.
+func (r *trial) allowed(place embargo.Place) string {
+	switch {
+	case r.now.Before(r.embargoedUntil),
+		place == travel && (r.exclusiveUntil.IsZero() || r.now.Before(r.exclusiveUntil)),
+		place == front && (r.shown(ocean) == "" || r.allowed(ocean) == ""):
+		return ""
+	case r.approved[place] != "r7":
+		return r.approved[place]
+	}
+	for _, picture := range trialPictures {
+		if r.now.Before(r.licensedUntil[picture]) {
+			return "r7 + " + picture
+		}
+	}
+	return ""
+}
+
+func (r *trial) shown(place embargo.Place) string {
+	return strings.TrimPrefix(strings.TrimPrefix(r.site[place], "publish "), "replace with ")
+}
+
+func (r *trial) expectRight(place embargo.Place) {
+	r.t.Helper()
+	if shown, allowed := r.shown(place), r.allowed(place); shown != allowed {
+		r.t.Fatalf("at %v, %v shows %q, want %q", r.now, place, shown, allowed)
+	}
+}
+
+// happen makes one report, or lets some time pass.
+func (r *trial) happen() {
+	place := trialPlaces[r.rng.IntN(len(trialPlaces))]
+	picture := trialPictures[r.rng.IntN(len(trialPictures))]
+	revision := []string{"r7", "blurb"}[r.rng.IntN(2)]
+	soon := r.now.Add(time.Duration(r.rng.IntN(4)) * day)
+	switch r.rng.IntN(8) {
+	case 0, 1:
+		r.approved[place] = revision
+		check(r.t, r.Scheduler.Approve(place, revision))
+	case 2:
+		if r.approved[place] == revision {
+			delete(r.approved, place)
+		}
+		check(r.t, r.Scheduler.RevokeApproval(place, revision))
+	case 3:
+		r.embargoedUntil = soon
+		check(r.t, r.Scheduler.SetEmbargo("reef", "journal", soon))
+	case 4, 5:
+		r.licensedUntil[picture] = soon
+		contract := map[string]string{trialPictures[0]: "contract-1", trialPictures[1]: "contract-2"}[picture]
+		license := licenseUntil(soon, twoTitles)
+		check(r.t, r.Scheduler.SetLicense(picture, contract, license))
+	default:
+		r.now = soon
+	}
+}
+
+func (r *trial) isUnlucky() bool { return !r.isCalm && r.rng.IntN(4) == 0 }
+
+func (r *trial) meanwhile() {
+	if r.isUnlucky() {
+		r.happen()
+	}
+}
+
+func (r *trial) slowStore(snapshot []byte) error {
+	r.meanwhile()
+	return r.store(snapshot)
+}
+
+// unreliableSite may fail before an instruction takes effect, or after.
+func (r *trial) unreliableSite(instruction embargo.Instruction) error {
+	defer r.meanwhile()
+	if r.isUnlucky() {
+		return errOutage
+	}
+	check(r.t, r.carryOut(instruction))
+	if r.shown(instruction.Place) != "" {
+		r.expectRight(instruction.Place)
+	}
+	if r.shown(ocean) != "" && r.exclusiveUntil.IsZero() {
+		r.exclusiveUntil = r.now.Add(2 * day)
+	}
+	if r.isUnlucky() {
+		return errOutage
+	}
+	return nil
+}
+
+func (r *trial) sync() {
+	r.isCalm = r.rng.IntN(2) == 0
+	if _, err := r.Sync(); err != nil && (r.isCalm || !errors.Is(err, errOutage)) {
+		r.t.Fatal(err)
+	}
+	if !r.isCalm {
+		return
+	}
+	for _, place := range trialPlaces {
+		// A sister waits longer if the first publication's confirmation was lost.
+		mayWait := place == travel
+		if r.shown(place) != "" || !mayWait {
+			r.expectRight(place)
+		}
+	}
+}
+
+func TestTheSiteFollowsTheRulesWhateverHappens(t *testing.T) {
+	for seed := range uint64(200) {
+		passed := t.Run(fmt.Sprint("seed ", seed), func(t *testing.T) {
+			r := newTrial(t, seed)
+			for range 60 {
+				r.happen()
+				r.sync()
+			}
+		})
+		if !passed {
+			return
+		}
+	}
+}
