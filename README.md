@@ -31,7 +31,7 @@ A *place* is a story's edition in one title, or a named teaser for that edition.
 1. **Report** with `AddStory`, `SetEmbargo`, `SetExclusive`, `AddRevision`, `SetLicense`, `Schedule` and `Approve`, or `RevokeApproval` and `RevokeLicense`. Report a story's embargoes and exclusive before its approvals, since the next poll acts on what it knows. [main.go](hosts/go/main.go) sets up a whole feature.
 2. **`Poll(now)`** for instructions. Each is repeated until it's confirmed or superseded, so carrying one out twice must be harmless.
 3. **`Save`** a snapshot before you act on them. `Restore` carries on from it after a restart. If you can't store it, hold back the publications, but still replace and withdraw, or a lapsed picture would stay up.
-4. **Carry them out** in order, and **`Confirm`** each. A confirmation is what starts an exclusive period and releases a teaser, so poll again.
+4. **Carry them out** in order, and **`Confirm`** each. A confirmation is what starts an exclusive period and releases a teaser, so poll again. An instruction is right as of its poll, so just before you publish or replace, check that `Decide` still gives that content. If it doesn't, skip it and poll again.
 5. **Sleep** until `NextDeadline(now)` or the next report.
 
 **Confirm every copy that you carry out,** after it has taken effect, even if that instruction was confirmed before or has been superseded. If you queue instructions, two polls can queue two copies, and the second may land after a newer instruction and undo it. Its confirmation is how the next poll knows to put that right. Or do as the sample does, and don't poll again while an instruction could still take effect.

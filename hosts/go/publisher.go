@@ -2,6 +2,7 @@ package main
 
 import (
 	"errors"
+	"reflect"
 	"time"
 
 	"stet/embargo"
@@ -19,6 +20,8 @@ type Publisher struct {
 	CarryOut func(embargo.Instruction) error
 }
 
+var errOutOfDate = errors.New("the instruction is out of date")
+
 // Sync carries out instructions until there are none left, and returns the next deadline, if any.
 // Call it again at that deadline, after any report, and soon after an error.
 func (p *Publisher) Sync() (*time.Time, error) {
@@ -32,6 +35,9 @@ func (p *Publisher) Sync() (*time.Time, error) {
 		confirmed, err := p.carryOutAll(instructions)
 		if confirmed > 0 {
 			continue // The confirmations have to be saved, and may release teasers.
+		}
+		if errors.Is(err, errOutOfDate) {
+			continue // The next poll says what to do instead.
 		}
 		if err != nil {
 			return nil, err
@@ -53,16 +59,45 @@ func (p *Publisher) carryOutAll(instructions []embargo.Instruction) (int, error)
 			continue
 		}
 
-		err := p.CarryOut(instruction)
-		if err == nil {
-			err = p.Scheduler.Confirm(instruction, p.Now())
-		}
+		err := p.carryOutAndConfirm(instruction)
 		if err == nil {
 			confirmed++
 		}
 		errs = append(errs, err)
 	}
 	return confirmed, errors.Join(errs...)
+}
+
+func (p *Publisher) carryOutAndConfirm(instruction embargo.Instruction) error {
+	if err := p.checkStillAllowed(instruction); err != nil {
+		return err
+	}
+	if err := p.CarryOut(instruction); err != nil {
+		return err
+	}
+	return p.Scheduler.Confirm(instruction, p.Now())
+}
+
+// checkStillAllowed gives errOutOfDate if the place may no longer show the instruction's content.
+// Saving and the earlier instructions take time, in which an embargo may be reported or a license end.
+func (p *Publisher) checkStillAllowed(instruction embargo.Instruction) error {
+	var content embargo.Content
+	switch action := instruction.Action.(type) {
+	case embargo.ActionPublish:
+		content = action.Value
+	case embargo.ActionReplace:
+		content = action.Value
+	case embargo.ActionWithdraw:
+		return nil
+	}
+	decision, err := p.Scheduler.Decide(instruction.Place, p.Now())
+	if err != nil {
+		return err
+	}
+	if !reflect.DeepEqual(decision, embargo.DecisionShow{Value: content}) {
+		return errOutOfDate
+	}
+	return nil
 }
 
 func (p *Publisher) save() error {
