@@ -65,7 +65,7 @@ func (n *newsroom) restart(t *testing.T) {
 	check(t, n.Scheduler.Close())
 	restored, err := embargo.Restore(n.snapshot)
 	check(t, err)
-	n.Scheduler = restored
+	n.Publisher = Publisher{Scheduler: restored, Now: n.Now, Store: n.Store, CarryOut: n.CarryOut}
 }
 
 func (n *newsroom) expectSite(t *testing.T, want site) {
@@ -199,4 +199,25 @@ func TestAPictureThatLapsesDuringASyncIsNotPublished(t *testing.T) {
 	}
 	n.syncAt(t, 7*day-time.Second, nil)
 	n.expectSite(t, site{ocean: "publish r7 + reef-freelance.jpg", front: "publish blurb"})
+}
+
+func TestALapsedPictureInAnUnconfirmedEditionIsReplacedWhileTheStoreIsDown(t *testing.T) {
+	for _, restarts := range []bool{false, true} {
+		n := newNewsroom(t)
+		check(t, reportFeature(n.Scheduler, "reef", twoTitles))
+
+		// The edition goes up, but the site's answer is lost.
+		n.CarryOut = func(instruction embargo.Instruction) error {
+			return errors.Join(n.carryOut(instruction), errOutage)
+		}
+		n.syncAt(t, 0, errOutage)
+		n.CarryOut = n.carryOut
+		if restarts {
+			n.restart(t)
+		}
+
+		n.isStoreDown = true
+		n.syncAt(t, 8*day, errOutage)
+		n.expectSite(t, site{ocean: "publish r7 + reef-freelance.jpg"})
+	}
 }
