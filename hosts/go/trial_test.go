@@ -138,15 +138,20 @@ func (r *trial) unreliableSite(instruction embargo.Instruction) error {
 
 func (r *trial) sync() {
 	r.isCalm = r.rng.IntN(2) == 0
-	if _, err := r.Sync(); err != nil && (r.isCalm || !errors.Is(err, errOutage)) {
+	if r.rng.IntN(4) == 0 {
+		r.isStoreDown = !r.isStoreDown
+	}
+	mayFail := r.isStoreDown || !r.isCalm
+	if _, err := r.Sync(); err != nil && !(mayFail && errors.Is(err, errOutage)) {
 		r.t.Fatal(err)
 	}
 	if !r.isCalm {
 		return
 	}
 	for _, place := range trialPlaces {
-		// A sister waits longer if the first publication's confirmation was lost.
-		mayWait := place == travel
+		// Nothing wrong may stay up, but a place that's down may wait for the store. A sister waits
+		// longer if the first publication's confirmation was lost.
+		mayWait := r.isStoreDown || place == travel
 		if r.shown(place) != "" || !mayWait {
 			r.expectRight(place)
 		}
