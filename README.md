@@ -30,7 +30,7 @@ A *place* is a story's edition in one title, or a named teaser for that edition.
 
 1. **Report** with `AddStory`, `SetEmbargo`, `SetExclusive`, `AddRevision`, `SetLicense`, `Schedule` and `Approve`, or `RevokeApproval` and `RevokeLicense`. Report a story's embargoes and exclusive before its approvals, since the next poll acts on what it knows. [main.go](hosts/go/main.go) sets up a whole feature.
 2. **`Poll(now)`** for instructions. Each is repeated until it's confirmed or superseded, so carrying one out twice must be harmless.
-3. **`Save`** a snapshot before you act on them. `Restore` carries on from it after a restart. If you can't store it, hold back the publications, but still replace and withdraw, or a lapsed picture would stay up.
+3. **`Save`** a snapshot before you act on them. `Restore` carries on from it after a restart. If you can't store it, hold back publications in places that weren't `PossiblyLive` in the last one that you stored. Carry out the rest, or a lapsed picture would stay up.
 4. **Carry them out** in order, and **`Confirm`** each. A confirmation is what starts an exclusive period and releases a teaser, so poll again. An instruction is right as of its poll, so just before you publish or replace, check that `Decide` still gives that content. If it doesn't, skip it and poll again.
 5. **Sleep** until `NextDeadline(now)` or the next report.
 

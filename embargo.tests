@@ -175,6 +175,20 @@ test "an unconfirmed publication is withdrawn too, since it may have happened" {
   expect scheduler.poll(hour(1)) == [Instruction { place: alpha, number: 1, action: :withdraw }]
 }
 
+test "a place is possibly live from its publication's issue until it's known to be down" {
+  var scheduler = approved_in([alpha])
+  expect scheduler.possibly_live() == []
+  slow = scheduler.poll_one(hour(0))
+  expect scheduler.possibly_live() == [alpha]
+  scheduler.revoke_approval(alpha, "r1")
+  withdraw = scheduler.poll_one(hour(1))
+  expect scheduler.possibly_live() == [alpha]
+  scheduler.confirm(withdraw, hour(1))
+  expect scheduler.possibly_live() == []
+  scheduler.confirm(slow, hour(2))
+  expect scheduler.possibly_live() == [alpha]
+}
+
 test "only what's confirmed to be live is replaced" {
   var scheduler = approved_in([alpha])
   _ = scheduler.poll(hour(0))

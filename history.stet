@@ -64,6 +64,11 @@ pub fn History.is_live(self) -> Bool {
   }
 }
 
+// Whether the place has been given an instruction, and isn't known to be down.
+pub fn History.may_be_live(self) -> Bool {
+  @doubt != :settled or @is_pending() or @target() is not none
+}
+
 // What being live means, for the claims.
 fn has_stayed_up(entries: [Entry]) -> Bool {
   any at, entry in entries {

@@ -146,6 +146,25 @@ export fn Scheduler.is_live(self, place: Place) -> Bool {
   @bookings.get(place) is some(booking) and booking.history.is_live()
 }
 
+// The places that may be showing something, whether or not that's confirmed. A publication in one
+// of them may be all that removes a lapsed picture, so it's as pressing as a replacement.
+export fn Scheduler.possibly_live(self) -> List<Place> {
+  claim every place in result {
+    @bookings.get(place) is some(booking) and is_owed(booking.history, none)
+  }
+
+  claim every place, booking in @bookings {
+    if is_owed(booking.history, none) { result.has(place) }
+  }
+
+  var places = List<Place>()
+  for place, booking in @bookings {
+    if booking.history.may_be_live() { places.push(place) }
+  }
+
+  places
+}
+
 // The places that need a new instruction, each with what it should show.
 fn Scheduler.changes(self, now: Moment) -> Map<Place, Content?> {
   claim every place, wanted in result { @bookings.has(place) and @is_right(place, wanted, now) }

@@ -18,6 +18,9 @@ type Publisher struct {
 	// CarryOut mustn't return, even with an error, while the instruction could still take effect.
 	// One that landed later, unconfirmed, could undo a newer one without the Scheduler knowing.
 	CarryOut func(embargo.Instruction) error
+
+	// The places that may be live, going by the stored snapshot.
+	storedLive map[embargo.Place]bool
 }
 
 var errOutOfDate = errors.New("the instruction is out of date")
@@ -25,6 +28,12 @@ var errOutOfDate = errors.New("the instruction is out of date")
 // Sync carries out instructions until there are none left, and returns the next deadline, if any.
 // Call it again at that deadline, after any report, and soon after an error.
 func (p *Publisher) Sync() (*time.Time, error) {
+	if p.storedLive == nil { // Until its first poll, a Scheduler has only its snapshot's instructions.
+		if err := p.noteStored(); err != nil {
+			return nil, err
+		}
+	}
+
 	for {
 		now := p.Now()
 		instructions, err := p.Scheduler.Poll(now)
@@ -52,10 +61,11 @@ func (p *Publisher) carryOutAll(instructions []embargo.Instruction) (int, error)
 	saveErr := p.save()
 	confirmed, errs := 0, []error{saveErr}
 	for _, instruction := range instructions {
-		// No place goes up that a crash would make us forget. A withdrawal or a replacement removes
-		// something that may no longer be shown, so it can't wait for the store. If we crash before
+		// No place goes up that a crash would make us forget. Any other instruction may remove
+		// something that's no longer allowed, so it can't wait for the store. If we crash before
 		// the store is back, call Reissue on the restored Scheduler.
-		if _, isPublish := instruction.Action.(embargo.ActionPublish); isPublish && saveErr != nil {
+		_, isPublish := instruction.Action.(embargo.ActionPublish)
+		if saveErr != nil && isPublish && !p.storedLive[instruction.Place] {
 			continue
 		}
 
@@ -105,5 +115,20 @@ func (p *Publisher) save() error {
 	if err != nil {
 		return err
 	}
-	return p.Store(snapshot)
+	if err := p.Store(snapshot); err != nil {
+		return err
+	}
+	return p.noteStored()
+}
+
+func (p *Publisher) noteStored() error {
+	places, err := p.Scheduler.PossiblyLive()
+	if err != nil {
+		return err
+	}
+	p.storedLive = make(map[embargo.Place]bool, len(places))
+	for _, place := range places {
+		p.storedLive[place] = true
+	}
+	return nil
 }

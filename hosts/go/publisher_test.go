@@ -27,7 +27,8 @@ func newNewsroom(t *testing.T) *newsroom {
 	scheduler, err := embargo.NewScheduler()
 	check(t, err)
 	n := &newsroom{site: site{}}
-	n.Publisher = Publisher{scheduler, func() time.Time { return n.now }, n.store, n.carryOut}
+	now := func() time.Time { return n.now }
+	n.Publisher = Publisher{Scheduler: scheduler, Now: now, Store: n.store, CarryOut: n.carryOut}
 	t.Cleanup(func() { n.Scheduler.Close() })
 	return n
 }
