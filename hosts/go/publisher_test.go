@@ -69,6 +69,13 @@ func (n *newsroom) restart(t *testing.T) {
 	n.Publisher = Publisher{Scheduler: restored, Now: n.Now, Store: n.Store, CarryOut: n.CarryOut}
 }
 
+// recoverFromCrash does what README.md says to do after a crash.
+func (n *newsroom) recoverFromCrash(t *testing.T) {
+	t.Helper()
+	n.restart(t)
+	check(t, n.Scheduler.Reissue())
+}
+
 func (n *newsroom) expectSite(t *testing.T, want site) {
 	t.Helper()
 	if !maps.Equal(n.site, want) {
@@ -221,4 +228,21 @@ func TestALapsedPictureInAnUnconfirmedEditionIsReplacedWhileTheStoreIsDown(t *te
 		n.syncAt(t, 8*day, errOutage)
 		n.expectSite(t, site{ocean: "publish r7 + reef-freelance.jpg"})
 	}
+}
+
+func TestAStoryThatWasEmbargoedJustBeforeACrashStaysDown(t *testing.T) {
+	n := newNewsroom(t)
+	check(t, reportFeature(n.Scheduler, "reef", twoTitles))
+	n.syncAt(t, 0, nil)
+	n.isStoreDown = true
+	check(t, n.Scheduler.SetEmbargo("reef", "court", launch.Add(5*day)))
+	n.syncAt(t, day, errOutage)
+	n.expectSite(t, site{})
+
+	n.isStoreDown = false
+	n.recoverFromCrash(t)
+	n.syncAt(t, day, nil)
+	n.expectSite(t, site{})
+	n.syncAt(t, 5*day, nil)
+	n.expectSite(t, site{ocean: original, front: "publish blurb", travel: original})
 }
