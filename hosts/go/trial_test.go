@@ -11,8 +11,8 @@ import (
 	"stet/embargo"
 )
 
-// trial runs a Publisher through random reports, delays and outages, which also come in the middle
-// of a Sync. It judges the site by its own record of the reports, and never asks the Scheduler.
+// trial runs a Publisher through crashes, and random reports, delays and outages, which also come in
+// the middle of a Sync. It judges the site by its own record of the reports, not by the Scheduler.
 type trial struct {
 	*newsroom
 	t      *testing.T
@@ -43,6 +43,7 @@ func newTrial(t *testing.T, seed uint64) *trial {
 		embargoedUntil: launch,
 	}
 	check(t, reportFeature(r.Scheduler, "reef", twoTitles))
+	check(t, r.save())
 	r.now, r.Store, r.CarryOut = launch, r.slowStore, r.unreliableSite
 	return r
 }
@@ -164,6 +165,9 @@ func TestTheSiteFollowsTheRulesWhateverHappens(t *testing.T) {
 			r := newTrial(t, seed)
 			for range 60 {
 				r.happen()
+				if r.rng.IntN(10) == 0 {
+					r.recoverFromCrash(t)
+				}
 				r.sync()
 			}
 		})
