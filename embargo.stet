@@ -69,7 +69,7 @@ export fn Scheduler.save(self) -> List<u8> {
 }
 
 // Carries on from a snapshot, unless it's damaged. Its unconfirmed instructions are judged again at
-// the next poll.
+// the next poll. Before that, repeat any reports that were made after the snapshot.
 export fn restore(snapshot: [u8]) -> Scheduler fails Problem {
   contents = unseal(snapshot) else fail :unreadable_snapshot
   bytes.try_decode<Scheduler>(contents) else fail :unreadable_snapshot

@@ -124,7 +124,8 @@ export fn Scheduler.confirm(edit self, instruction: Instruction, at: Moment) fai
 
 // Has the next poll publish or withdraw afresh every place that has ever had an instruction. Call
 // it after restoring a snapshot that may be older than something that was carried out. Teasers come
-// down until their editions are confirmed again.
+// down until their editions are confirmed again. Before that poll, repeat the reports that the
+// snapshot lacks, or what they took down will go back up.
 export fn Scheduler.reissue(edit self) {
   claim identical(self, Scheduler { ..old self, bookings: @bookings })
   claim every place, _ in old @bookings { @bookings.has(place) }

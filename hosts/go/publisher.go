@@ -25,6 +25,20 @@ type Publisher struct {
 
 var errOutOfDate = errors.New("the instruction is out of date")
 
+// Recover makes the Scheduler for a new Publisher after a crash, which loses whatever happened
+// since the snapshot. repeatReports has to make every report that was accepted since then, in order,
+// or a lost embargo or revocation would put its story back up. It may start with earlier ones.
+func Recover(snapshot []byte, repeatReports func(*embargo.Scheduler) error) (*embargo.Scheduler, error) {
+	scheduler, err := embargo.Restore(snapshot)
+	if err != nil {
+		return nil, err
+	}
+	if err := errors.Join(repeatReports(scheduler), scheduler.Reissue()); err != nil {
+		return nil, errors.Join(err, scheduler.Close())
+	}
+	return scheduler, nil
+}
+
 // Sync carries out instructions until there are none left, and returns the next deadline, if any.
 // Call it again at that deadline, after any report, and soon after an error.
 func (p *Publisher) Sync() (*time.Time, error) {
@@ -62,8 +76,7 @@ func (p *Publisher) carryOutAll(instructions []embargo.Instruction) (int, error)
 	confirmed, errs := 0, []error{saveErr}
 	for _, instruction := range instructions {
 		// No place goes up that a crash would make us forget. Any other instruction may remove
-		// something that's no longer allowed, so it can't wait for the store. If we crash before
-		// the store is back, call Reissue on the restored Scheduler.
+		// something that's no longer allowed, so it can't wait for the store.
 		_, isPublish := instruction.Action.(embargo.ActionPublish)
 		if saveErr != nil && isPublish && !p.storedLive[instruction.Place] {
 			continue

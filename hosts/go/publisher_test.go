@@ -17,6 +17,7 @@ type newsroom struct {
 	now         time.Time
 	site        site
 	snapshot    []byte
+	journal     []func(*embargo.Scheduler) error
 	isStoreDown bool
 	titleDown   string
 }
@@ -61,19 +62,40 @@ func (n *newsroom) syncAt(t *testing.T, sinceLaunch time.Duration, want error) {
 	}
 }
 
-func (n *newsroom) restart(t *testing.T) {
+// report makes a report, and keeps it in the journal.
+func (n *newsroom) report(t *testing.T, report func(*embargo.Scheduler) error) {
 	t.Helper()
-	check(t, n.Scheduler.Close())
-	restored, err := embargo.Restore(n.snapshot)
-	check(t, err)
-	n.Publisher = Publisher{Scheduler: restored, Now: n.Now, Store: n.Store, CarryOut: n.CarryOut}
+	check(t, report(n.Scheduler))
+	n.journal = append(n.journal, report)
 }
 
-// recoverFromCrash does what README.md says to do after a crash.
+func (n *newsroom) repeatReports(scheduler *embargo.Scheduler) error {
+	for _, report := range n.journal {
+		if err := report(scheduler); err != nil {
+			return err
+		}
+	}
+	return nil
+}
+
+func (n *newsroom) restart(t *testing.T) {
+	t.Helper()
+	restored, err := embargo.Restore(n.snapshot)
+	check(t, err)
+	n.startWith(t, restored)
+}
+
 func (n *newsroom) recoverFromCrash(t *testing.T) {
 	t.Helper()
-	n.restart(t)
-	check(t, n.Scheduler.Reissue())
+	recovered, err := Recover(n.snapshot, n.repeatReports)
+	check(t, err)
+	n.startWith(t, recovered)
+}
+
+func (n *newsroom) startWith(t *testing.T, scheduler *embargo.Scheduler) {
+	t.Helper()
+	check(t, n.Scheduler.Close())
+	n.Publisher = Publisher{Scheduler: scheduler, Now: n.Now, Store: n.Store, CarryOut: n.CarryOut}
 }
 
 func (n *newsroom) expectSite(t *testing.T, want site) {
@@ -175,8 +197,7 @@ func TestReissuePutsTheSiteRightAfterACrashWhileTheStoreWasDown(t *testing.T) {
 		n.isStoreDown = true
 		n.syncAt(t, crash, errOutage)
 		n.isStoreDown = false
-		n.restart(t)
-		check(t, n.Scheduler.Reissue())
+		n.recoverFromCrash(t)
 
 		// With the first picture renewed, the snapshot by itself gives no reason to change ocean.
 		renewal := licenseUntil(launch.Add(60*day), twoTitles)
@@ -235,7 +256,7 @@ func TestAStoryThatWasEmbargoedJustBeforeACrashStaysDown(t *testing.T) {
 	check(t, reportFeature(n.Scheduler, "reef", twoTitles))
 	n.syncAt(t, 0, nil)
 	n.isStoreDown = true
-	check(t, n.Scheduler.SetEmbargo("reef", "court", launch.Add(5*day)))
+	n.report(t, func(s *embargo.Scheduler) error { return s.SetEmbargo("reef", "court", launch.Add(5*day)) })
 	n.syncAt(t, day, errOutage)
 	n.expectSite(t, site{})
 
@@ -245,4 +266,13 @@ func TestAStoryThatWasEmbargoedJustBeforeACrashStaysDown(t *testing.T) {
 	n.expectSite(t, site{})
 	n.syncAt(t, 5*day, nil)
 	n.expectSite(t, site{ocean: original, front: "publish blurb", travel: original})
+}
+
+func TestRecoveryGivesNoSchedulerIfItsReportsCannotBeRepeated(t *testing.T) {
+	n := newNewsroom(t)
+	n.syncAt(t, 0, nil)
+	scheduler, err := Recover(n.snapshot, func(*embargo.Scheduler) error { return errOutage })
+	if scheduler != nil || !errors.Is(err, errOutage) {
+		t.Fatalf("Recover gave %v, %v", scheduler, err)
+	}
 }

@@ -86,20 +86,20 @@ func (r *trial) happen() {
 	switch r.rng.IntN(8) {
 	case 0, 1:
 		r.approved[place] = revision
-		check(r.t, r.Scheduler.Approve(place, revision))
+		r.report(r.t, func(s *embargo.Scheduler) error { return s.Approve(place, revision) })
 	case 2:
 		if r.approved[place] == revision {
 			delete(r.approved, place)
 		}
-		check(r.t, r.Scheduler.RevokeApproval(place, revision))
+		r.report(r.t, func(s *embargo.Scheduler) error { return s.RevokeApproval(place, revision) })
 	case 3:
 		r.embargoedUntil = soon
-		check(r.t, r.Scheduler.SetEmbargo("reef", "journal", soon))
+		r.report(r.t, func(s *embargo.Scheduler) error { return s.SetEmbargo("reef", "journal", soon) })
 	case 4, 5:
 		r.licensedUntil[picture] = soon
 		contract := map[string]string{trialPictures[0]: "contract-1", trialPictures[1]: "contract-2"}[picture]
 		license := licenseUntil(soon, twoTitles)
-		check(r.t, r.Scheduler.SetLicense(picture, contract, license))
+		r.report(r.t, func(s *embargo.Scheduler) error { return s.SetLicense(picture, contract, license) })
 	default:
 		r.now = soon
 	}
