@@ -108,6 +108,14 @@ test "an optional picture is dropped, and the edition stays" {
   expect illustrated(is_optional: true).decide(alpha, hour(20)) == :show(pictured(none))
 }
 
+test "a hold names the picture that stops the edition" {
+  var scheduler = illustrated()
+  slots: List<Slot> = [Slot { pictures: ["staff"] }, Slot { pictures: ["agency"] }]
+  scheduler.add_revision("reef", Revision { id: "spread", slots })
+  scheduler.approve(alpha, "spread")
+  expect scheduler.decide(alpha, hour(10)) == :hold(:unlicensed(picture: "agency"))
+}
+
 test "a license covers only the titles that it names" {
   var scheduler = illustrated()
   scheduler.schedule(beta, Window {})
@@ -254,6 +262,21 @@ test "a withdrawal that's confirmed late is followed by a new publication" {
   expect scheduler.run(hour(3)) == [(alpha, :publish(text_only("r1")))]
 }
 
+test "a late replacement doesn't make up for a late withdrawal" {
+  var scheduler = approved_in([alpha])
+  _ = scheduler.run(hour(0))
+  scheduler.approve(alpha, "r2")
+  replacement = scheduler.poll_one(hour(1))
+  scheduler.revoke_approval(alpha, "r2")
+  withdrawal = scheduler.poll_one(hour(2))
+  scheduler.approve(alpha, "r1")
+  _ = scheduler.run(hour(3))
+
+  for late in [withdrawal, replacement] { scheduler.confirm(late, hour(4)) }
+  expect not scheduler.is_live(alpha)
+  expect scheduler.run(hour(4)) == [(alpha, :publish(text_only("r1")))]
+}
+
 test "a confirmation that can't be true is refused" {
   var scheduler = approved_in([alpha])
   publish = scheduler.poll_one(hour(1))
@@ -293,6 +316,15 @@ test "withdrawals come before publications" {
   scheduler.schedule(beta, Window { until: hour(1) })
   _ = scheduler.run(hour(0))
   expect scheduler.run(hour(1)) == [(beta, :withdraw), (alpha, :publish(text_only("r1")))]
+}
+
+test "replacements come before publications" {
+  var scheduler = approved_in([alpha, beta])
+  scheduler.schedule(alpha, Window { from: hour(1) })
+  _ = scheduler.run(hour(0))
+  scheduler.approve(beta, "r2")
+  expect scheduler.run(hour(1))
+    == [(beta, :replace(text_only("r2"))), (alpha, :publish(text_only("r1")))]
 }
 
 // Alpha has the story to itself for a day.

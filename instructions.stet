@@ -90,6 +90,11 @@ export fn Scheduler.confirm(edit self, instruction: Instruction, at: Moment) fai
   // However late a withdrawal is, no teaser may then rely on its place.
   claim if succeeds and instruction.action is :withdraw { not @is_up(instruction.place) }
 
+  // Nor can a late copy of anything else vouch for a place that may be down.
+  claim if @is_up(instruction.place) {
+    (old self).is_up(instruction.place) or (old self).is_awaited(instruction)
+  }
+
   // It changes no report, and neither issues nor confirms any other instruction.
   claim changes_only_booking(old self, self, instruction.place)
   claim if succeeds {
