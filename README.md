@@ -36,7 +36,7 @@ A *place* is a story's edition in one title, or a named teaser for that edition.
 
 **Confirm every copy that you carry out,** after it has taken effect, even if that instruction was confirmed before or has been superseded. If you queue instructions, two polls can queue two copies, and the second may land after a newer instruction and undo it. Its confirmation is how the next poll knows to put that right. Or do as the sample does, and don't poll again while an instruction could still take effect.
 
-**After a crash, `Restore`, repeat your reports, and `Reissue`,** all before you poll, as the sample's `Recover` does. A snapshot lacks whatever came after it, and a lost embargo or revocation would put its story back up. So keep your own record of the reports that were accepted, and repeat them in order, from the snapshot or any time before it. `Reissue` makes up for the lost instructions. Every place that it has instructed is then published or withdrawn afresh, and teasers come down until their editions are confirmed.
+**After a crash, `Restore`, repeat your reports, and `Reissue`,** all before you poll, as the sample's `Recover` does. A snapshot lacks whatever came after it, and a lost embargo or revocation would put its story back up. So keep your own record of the reports that were accepted, and repeat them in order, from the snapshot or any time before it. `Reissue` makes up for the lost instructions. Every place that it has instructed is then published or withdrawn afresh, and teasers come down until their editions are confirmed. If a lost instruction is carried out after that, its confirmation is refused as unknown, so `Reissue` again. Its number may have been reused, so don't skip an instruction by its number.
 
 [publisher.go](hosts/go/publisher.go) does steps 2 to 4 and returns the deadline, and is meant to be copied. `Decide` says what a place may show, or why it's held, and `IsLive` whether it's up. Any goroutine may call a Scheduler.
 

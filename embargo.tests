@@ -481,6 +481,21 @@ test "reissuing instructs each place afresh, and doesn't move an exclusive perio
   expect scheduler.run(hour(24)) == [(beta, :publish(text_only("r1")))]
 }
 
+test "a late copy of an instruction that a crash lost is refused, and reissuing undoes it" {
+  var scheduler = illustrated()
+  _ = scheduler.run(hour(0))
+  var recovered = restore(scheduler.save())
+  lost = scheduler.poll_one(hour(10))
+
+  recovered.reissue()
+  withdrawal = recovered.poll_one(hour(20))
+  expect withdrawal.number == lost.number
+  recovered.confirm(withdrawal, hour(20))
+  expect recovered.confirm(lost, hour(21)) fails :unknown_instruction
+  recovered.reissue()
+  expect recovered.run(hour(21)) == [(alpha, :withdraw)]
+}
+
 test "a snapshot that's cut short is refused" {
   snapshot = illustrated().save()
   for size in 0..snapshot.size { expect restore(snapshot[..size]) fails :unreadable_snapshot }

@@ -4,7 +4,8 @@ part of embargo
 
 pub data Instruction {
   place: Place,
-  // Counts up from 0 for each place. A higher number supersedes a lower one.
+  // Counts up from 0 for each place. A higher number supersedes a lower one. A restored Scheduler
+  // counts on from its snapshot and may reuse a number, so don't skip an instruction by its number.
   number: Size,
   action: Action,
 }
