@@ -58,6 +58,8 @@ Of the other calls, it's proved that:
 - A confirmation is accepted exactly when its instruction was issued, unless that's still awaited and the confirmation is dated before it. It changes no report, and confirms no other instruction.
 - Once an exclusive period has started, no confirmation makes it end sooner or later.
 - If an instruction is confirmed, however late or often, and what it showed isn't right, a poll straight afterwards gives that place a right instruction. If it differs from the place's last instruction, no report or confirmation before the next poll can cancel that.
+- A confirmation makes a place live only if it's of the instruction that's awaited there.
+- `PossiblyLive` lists exactly the places that have had an instruction and aren't known to be down.
 - `NextDeadline` is the next time at which an embargo, a date, a license or an exclusive period starts or ends. Until then, time alone changes nothing about what any place may show.
 - After `Reissue`, the next poll instructs every place that has ever had an instruction. No report or confirmation is lost.
 - A snapshot reads back as it was saved, and is refused if any one of its bytes has been changed.
@@ -66,8 +68,9 @@ Of the other calls, it's proved that:
 
 ## What's only tested or checked
 - Tested against a plain model: that a whole site ends up right when it carries out instructions late, out of order or more than once, when its clock goes back, and after `Reissue`.
-- Tested by examples: which error a refusal gives, the reason given for a hold, that older snapshots are still read, the generated Go, concurrent callers, and the caller in hosts/go, including outages of a title or the store, and a crash during the store's.
+- Tested with random reports, delays, outages and crashes: that the caller in hosts/go puts up only what's allowed at that moment, and leaves nothing wrong up once the site is working, even while the store is down.
+- Tested by examples: which error a refusal gives, the reason given for a hold, the rest of a poll's order, that an awaited instruction keeps its number unless the clock has gone back, that older snapshots are still read, the generated Go, and concurrent callers.
 - Checked on every call: that ids aren't empty, dates are in order, periods aren't negative and slots have a picture. A bad one gives `ErrInvalidArgument`.
 - Checked on every `Restore`: a 32-bit checksum, which makes wider damage very unlikely to pass. It doesn't stop a forgery, or tell that a snapshot is out of date. Snapshots from before the checksum was added have none, and the library from that time can't read newer ones.
 
-The library can't see your site or check your clock, so it can't put right a late copy of an instruction that you carry out and never confirm. A lapsed picture stays up until you poll and act, so report a license as ending early if you need a margin.
+The library can't see your site or check your clock, so it can't put right a late copy of an instruction that you carry out and never confirm. A lapsed picture stays up until you poll and act, so report a license as ending early if you need a margin. The sample finishes one poll's instructions before it polls again, and can't stop one that it has already handed to the site. A teaser whose withdrawal fails stays up without its story until a retry works.
