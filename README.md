@@ -59,7 +59,7 @@ Of the other calls, it's proved that:
 - Once an exclusive period has started, no confirmation makes it end sooner or later.
 - If an instruction is confirmed, however late or often, and what it showed isn't right, a poll straight afterwards gives that place a right instruction. If it differs from the place's last instruction, no report or confirmation before the next poll can cancel that.
 - A confirmation makes a place live only if it's of the instruction that's awaited there.
-- `PossiblyLive` lists exactly the places that have had an instruction and aren't known to be down.
+- `PossiblyLive` lists exactly the places that a poll would withdraw if they could show nothing.
 - `NextDeadline` is the next time at which an embargo, a date, a license or an exclusive period starts or ends. Until then, time alone changes nothing about what any place may show.
 - After `Reissue`, the next poll instructs every place that has ever had an instruction. No report or confirmation is lost.
 - A snapshot reads back as it was saved, and is refused if any one of its bytes has been changed.
