@@ -42,6 +42,9 @@ A *place* is a story's edition in one title, or a named teaser for that edition.
 
 A poll looks at every place, and nothing is ever forgotten. With 10,000 stories in six titles, a poll takes about 0.1 s, and so does a snapshot of about 20 MB.
 
+## Before you upgrade
+**`Restore` refuses a snapshot that has no checksum,** as unreadable. The first release saved them that way, and they don't begin with `EMB1`. If you still have one, first `Restore` and `Save` it with the previous version of the library (commit 272c2d3), which adds the checksum.
+
 ## What's proved
 The rules are in [rules.stet](rules.stet). At every poll, going by the time and the reports that it's been given:
 
@@ -62,15 +65,15 @@ Of the other calls, it's proved that:
 - `PossiblyLive` lists exactly the places that a poll would withdraw if they could show nothing.
 - `NextDeadline` is the next time at which an embargo, a date, a license or an exclusive period starts or ends. Until then, time alone changes nothing about what any place may show.
 - After `Reissue`, the next poll instructs every place that has ever had an instruction. No report or confirmation is lost.
-- A snapshot reads back as it was saved, and is refused if any one of its bytes has been changed.
+- A snapshot reads back as it was saved, and is refused if any one of its bytes has been changed. None is restored unless it has a checksum, and that's right.
 
 [harms.stet](harms.stet) has the claims that span several calls. The proofs are about the Stet source, and assume that memory doesn't run out. `go doc` lists each call's claims as proved if the package came from `stet release`, since `stet build` skips the proofs.
 
 ## What's only tested or checked
 - Tested against a plain model: that a whole site ends up right when it carries out instructions late, out of order or more than once, when its clock goes back, and after `Reissue`.
 - Tested with random reports, delays, outages and crashes: that the caller in hosts/go puts up only what's allowed at that moment, and leaves nothing wrong up once the site is working, even while the store is down.
-- Tested by examples: which error a refusal gives, the reason given for a hold, the rest of a poll's order, that an awaited instruction keeps its number unless the clock has gone back, that older snapshots are still read, the generated Go, and concurrent callers.
+- Tested by examples: which error a refusal gives, the reason given for a hold, the rest of a poll's order, that an awaited instruction keeps its number unless the clock has gone back, that older snapshots with a checksum are still read, the generated Go, and concurrent callers.
 - Checked on every call: that ids aren't empty, dates are in order, periods aren't negative and slots have a picture. A bad one gives `ErrInvalidArgument`.
-- Checked on every `Restore`: a 32-bit checksum, which makes wider damage very unlikely to pass. It doesn't stop a forgery, or tell that a snapshot is out of date. Snapshots from before the checksum was added have none, and the library from that time can't read newer ones.
+- Checked on every `Restore`: a 32-bit checksum, which makes wider damage very unlikely to pass. It doesn't stop a forgery, or tell that a snapshot is out of date.
 
 The library can't see your site or check your clock, so it can't put right a late copy of an instruction that you carry out and never confirm. A lapsed picture stays up until you poll and act, so report a license as ending early if you need a margin. The sample finishes one poll's instructions before it polls again, and can't stop one that it has already handed to the site. A teaser whose withdrawal fails stays up without its story until a retry works.

@@ -10,7 +10,7 @@ part reports, decisions, instructions, deadlines, rules, harms
 import bytes { Bytes }
 import ./history { Action, Entry, History }
 import ./pictures { License, Rights, Slot }
-import ./seal { differs_only_at, one_changed_byte_breaks_the_seal, seal, unseal }
+import ./seal { differs_only_at, is_sealed, one_changed_byte_breaks_the_seal, seal, unseal }
 import ./story { Exclusive, Revision, Story }
 import ./terms { Content, Id, Place, Window }
 
@@ -68,9 +68,11 @@ export fn Scheduler.save(self) -> List<u8> {
   seal(bytes.encode(self))
 }
 
-// Carries on from a snapshot, unless it's damaged. Its unconfirmed instructions are judged again at
-// the next poll. Before that, repeat any reports that were made after the snapshot.
+// Carries on from a snapshot, unless it's damaged or has no checksum. Its unconfirmed instructions
+// are judged again at the next poll. Before that, repeat any reports that were made after it.
 export fn restore(snapshot: [u8]) -> Scheduler fails Problem {
+  claim if succeeds { is_sealed(snapshot) }
+
   contents = unseal(snapshot) else fail :unreadable_snapshot
   bytes.try_decode<Scheduler>(contents) else fail :unreadable_snapshot
 }

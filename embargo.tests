@@ -530,14 +530,18 @@ const first_release_hex = "8382202c37d8d0817faf6062836c2d552f503b45616c706861447
   + "c1c817828eb9c4da4272316000c0c66762447265656683d44949de37f2e06442723182"
   + "d85dd8f44272316042723282d85dd8f4427232606245636f7572741c0034e23004"
 
-test "a snapshot that's already stored, with a checksum or without, can still be restored" {
-  header = each("", "454d4231117a4770")
-  var restored = restore(codec.from_hex(header + first_release_hex) else panic("not hex"))
+test "a snapshot that's already stored is restored if it has a checksum, and not otherwise" {
+  snapshot = codec.from_hex("454d4231117a4770" + first_release_hex) else panic("not hex")
+  expect restore(snapshot[8..]) fails :unreadable_snapshot
+  var restored = restore(snapshot)
   expect restored.run(hour(1)) == [(alpha, :withdraw)]
   expect restored.run(hour(5)) == [(alpha, :publish(text_only("r1")))]
 }
 
-test "a snapshot from before checksums is recognized, whatever it holds" {
+test "a snapshot with no checksum is refused, whatever it holds" {
   scheduler = each(Scheduler.new(), illustrated(), alpha_first([alpha, beta]))
-  expect restore(bytes.encode(scheduler)) == scheduler
+  snapshot = scheduler.save()
+  expect snapshot[8..] == bytes.encode(scheduler)
+  expect restore(snapshot[8..]) fails :unreadable_snapshot
+  expect restore(snapshot) == scheduler
 }

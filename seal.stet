@@ -7,9 +7,6 @@ const marker: u32 = 0x454d_4231
 const header_size = 8
 const crc32c_tables = crc.Crc.of(0x82f6_3b78)
 
-// How every snapshot began before they were sealed. It has no byte in common with the marker.
-const unsealed_start: u32 = 0x8382_202c
-
 pub fn seal(contents: [u8]) -> List<u8> {
   claim is_sealed(result) and result[header_size..] == contents
 
@@ -20,10 +17,10 @@ pub fn seal(contents: [u8]) -> List<u8> {
   snapshot
 }
 
-// Returns a snapshot's contents, or none if it's damaged. One that was saved before snapshots were
-// sealed can't be checked, but refusing it would lose track of everything that's live.
+// Returns a snapshot's contents, or none if it's damaged or has no checksum.
 pub fn unseal(snapshot: [u8]) -> [u8]? {
-  if snapshot.be32(0) == unsealed_start { return snapshot }
+  claim (result is not none) == is_sealed(snapshot)
+
   if snapshot.size < header_size or snapshot.be32(0) != marker { return none }
   contents = snapshot[header_size..]
   if snapshot.be32(4) == checksum(contents) { contents } else { none }

@@ -58,6 +58,16 @@ func TestASnapshotWithAnyBitFlippedIsRefused(t *testing.T) {
 	}
 }
 
+func TestASnapshotWithNoChecksumIsRefused(t *testing.T) {
+	n := newNewsroom(t)
+	check(t, reportFeature(n.Scheduler, "reef", twoTitles))
+	n.syncAt(t, 0, nil)
+	var unreadable embargo.ProblemUnreadableSnapshot
+	if _, err := embargo.Restore(n.snapshot[8:]); !errors.As(err, &unreadable) {
+		t.Fatalf("Restore gave %v", err)
+	}
+}
+
 func TestAnEmbargoIsAnInstantWhateverItsZone(t *testing.T) {
 	n := newNewsroom(t)
 	check(t, reportFeature(n.Scheduler, "reef", twoTitles))
