@@ -25,8 +25,8 @@ fn Scheduler.next_for_story(self, id: Id, story: Story, now: Moment) -> Moment? 
 
   next_embargo = story.embargoes.filter_map((_, until) => if_future(until, now)).min()
   exclusive = story.exclusive else return next_embargo
-  start = @exclusive_start(id, exclusive) else return next_embargo
-  sooner(next_embargo, if_future(start + exclusive.period, now))
+  first = @first_edition(id, exclusive) else return next_embargo
+  sooner(next_embargo, if_future(first.period_end(exclusive.period), now))
 }
 
 fn next_for_picture(licenses: Map<Id, License>, now: Moment) -> Moment? {
@@ -62,10 +62,8 @@ spec fn Scheduler.is_story_steady(self, id: Id, story: Story, now: Moment, wake:
   if not every _, until in story.embargoes { is_not_missed(until, now, wake) } { return false }
   exclusive = story.exclusive else return true
   first = @bookings.get(Place { story: id, title: exclusive.title }) else return true
-  every entry in first.history.entries {
-    if entry.confirmed_at is some(start) and is_first_publication(entry, first.history.entries) {
-      is_not_missed(start + exclusive.period, now, wake)
-    }
+  has_had(first, exclusive.period, now.micros()) or every time: Moment {
+    if has_had(first, exclusive.period, time.micros()) { wake is some(woken) and woken <= time }
   }
 }
 
@@ -88,17 +86,5 @@ spec fn Scheduler.is_story_edge(self, id: Id, story: Story, time: Moment) -> Boo
   if any _, until in story.embargoes { until == time } { return true }
   exclusive = story.exclusive else return false
   first = @bookings.get(Place { story: id, title: exclusive.title }) else return false
-  any entry in first.history.entries {
-    is_first_publication(entry, first.history.entries)
-      and entry.confirmed_at is some(start)
-      and start + exclusive.period == time
-  }
-}
-
-// This reads the confirmations itself, so that a slip in `exclusive_start` can't change it too.
-spec fn is_first_publication(entry: Entry, entries: [Entry]) -> Bool {
-  start = entry.confirmed_at else return false
-  entry.action is not :withdraw and every other in entries {
-    if other.action is not :withdraw and other.confirmed_at is some(at) { start <= at }
-  }
+  ends_at(first, exclusive.period, time)
 }

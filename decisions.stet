@@ -15,7 +15,8 @@ pub type Reason =
   | window_closed
   | embargoed
   | window_not_open
-  // Another title has the story first. The end isn't known until its publication is confirmed.
+  // Another title has the story first. There's no end until its publication is confirmed, or while
+  // its period is stopped because it was told to withdraw.
   | exclusive(title: Id, until: Moment?)
   | not_approved
   // Neither this picture nor any of its fallbacks is licensed, and its slot isn't optional.
@@ -73,14 +74,14 @@ fn Scheduler.own_decision(self, place: Place, booking: Booking, now: Moment) -> 
 
 // Why a story's sister titles still have to wait, if they do.
 fn Scheduler.exclusive_wait(self, story: Id, exclusive: Exclusive, now: Moment) -> Reason? {
-  start =
-    @exclusive_start(story, exclusive) else return :exclusive(title: exclusive.title, until: none)
+  first =
+    @first_edition(story, exclusive) else return :exclusive(title: exclusive.title, until: none)
 
-  if now - start >= exclusive.period { return none }
-  :exclusive(title: exclusive.title, until: start + exclusive.period)
+  end = first.period_end(exclusive.period)
+  if end is some(at) and at <= now { return none }
+  :exclusive(title: exclusive.title, until: if first.is_stopped(now) { none } else { end })
 }
 
-fn Scheduler.exclusive_start(self, story: Id, exclusive: Exclusive) -> Moment? {
-  first = try @bookings.get(Place { story, title: exclusive.title })
-  first.history.first_published()
+fn Scheduler.first_edition(self, story: Id, exclusive: Exclusive) -> read Booking? {
+  @bookings.get(Place { story, title: exclusive.title })
 }

@@ -347,14 +347,15 @@ test "an exclusive period starts when publication is confirmed, not when it's in
   expect scheduler.run(hour(124)) == [(beta, :publish(text_only("r1")))]
 }
 
-test "withdrawing and republishing neither shortens nor restarts an exclusive period" {
+test "an exclusive period stops while its edition is down, and doesn't restart" {
   var scheduler = alpha_first([alpha, beta])
   _ = scheduler.run(hour(0))
   scheduler.revoke_approval(alpha, "r1")
   expect scheduler.run(hour(1)) == [(alpha, :withdraw)]
   scheduler.approve(alpha, "r2")
   expect scheduler.run(hour(23)) == [(alpha, :publish(text_only("r2")))]
-  expect scheduler.run(hour(24)) == [(beta, :publish(text_only("r1")))]
+  expect scheduler.run(hour(46) - 1us) == []
+  expect scheduler.run(hour(46)) == [(beta, :publish(text_only("r1")))]
 }
 
 test "a later instruction doesn't shorten an exclusive period, though the clock has gone back" {
@@ -389,6 +390,205 @@ test "lengthening an exclusive period takes a sister down again" {
   scheduler.set_exclusive("reef", Exclusive { title: "alpha", period: 48h })
   expect scheduler.run(hour(25)) == [(beta, :withdraw)]
   expect scheduler.run(hour(48)) == [(beta, :publish(text_only("r1")))]
+}
+
+// Alpha has the story to itself for 48 hours, and beta is its sister.
+fn two_day_exclusive() -> Scheduler {
+  var scheduler = approved_in([alpha, beta])
+  scheduler.set_exclusive("reef", Exclusive { title: "alpha", period: 48h })
+  scheduler
+}
+
+fn running_since_hour_0() -> Scheduler {
+  var scheduler = two_day_exclusive()
+  expect scheduler.run(hour(0)) == [(alpha, :publish(text_only("r1")))]
+  scheduler
+}
+
+fn held_until(end: Moment?) -> Decision { :hold(:exclusive(title: "alpha", until: end)) }
+
+fn Scheduler.take_alpha_down(edit self, now: Int) {
+  @revoke_approval(alpha, "r1")
+  expect @run(hour(now)) == [(alpha, :withdraw)]
+}
+
+fn Scheduler.put_alpha_back(edit self, now: Int) {
+  @approve(alpha, "r1")
+  expect @run(hour(now)) == [(alpha, :publish(text_only("r1")))]
+}
+
+fn Scheduler.expect_beta_at(edit self, end: Int) {
+  just_before = hour(end) - 1us
+  expect @run(just_before) == []
+  expect @decide(beta, just_before) == held_until(hour(end))
+  expect @next_deadline(just_before) == hour(end)
+  expect @run(hour(end)) == [(beta, :publish(text_only("r1")))]
+}
+
+test "a late embargo doesn't use up an exclusive period" {
+  var scheduler = running_since_hour_0()
+  scheduler.set_embargo("reef", "court", hour(72))
+  expect scheduler.run(hour(1)) == [(alpha, :withdraw)]
+  expect scheduler.next_deadline(hour(1)) == hour(72)
+  expect scheduler.run(hour(72)) == [(alpha, :publish(text_only("r1")))]
+  expect scheduler.decide(beta, hour(72)) == held_until(hour(119))
+  expect scheduler.next_deadline(hour(72)) == hour(119)
+  scheduler.expect_beta_at(119)
+}
+
+test "a period stops at a withdrawal's poll, and goes on from a publication's confirmation" {
+  var scheduler = running_since_hour_0()
+  scheduler.set_embargo("reef", "court", hour(72))
+  scheduler.confirm(scheduler.poll_one(hour(1)), hour(5))
+  publish = scheduler.poll_one(hour(72))
+  expect scheduler.poll(hour(73)) == [publish]
+  expect scheduler.decide(beta, hour(73)) == held_until(none)
+  scheduler.confirm(publish, hour(75))
+
+  // A system whose clock is behind the confirmation's still wakes in time.
+  expect scheduler.decide(beta, hour(73)) == held_until(none)
+  expect scheduler.next_deadline(hour(73)) == hour(122)
+  scheduler.expect_beta_at(122)
+}
+
+test "a period can stop many times, and neither a replacement nor a restart changes it" {
+  var scheduler = running_since_hour_0()
+  scheduler.approve(alpha, "r2")
+  replacement = scheduler.poll_one(hour(5))
+  expect replacement.action == :replace(text_only("r2"))
+  scheduler.confirm(replacement, hour(8))
+  scheduler.revoke_approval(alpha, "r2")
+  expect scheduler.run(hour(10)) == [(alpha, :withdraw)]
+  scheduler.put_alpha_back(20)
+  scheduler.take_alpha_down(30)
+  if each(false, true) { scheduler = restore(scheduler.save()) }
+  expect scheduler.run(hour(32)) == []
+  scheduler.put_alpha_back(35)
+  scheduler.expect_beta_at(63)
+}
+
+test "a sister that's free stays free when the first title comes down, until it's lengthened" {
+  var scheduler = running_since_hour_0()
+  scheduler.expect_beta_at(48)
+  scheduler.take_alpha_down(50)
+  scheduler.set_exclusive("reef", Exclusive { title: "alpha", period: 60h })
+  expect scheduler.run(hour(55)) == [(beta, :withdraw)]
+  expect scheduler.decide(beta, hour(55)) == held_until(none)
+  expect scheduler.next_deadline(hour(55)) is none
+  scheduler.put_alpha_back(70)
+  scheduler.expect_beta_at(80)
+}
+
+test "a withdrawal at the instant that a period ends doesn't hold the sister" {
+  var scheduler = running_since_hour_0()
+  scheduler.revoke_approval(alpha, "r1")
+  expect scheduler.run(hour(48)) == [(alpha, :withdraw), (beta, :publish(text_only("r1")))]
+  expect scheduler.run(hour(49)) == []
+}
+
+test "all time from the first title's end date counts, and only once" {
+  var scheduler = running_since_hour_0()
+  scheduler.schedule(alpha, Window { until: hour(24) })
+  expect scheduler.decide(beta, hour(1)) == held_until(hour(48))
+  expect scheduler.run(hour(each(24, 30))) == [(alpha, :withdraw)]
+  scheduler.expect_beta_at(48)
+}
+
+test "a stopped period goes on at the first title's end date, as that now stands" {
+  var scheduler = running_since_hour_0()
+  scheduler.schedule(alpha, Window { until: hour(24) })
+  scheduler.take_alpha_down(10)
+  expect scheduler.decide(beta, hour(12)) == held_until(none)
+  expect scheduler.next_deadline(hour(12)) == hour(24)
+  expect scheduler.decide(beta, hour(24)) == held_until(hour(62))
+  scheduler.expect_beta_at(62)
+
+  scheduler.schedule(alpha, Window { until: hour(30) })
+  expect scheduler.run(hour(63)) == [(beta, :withdraw)]
+  scheduler.expect_beta_at(68)
+}
+
+test "an end date neither starts a period nor counts from before its start" {
+  var scheduler = two_day_exclusive()
+  slow = scheduler.poll_one(hour(0))
+  scheduler.schedule(alpha, Window { until: hour(1) })
+  expect scheduler.run(hour(100)) == [(alpha, :withdraw)]
+  expect scheduler.decide(beta, hour(100)) == held_until(none)
+  scheduler.confirm(slow, hour(101))
+  expect scheduler.run(hour(101)) == [(alpha, :withdraw)]
+  scheduler.expect_beta_at(149)
+}
+
+test "a publication that's confirmed after it was withdrawn counts until that withdrawal's poll" {
+  (dated, end) = each((1, 57), (2, 58), (3, 58))
+  var scheduler = two_day_exclusive()
+  slow = scheduler.poll_one(hour(0))
+  scheduler.take_alpha_down(2)
+  scheduler.confirm(slow, hour(dated))
+  expect scheduler.run(hour(3)) == [(alpha, :withdraw)]
+  scheduler.put_alpha_back(10)
+  scheduler.expect_beta_at(end)
+}
+
+test "two publications that overlap count once, from the earlier date" {
+  var scheduler = running_since_hour_0()
+  scheduler.take_alpha_down(1)
+  scheduler.approve(alpha, "r2")
+  slow = scheduler.poll_one(hour(10))
+  scheduler.put_alpha_back(15)
+  scheduler.confirm(slow, hour(11))
+  expect scheduler.run(hour(16)) == [(alpha, :replace(text_only("r1")))]
+  scheduler.expect_beta_at(58)
+}
+
+test "reissuing doesn't stop a period" {
+  var scheduler = running_since_hour_0()
+  scheduler.reissue()
+  publish = scheduler.poll_one(hour(10))
+  expect scheduler.decide(beta, hour(11)) == held_until(hour(48))
+  scheduler.confirm(publish, hour(12))
+  scheduler.expect_beta_at(48)
+}
+
+test "a late copy of an old withdrawal doesn't stop a period, and nor does a teaser's" {
+  var scheduler = running_since_hour_0()
+  scheduler.revoke_approval(alpha, "r1")
+  slow = scheduler.poll_one(hour(1))
+  scheduler.put_alpha_back(2)
+  scheduler.schedule(alpha_teaser, Window {})
+  scheduler.approve(alpha_teaser, "r1")
+  _ = scheduler.run(hour(2))
+
+  scheduler.confirm(slow, hour(5))
+  expect scheduler.run(hour(9)) == [(alpha_teaser, :withdraw), (alpha, :publish(text_only("r1")))]
+  _ = scheduler.run(hour(9))
+  scheduler.expect_beta_at(49)
+}
+
+test "a period of no length ends as it starts, even if its edition was withdrawn" {
+  var scheduler = two_day_exclusive()
+  scheduler.set_exclusive("reef", Exclusive { title: "alpha", period: 0s })
+  slow = scheduler.poll_one(hour(0))
+  scheduler.take_alpha_down(2)
+  scheduler.confirm(slow, hour(3))
+  expect scheduler.decide(beta, hour(3) - 1us) is :hold(_)
+  expect scheduler.decide(beta, hour(3)) is :show(_)
+}
+
+test "a withdrawal that was issued by a wrong clock stops a period once it's renewed" {
+  var scheduler = running_since_hour_0()
+  scheduler.revoke_approval(alpha, "r1")
+  _ = scheduler.poll(hour(1_000_000))
+  _ = scheduler.run(hour(5))
+  expect scheduler.run(hour(100)) == []
+  scheduler.put_alpha_back(100)
+  scheduler.expect_beta_at(143)
+}
+
+test "a period that would outlast the calendar doesn't end at its last moment" {
+  var scheduler = two_day_exclusive()
+  _ = scheduler.run(end_of_time - 1h)
+  expect scheduler.decide(beta, end_of_time) == held_until(none)
 }
 
 test "when several reasons hold a place, each is given in its turn" {
@@ -544,4 +744,21 @@ test "a snapshot with no checksum is refused, whatever it holds" {
   expect snapshot[8..] == bytes.encode(scheduler)
   expect restore(snapshot[8..]) fails :unreadable_snapshot
   expect restore(snapshot) == scheduler
+}
+
+// Saved while periods ran on the calendar. Alpha has a day's exclusive, and was up from hour 0 to
+// hour 1, and again from hour 20. Beta went up at hour 24.
+const calendar_period_hex =
+  "454d42311c6c55a98382202c37d8d0817faf6064836c2d552f503b45616c7068614472656566c019"
+    + "0583af1674a0aecb82b815fa9be0e082d85dd8f44272316082abed65f1a3035f219beabffa00c1c8"
+    + "17828eb9c4da42723160001b00a493d6c0399c1b00a493d61c00d088c310c1c817828eb9c4da4272"
+    + "31601c00d088c310c0c667836c2d552f503b44626574614472656566c0190583af1674a0aecb82b8"
+    + "15fa9be0e082d85dd8f44272316082abed65f1a1035f219beabffa1c0060d71d14c1c817828eb9c4"
+    + "da427231601c0060d71d14c0c66762447265656683d44949de37f2826c2dcdde45616c7068611c00"
+    + "60d71d146442723182d85dd8f44272316042723282d85dd8f44272326060"
+
+test "an older snapshot's period is counted by the new rule, which can take a sister down" {
+  var restored = restore(codec.from_hex(calendar_period_hex) else panic("not hex"))
+  expect restored.run(hour(25)) == [(beta, :withdraw)]
+  restored.expect_beta_at(43)
 }

@@ -24,22 +24,21 @@ pub fn late_work_is_put_right(
   proof_only(is_corrected or confirmed.is_right(done.place, done.action.content(), now))
 }
 
-// Once the first title's publication has been confirmed, no other confirmation makes a sister's
-// wait shorter or longer, whatever it's dated.
-pub fn exclusive_period_stays(
+// Once the first title's publication has been confirmed, no other confirmation moves its period's
+// start, whatever it's dated.
+pub fn exclusive_start_stays(
   take scheduler: Scheduler,
-  sister: Place,
-  exclusive: Exclusive,
+  first: Place,
   done: Instruction,
   at: Moment,
-  now: Moment,
+  time: Moment,
 ) -> ProofOnly<Bool> {
-  proved require scheduler.has_published(Place { story: sister.story, title: exclusive.title })
+  proved require scheduler.has_published(first)
   claim result
 
-  spec had_waited = scheduler.has_waited(sister, exclusive, now)
+  spec had_started = has_started(scheduler.bookings[first].history.entries, time.micros())
   scheduler.confirm(done, at) catch _ {}
-  proof_only(scheduler.has_waited(sister, exclusive, now) == had_waited)
+  proof_only(has_started(scheduler.bookings[first].history.entries, time.micros()) == had_started)
 }
 
 // While the system sleeps until its deadline, what was right for a place stays right.
@@ -89,11 +88,6 @@ proof fn clearance_stays(scheduler: Scheduler, place: Place, now: Moment, later:
 
   licenses_stay(scheduler, place.title, now, later)
   if scheduler.stories.get(place.story) is some(story) and story.exclusive is some(exclusive) {
-    // If any publication is old enough, there's an earliest, whose end the deadline allowed for.
-    if scheduler.bookings.get(Place { story: place.story, title: exclusive.title }) is some(first) {
-      _ = first.history.first_published()
-    }
-
     prove scheduler.has_waited(place, exclusive, later)
       == scheduler.has_waited(place, exclusive, now)
   }

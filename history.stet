@@ -42,6 +42,11 @@ pub fn Action.content(self) -> Content? {
   }
 }
 
+// When this put its place up, if it's a confirmed publication. A replacement puts nothing up.
+pub fn Entry.published_at(self) -> Moment? {
+  if @action is :publish(_) { @confirmed_at } else { none }
+}
+
 // What the place shows once its last instruction has been carried out.
 pub fn History.target(self) -> Content? {
   claim result

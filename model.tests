@@ -51,6 +51,28 @@ type Model {
   licenses: Map<(Id, Id), (List<Id>, Span)> = Map(),
   site: Map<Place, Content> = Map(),
   first_published: Map<Place, Int> = Map(),
+  publications: List<Publication> = [],
+}
+
+data Publication { instruction: Instruction, dated: Int? = none, withdrawn: Int? = none }
+
+// Whether this hour counts toward an edition's exclusive period.
+fn Model.counts(self, edition: Place, now: Int) -> Bool {
+  now >= (@spans[edition].until else 999) or @publications.any(given => {
+    given.instruction.place == edition
+      and (given.dated else 999) <= now < (given.withdrawn else 999)
+  })
+}
+
+// The hour at which an edition will have had its period, if nothing else happens.
+fn Model.period_end(self, edition: Place, hours: Int) -> Int? {
+  var left = hours
+  for now in (try @first_published.get(edition))..999 {
+    if left == 0 { return now }
+    if @counts(edition, now) { left -= 1 }
+  }
+
+  none
 }
 
 fn Model.is_licensed(self, picture: Id, title: Id, now: Int) -> Bool {
@@ -64,8 +86,8 @@ fn Model.allowed(self, place: Place, now: Int) -> Content? {
   if @embargoes.any((key, until) => key.0 == place.story and now < until) { return none }
   if place.kind != :edition and @allowed(edition_of(place), now) is none { return none }
   if @exclusives.get(place.story) is some((title, hours)) and title != place.title {
-    start = try @first_published.get(Place { story: place.story, title })
-    if now < start + hours { return none }
+    end = try @period_end(Place { story: place.story, title }, hours)
+    if now < end { return none }
   }
 
   var chosen = List<Id?>()
@@ -114,6 +136,16 @@ fn Trial.any_span(edit self) -> Span {
   }
 }
 
+fn Trial.approve(edit self, place: Place, revision: Revision) {
+  @scheduler.approve(place, revision.id)
+  @model.approvals[place] = revision
+}
+
+fn Trial.revoke_approval(edit self, place: Place, revision: Revision) {
+  @scheduler.revoke_approval(place, revision.id)
+  @model.approvals.retain((at, approved) => at != place or approved != revision)
+}
+
 fn Trial.report(edit self) {
   place = pick(edit @rng, places)
   revision = pick(edit @rng, revisions)
@@ -122,14 +154,8 @@ fn Trial.report(edit self) {
   span = @any_span()
   hours = @rng.below(4)
   match @rng.below(12) {
-    0..=2 => {
-      @scheduler.approve(place, revision.id)
-      @model.approvals[place] = revision
-    }
-    3 => {
-      @scheduler.revoke_approval(place, revision.id)
-      @model.approvals.retain((at, approved) => at != place or approved != revision)
-    }
+    0..=2 => @approve(place, revision)
+    3 => @revoke_approval(place, revision)
     4 => {
       @scheduler.schedule(place, span.window())
       @model.spans[place] = span
@@ -178,10 +204,32 @@ fn Trial.poll(edit self) -> List<Instruction> {
     }
 
     @backlog.push(instruction)
-    if not @issued.any(given => given.0 == instruction) { @issued.push((instruction, @now)) }
+    if not @issued.any(given => given.0 == instruction) { @note_issued(instruction) }
   }
 
+  for place in places { @check_hold(place) }
   instructions
+}
+
+fn Trial.note_issued(edit self, instruction: Instruction) {
+  now = @now
+  @issued.push((instruction, now))
+  if instruction.action is :publish(_) { @model.publications.push(Publication { instruction }) }
+  if instruction.action is not :withdraw { return }
+  for edit given in @model.publications {
+    if given.instruction.place == instruction.place {
+      given.withdrawn = min(given.withdrawn else now, now)
+    }
+  }
+}
+
+// A sister's hold gives its period's end, unless that's stopped.
+fn Trial.check_hold(self, place: Place) {
+  :hold(:exclusive(title, until)) = @scheduler.decide(place, hour(@now)) else return
+  first = Place { story: place.story, title }
+  end = @model.period_end(first, @model.exclusives[place.story].1)
+  is_running = @model.counts(first, max(@now, @model.first_published.get(first) else @now))
+  expect until == if is_running { end.map(hour) } else { none }
 }
 
 fn Trial.carry_out(edit self, instruction: Instruction) {
@@ -204,6 +252,13 @@ fn Trial.carry_out(edit self, instruction: Instruction) {
   @confirmed.push_unique(instruction)
   if instruction.action != :withdraw and not @model.first_published.has(instruction.place) {
     @model.first_published[instruction.place] = max(@now, issued_at)
+  }
+
+  if is_first and instruction.action is :publish(_) {
+    dated = max(max(@now, issued_at), @model.first_published[instruction.place])
+    for edit given in @model.publications {
+      if given.instruction == instruction { given.dated = dated }
+    }
   }
 }
 
@@ -254,7 +309,7 @@ fn Trial.step(edit self) {
   }
 }
 
-test "the scheduler keeps an unreliable site in line with the model" (seed: u32) {
+fn Trial.new(seed: u32) -> Trial {
   var trial = Trial { rng: random.new(seed), scheduler: Scheduler.new() }
   for id in stories {
     trial.scheduler.add_story(id)
@@ -266,6 +321,34 @@ test "the scheduler keeps an unreliable site in line with the model" (seed: u32)
     trial.model.spans[place] = Span { from: none, until: none }
   }
 
+  trial
+}
+
+test "the scheduler keeps an unreliable site in line with the model" (seed: u32) {
+  var trial = Trial.new(seed)
   for _ in 0..200 { trial.step() }
+  trial.catch_up()
+}
+
+// The steps above seldom interrupt a period twice, so this one keeps taking the first title down.
+test "a period that's often interrupted is counted as the model counts it" (seed: u32) {
+  var trial = Trial.new(seed)
+  first = Place { story: "reef", title: "alpha" }
+  sister = Place { story: "reef", title: "beta" }
+  for _ in 0..30 {
+    hours = trial.rng.below(16)
+    trial.scheduler.set_exclusive("reef", Exclusive { title: "alpha", period: 1h * hours })
+    trial.model.exclusives["reef"] = ("alpha", hours)
+    for place in [first, sister] { trial.approve(place, revisions[0]) }
+    if trial.rng.below(3) == 0 { trial.revoke_approval(first, revisions[0]) }
+
+    for instruction in trial.poll() {
+      trial.now = max(trial.now + pick(edit trial.rng, [0, 1, 2, 3, -2]), 0)
+      if trial.rng.below(3) > 0 { trial.carry_out(instruction) }
+    }
+
+    for _ in 0..4 { trial.step() }
+  }
+
   trial.catch_up()
 }

@@ -59,7 +59,7 @@ export fn Scheduler.set_embargo(edit self, story: Id, embargo: Id, until: Moment
 }
 
 // Gives a story to one title first, or with none, to all titles alike. A period that has already
-// started keeps its start when its length is changed.
+// started keeps what it has counted when its length is changed.
 export fn Scheduler.set_exclusive(edit self, story: Id, exclusive: Exclusive?) fails Problem {
   claim succeeds == (old @stories).has(story)
   claim if fails { identical(self, old self) }

@@ -46,14 +46,51 @@ spec fn is_within(window: Window, now: Moment) -> Bool {
     and (if window.until is some(until) { now < until } else { true })
 }
 
-// Rule 3: this is the first title, or its edition was confirmed at least a full period ago.
+// Rule 3: this is the first title, or that title has had its full period.
 spec fn Scheduler.has_waited(self, place: Place, exclusive: Exclusive, now: Moment) -> Bool {
   if place.title == exclusive.title { return true }
   first = @bookings.get(Place { story: place.story, title: exclusive.title }) else return false
-  any entry in first.history.entries {
-    entry.action is not :withdraw
+  has_had(first, exclusive.period, now.micros())
+}
+
+// Rule 3 takes each microsecond in turn, so its times are numbers of microseconds since 1970.
+spec fn has_had(first: Booking, period: Duration, now: Int) -> Bool {
+  has_started(first.history.entries, now) and counted_before(first, now) >= period.micros()
+}
+
+spec fn ends_at(first: Booking, period: Duration, time: Moment) -> Bool {
+  has_had(first, period, time.micros()) and not has_had(first, period, time.micros() - 1)
+}
+
+const earliest_micros = -(1 << 59)
+
+spec fn counted_before(first: Booking, time: Int) -> Int {
+  decreases time - earliest_micros
+
+  if time <= earliest_micros { return 0 }
+  counted_before(first, time - 1) + if counts(first, time - 1) { 1 } else { 0 }
+}
+
+spec fn counts(first: Booking, time: Int) -> Bool {
+  is_finished = first.window.until is some(until) and until.micros() <= time
+  has_started(first.history.entries, time) and (is_finished or was_up(first.history.entries, time))
+}
+
+spec fn has_started(entries: [Entry], time: Int) -> Bool {
+  any entry in entries {
+    entry.action is not :withdraw and entry.confirmed_at is some(at) and at.micros() <= time
+  }
+}
+
+// A publication is dated by this time, and no poll had told the edition to withdraw it.
+spec fn was_up(entries: [Entry], time: Int) -> Bool {
+  any number, entry in entries {
+    entry.action is :publish(_)
       and entry.confirmed_at is some(at)
-      and at.micros() + exclusive.period.micros() <= now.micros()
+      and at.micros() <= time
+      and every later in number..entries.size {
+        entries[later].action is not :withdraw or time < entries[later].issued_at.micros()
+      }
   }
 }
 

@@ -6,7 +6,7 @@ import ./terms { Id }
 // One version of an edition's or a teaser's content, which the publisher's system keeps.
 pub data Revision { id: Id, slots: List<Slot> = [] }
 
-// One title's right to have a story to itself, for a period from its confirmed publication.
+// One title's right to have a story to itself, until its edition has been up for a period.
 pub data Exclusive { title: Id, period: Duration } where period >= 0s, "can't be negative"
 
 pub data Story {

@@ -139,6 +139,30 @@ func TestExclusivePeriodRunsFromTheRealPublicationAndSurvivesARestart(t *testing
 	n.expectSite(t, site{ocean: original, front: "publish blurb", travel: original})
 }
 
+func TestSleepingUntilEachDeadlineGivesTheFirstTitleItsWholePeriod(t *testing.T) {
+	n := newNewsroom(t)
+	check(t, reportFeature(n.Scheduler, "reef", twoTitles))
+	n.syncAt(t, 0, nil)
+	check(t, n.Scheduler.SetEmbargo("reef", "court", launch.Add(3*day)))
+	n.now = launch.Add(time.Minute)
+	for _, stage := range []struct {
+		site site
+		wake time.Duration
+	}{
+		{site{}, 3 * day},
+		{site{ocean: original, front: "publish blurb"}, 5*day - time.Minute},
+		{site{ocean: original, front: "publish blurb", travel: original}, 7 * day},
+	} {
+		next, err := n.Sync()
+		check(t, err)
+		n.expectSite(t, stage.site)
+		if next == nil || !next.Equal(launch.Add(stage.wake)) {
+			t.Fatalf("at %v, the next deadline is %v", n.now, next)
+		}
+		n.now = *next
+	}
+}
+
 func TestOneTitlesOutageDoesNotHoldUpAnothersWithdrawal(t *testing.T) {
 	n := newNewsroom(t)
 	check(t, reportFeature(n.Scheduler, "reef", twoTitles))
@@ -265,6 +289,8 @@ func TestAStoryThatWasEmbargoedJustBeforeACrashStaysDown(t *testing.T) {
 	n.syncAt(t, day, nil)
 	n.expectSite(t, site{})
 	n.syncAt(t, 5*day, nil)
+	n.expectSite(t, site{ocean: original, front: "publish blurb"})
+	n.syncAt(t, 6*day, nil)
 	n.expectSite(t, site{ocean: original, front: "publish blurb", travel: original})
 }
 

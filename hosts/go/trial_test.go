@@ -22,7 +22,28 @@ type trial struct {
 	approved       map[embargo.Place]string
 	licensedUntil  map[string]time.Time
 	embargoedUntil time.Time
-	exclusiveUntil time.Time // Zero until ocean has published.
+
+	// Ocean's time on the site, and what the stored snapshot knows of it.
+	upTime, storedUpTime stopwatch
+}
+
+type stopwatch struct {
+	counted time.Duration
+	since   time.Time // Zero while it's stopped.
+}
+
+func (s stopwatch) read(now time.Time) time.Duration {
+	if s.since.IsZero() {
+		return s.counted
+	}
+	return s.counted + now.Sub(s.since)
+}
+
+func (s *stopwatch) set(isRunning bool, now time.Time) {
+	*s = stopwatch{counted: s.read(now)}
+	if isRunning {
+		s.since = now
+	}
 }
 
 var (
@@ -52,7 +73,7 @@ func newTrial(t *testing.T, seed uint64) *trial {
 func (r *trial) allowed(place embargo.Place) string {
 	switch {
 	case r.now.Before(r.embargoedUntil),
-		place == travel && (r.exclusiveUntil.IsZero() || r.now.Before(r.exclusiveUntil)),
+		place == travel && r.upTime.read(r.now) < 2*day,
 		place == front && (r.shown(ocean) == "" || r.allowed(ocean) == ""):
 		return ""
 	case r.approved[place] != "r7":
@@ -115,6 +136,9 @@ func (r *trial) meanwhile() {
 
 func (r *trial) slowStore(snapshot []byte) error {
 	r.meanwhile()
+	if !r.isStoreDown {
+		r.storedUpTime = r.upTime
+	}
 	return r.store(snapshot)
 }
 
@@ -128,8 +152,8 @@ func (r *trial) unreliableSite(instruction embargo.Instruction) error {
 	if r.shown(instruction.Place) != "" {
 		r.expectRight(instruction.Place)
 	}
-	if r.shown(ocean) != "" && r.exclusiveUntil.IsZero() {
-		r.exclusiveUntil = r.now.Add(2 * day)
+	if instruction.Place == ocean {
+		r.upTime.set(r.shown(ocean) != "", r.now)
 	}
 	if r.isUnlucky() {
 		return errOutage
@@ -151,7 +175,7 @@ func (r *trial) sync() {
 	}
 	for _, place := range trialPlaces {
 		// Nothing wrong may stay up, but a place that's down may wait for the store. A sister waits
-		// longer if the first publication's confirmation was lost.
+		// longer if a publication's confirmation was lost, or a withdrawal was slow.
 		mayWait := r.isStoreDown || place == travel
 		if r.shown(place) != "" || !mayWait {
 			r.expectRight(place)
@@ -167,6 +191,7 @@ func TestTheSiteFollowsTheRulesWhateverHappens(t *testing.T) {
 				r.happen()
 				if r.rng.IntN(10) == 0 {
 					r.recoverFromCrash(t)
+					r.upTime = r.storedUpTime // A withdrawal that's lost doesn't stop the period.
 				}
 				r.sync()
 			}
