@@ -25,6 +25,7 @@ SPEC.md and its tickets leave these open. Each has the answer that the library g
 - Once the period has started, all time from the edition's end date counts, going by its dates as they now stand. So putting that date off can hold the sisters again.
 - Sisters are free at the instant that the counted time reaches the period. Taking the first title down after that doesn't hold them again, unless the period is lengthened.
 - While the period runs, a sister's hold and `NextDeadline` give its end. While it's stopped, the hold gives no end.
+- A period that would end more than about 18,000 years after 1970 has no end.
 - If the first title never publishes, or is down with no end date, its sisters wait until it's up or the exclusive is changed.
 - If an exclusive is reported while a sister is up, the sister is told to come down, and the period runs even if that fails.
 - A story has at most one exclusive. If it's given to another title, it's counted from that title's first confirmed publication.

@@ -575,6 +575,17 @@ test "a period of no length ends as it starts, even if its edition was withdrawn
   expect scheduler.decide(beta, hour(3)) is :show(_)
 }
 
+test "a later instruction doesn't backdate an edition's return, though the clock has gone back" {
+  var scheduler = running_since_hour_0()
+  scheduler.take_alpha_down(1)
+  scheduler.approve(alpha, "r1")
+  scheduler.confirm(scheduler.poll_one(hour(20)), hour(72))
+
+  if each(true, false) { scheduler.approve(alpha, "r2") } else { scheduler.reissue() }
+  expect scheduler.run(hour(each(0, 2, 71))).size == 1
+  scheduler.expect_beta_at(119)
+}
+
 test "a withdrawal that was issued by a wrong clock stops a period once it's renewed" {
   var scheduler = running_since_hour_0()
   scheduler.revoke_approval(alpha, "r1")

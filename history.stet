@@ -105,6 +105,37 @@ pub fn History.first_published(self) -> Moment? {
   earliest
 }
 
+// The earliest date of a publication that was issued before this instruction, and that hasn't been
+// withdrawn.
+pub fn History.up_since(self, number: Size) -> Moment? {
+  claim every at in 0..@entries.size {
+    if at < number and is_standing(@entries, at) and @entries[at].confirmed_at is some(date) {
+      result is some(since) and since <= date
+    }
+  }
+
+  claim result is none or any at, entry in @entries {
+    at < number and is_standing(@entries, at) and entry.confirmed_at == result
+  }
+
+  var earliest: Moment? = none
+  for at, entry in @entries {
+    if entry.action is :withdraw { earliest = none }
+    if at < number and entry.published_at() is some(date) {
+      earliest = min(earliest else date, date)
+    }
+  }
+
+  earliest
+}
+
+// This is a publication, and no withdrawal has been issued since.
+pub spec fn is_standing(entries: [Entry], at: Int) -> Bool {
+  0 <= at < entries.size
+    and entries[at].action is :publish(_)
+    and every later in at..entries.size { entries[later].action is not :withdraw }
+}
+
 // Whether the last instruction has yet to be confirmed.
 pub fn History.is_pending(self) -> Bool {
   claim result == (@entries.size > 0 and @entries[@entries.size - 1].confirmed_at is none)

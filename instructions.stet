@@ -74,7 +74,8 @@ export fn Scheduler.confirm(edit self, instruction: Instruction, at: Moment) fai
   claim if succeeds {
     history = (old @bookings)[instruction.place].history
     before = history.entries[instruction.number]
-    earliest = max(before.issued_at, history.first_published() else before.issued_at)
+    start = max(before.issued_at, history.first_published() else before.issued_at)
+    earliest = max(start, history.up_since(instruction.number) else start)
     after = @bookings[instruction.place].history.entries[instruction.number]
     after.action == instruction.action
       and after.issued_at == before.issued_at
@@ -123,8 +124,11 @@ export fn Scheduler.confirm(edit self, instruction: Instruction, at: Moment) fai
     fail :confirmed_too_early(issued_at: entry.issued_at)
   }
 
-  // Nor is anything dated before the place's first publication, which would move a period's start.
-  since_published = max(at, booking.history.first_published() else at)
+  // Nor is anything dated before the place's first publication, which would move a period's start,
+  // or before an earlier one that has put the place back, which would move the time that it went
+  // on.
+  floor = booking.history.up_since(instruction.number) else booking.history.first_published()
+  since_published = max(at, floor else at)
   booking.history.confirm(instruction.number, max(since_published, entry.issued_at))
 }
 

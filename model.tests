@@ -255,7 +255,14 @@ fn Trial.carry_out(edit self, instruction: Instruction) {
   }
 
   if is_first and instruction.action is :publish(_) {
-    dated = max(max(@now, issued_at), @model.first_published[instruction.place])
+    // It can't backdate the period's start, or a return that an earlier publication made.
+    returns = @model.publications.filter_map(given => {
+      is_earlier = given.instruction.place == instruction.place
+        and given.instruction.number < instruction.number
+      if is_earlier and given.withdrawn is none { given.dated } else { none }
+    })
+
+    dated = max(max(@now, issued_at), returns.min() else @model.first_published[instruction.place])
     for edit given in @model.publications {
       if given.instruction == instruction { given.dated = dated }
     }
