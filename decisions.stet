@@ -28,6 +28,7 @@ pub type Reason =
 export fn Scheduler.decide(self, place: Place, now: Moment) -> Decision fails Problem {
   claim succeeds == @bookings.has(place)
   claim if succeeds { @is_right(place, result.content(), now) }
+  claim if succeeds and result is :hold(reason) { @is_right_hold(place.story, reason, now) }
 
   booking = @bookings.get(place) else fail :not_scheduled(place)
   @decision(place, booking, now)
@@ -36,6 +37,7 @@ export fn Scheduler.decide(self, place: Place, now: Moment) -> Decision fails Pr
 fn Scheduler.decision(self, place: Place, booking: Booking, now: Moment) -> Decision {
   proved require @bookings.get(place) == booking
   claim @is_right(place, result.content(), now)
+  claim if result is :hold(reason) { @is_right_hold(place.story, reason, now) }
 
   own = @own_decision(place, booking, now)
   if own is :hold(_) or place.kind is :edition { return own }
@@ -53,6 +55,7 @@ fn Scheduler.own_decision(self, place: Place, booking: Booking, now: Moment) -> 
   proved require @bookings.get(place) == booking
   claim (result is :show(_)) == @is_cleared(place, now)
   claim if result is :show(content) { @is_right_content(place, content, now) }
+  claim if result is :hold(reason) { @is_right_hold(place.story, reason, now) }
 
   story = @stories.get(place.story) else panic("only a known story can be scheduled")
   if booking.window.has_closed(now) { return :hold(:window_closed) }

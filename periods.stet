@@ -8,31 +8,65 @@ const end_of_time = Moment.epoch() + 1us * (1 << 59)
 // When this edition has had a period, unless it's told to withdraw before then. It's none if the
 // edition has to be published first.
 fn Booking.period_end(self, period: Duration) -> Moment? {
+  proved require period >= 0s
+  claim is_period_end(self, period, result) by { ends_once(self, period, result) }
+
   start = try @history.first_published()
   finish = max(@window.until else end_of_time, start)
   var counted = time_up(@history.entries, finish)
+  prove starts_at(@history.entries, start)
   if counted < period {
+    spec end = finish.micros() + period.micros() - counted.micros()
+    proof ends_by_spans(self, period, start, finish, min(end, end_of_time.micros()))
+    proof ends_by_spans(self, period, start, finish, min(end - 1, end_of_time.micros()))
     return Moment.checked_from_micros(finish.micros() + (period - counted).micros())
   }
 
   // Take the spans off again, latest first, to find the one in which the period ran out.
   var before = finish
-  for entry in reverse @history.entries {
+  for at, entry in reverse @history.entries {
+    invariant before <= finish and counted >= period
+    invariant counted.micros() == up_before(@history.entries[..at], before.micros())
+    invariant every time: Moment {
+      if time <= before {
+        up_before(@history.entries, time.micros())
+          == up_before(@history.entries[..at], time.micros())
+      }
+    }
+
     span = added_span(entry, before)
     counted -= span.until - span.from
-    if counted < period { return span.from + (period - counted) }
+    prove @history.entries[..at + 1][..at] == @history.entries[..at]
+    if counted < period {
+      spec end = span.from + (period - counted)
+      prove span.from < end <= span.until
+      prove up_before(@history.entries, end.micros()) == period.micros()
+      prove up_before(@history.entries, (end - 1us).micros()) == period.micros() - 1
+      proof ends_by_spans(self, period, start, finish, end.micros())
+      proof ends_by_spans(self, period, start, finish, end.micros() - 1)
+      return span.from + (period - counted)
+    }
+
     before = span.from
   }
 
+  proof ends_by_spans(self, period, start, finish, start.micros())
   start  // The period has no length.
 }
 
 // Whether this edition's period is stopped. One that has yet to start is judged as of its start.
 fn Booking.is_stopped(self, now: Moment) -> Bool {
+  claim if has_started(@history.entries, now.micros()) { result == not counts(self, now.micros()) }
+
   time = max(now, @history.first_published() else now)
   if @window.has_closed(time) { return false }
 
-  for entry in reverse @history.entries {
+  for number, entry in reverse @history.entries {
+    invariant was_up(@history.entries, time.micros())
+      == was_up(@history.entries[..number], time.micros())
+
+    proof was_up_by_last(@history.entries[..number + 1], time.micros())
+    prove @history.entries[..number + 1][..number] == @history.entries[..number]
     if entry.action is :withdraw and entry.issued_at <= time { return true }
     if entry.published_at() is some(at) and at <= time { return false }
   }
@@ -42,8 +76,15 @@ fn Booking.is_stopped(self, now: Moment) -> Bool {
 
 // How long an edition was up before a time.
 fn time_up(entries: [Entry], limit: Moment) -> Duration {
+  claim result.micros() == up_before(entries, limit.micros())
+
   var total = 0s, before = limit
-  for entry in reverse entries {
+  for at, entry in reverse entries {
+    invariant total >= 0s
+      and total.micros() + up_before(entries[..at], before.micros())
+        == up_before(entries, limit.micros())
+
+    prove entries[..at + 1][..at] == entries[..at]
     span = added_span(entry, before)
     total += span.until - span.from
     before = span.from

@@ -62,6 +62,25 @@ spec fn ends_at(first: Booking, period: Duration, time: Moment) -> Bool {
   has_had(first, period, time.micros()) and not has_had(first, period, time.micros() - 1)
 }
 
+// The period is over at `end` and from then on, and at no other time.
+spec fn is_period_end(first: Booking, period: Duration, end: Moment?) -> Bool {
+  (if end is some(at) { ends_at(first, period, at) } else { true }) and every time: Moment {
+    has_had(first, period, time.micros()) == (end is some(at) and at <= time)
+  }
+}
+
+// Rule 3: a sister's hold gives the period's end while it runs, and none while it's stopped.
+spec fn Scheduler.is_right_hold(self, story: Id, reason: Reason, now: Moment) -> Bool {
+  :exclusive(title, until) = reason else return true
+  exclusive = @stories.get(story)?.exclusive else return false
+  if title != exclusive.title { return false }
+  first = @bookings.get(Place { story, title }) else return until is none
+  if counts(first, now.micros()) { return is_period_end(first, exclusive.period, until) }
+  until is none
+    or (not has_started(first.history.entries, now.micros())
+      and is_period_end(first, exclusive.period, until))
+}
+
 const earliest_micros = -(1 << 59)
 
 spec fn counted_before(first: Booking, time: Int) -> Int {
