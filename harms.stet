@@ -41,6 +41,86 @@ pub fn exclusive_start_stays(
   proof_only(has_started(scheduler.bookings[first].history.entries, time.micros()) == had_started)
 }
 
+// However often a period stops and goes on, a sister waits at least that long on the calendar.
+pub proof fn sister_is_never_early(
+  scheduler: Scheduler,
+  sister: Place,
+  exclusive: Exclusive,
+  now: Moment,
+) {
+  require sister.title != exclusive.title and scheduler.has_waited(sister, exclusive, now)
+
+  spec first = scheduler.bookings[Place { story: sister.story, title: exclusive.title }]
+  claim has_started(first.history.entries, now.micros() - exclusive.period.micros())
+
+  count_fits_the_calendar(first, exclusive.period.micros(), now.micros())
+}
+
+// Whatever a poll tells the first title, it takes back none of the time that it has had by then.
+pub fn poll_holds_no_sister_again(
+  take scheduler: Scheduler,
+  sister: Place,
+  exclusive: Exclusive,
+  now: Moment,
+) -> ProofOnly<Bool> {
+  claim result
+
+  spec before = scheduler
+  _ = scheduler.poll(now)
+  spec first = Place { story: sister.story, title: exclusive.title }
+  prove scheduler.has_waited(sister, exclusive, now)
+      == before.has_waited(sister, exclusive, now) by {
+    if before.bookings.has(first) {
+      instructing_keeps_the_past(before.bookings[first], scheduler.bookings[first], now)
+    }
+  }
+
+  proof_only(
+    scheduler.has_waited(sister, exclusive, now) == before.has_waited(sister, exclusive, now)
+  )
+}
+
+// An edition that was last told to withdraw, and has no end date, loses none of its period by
+// staying down.
+pub proof fn time_down_is_not_used_up(first: Booking, withdrawal: Entry, later: Moment) {
+  require first.history.entries.last() == withdrawal and withdrawal.action is :withdraw
+  require first.window.until is none and withdrawal.issued_at <= later
+  claim counted_before(first, later.micros())
+    == counted_before(first, withdrawal.issued_at.micros())
+
+  count_stands_still(first, withdrawal.issued_at.micros(), later.micros())
+}
+
+// While the first title's edition is up, confirming a later instruction there doesn't move the
+// period's end, whatever that's dated.
+pub fn running_period_keeps_its_end(
+  take scheduler: Scheduler,
+  done: Instruction,
+  at: Moment,
+  period: Duration,
+  time: Moment,
+) -> ProofOnly<Bool> {
+  proved require scheduler.bookings.get(done.place) is some(booking)
+    and booking.history.up_since(done.number) is not none
+  claim result
+
+  spec before = scheduler.bookings[done.place]
+  scheduler.confirm(done, at) catch _ {}
+  spec after = scheduler.bookings[done.place]
+  prove every moment: Moment {
+    has_started(before.history.entries, moment.micros())
+      == has_started(after.history.entries, moment.micros())
+  }
+
+  prove every moment: Moment {
+    was_up(before.history.entries, moment.micros())
+      == was_up(after.history.entries, moment.micros())
+  }
+
+  proof same_moments_same_count(before, after, time)
+  proof_only(has_had(after, period, time.micros()) == has_had(before, period, time.micros()))
+}
+
 // While the system sleeps until its deadline, what was right for a place stays right.
 pub proof fn sleeping_is_safe(
   scheduler: Scheduler,

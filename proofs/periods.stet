@@ -118,3 +118,69 @@ proof fn nothing_before_start(entries: [Entry], time: Int) {
     nothing_before_start(entries[..entries.size - 1], min(time, last.issued_at.micros()))
   }
 }
+
+proof fn count_fits_the_calendar(first: Booking, length: Int, time: Int) {
+  require length >= 0
+    and has_started(first.history.entries, time)
+    and counted_before(first, time) >= length
+  claim has_started(first.history.entries, time - length)
+  decreases time - earliest_micros
+
+  if length > 0 {
+    if has_started(first.history.entries, time - 1) {
+      count_fits_the_calendar(first, length - 1, time - 1)
+    } else {
+      no_count_before_start(first, time)
+    }
+  }
+}
+
+proof fn no_count_before_start(first: Booking, time: Int) {
+  require not has_started(first.history.entries, time - 1)
+  claim counted_before(first, time) == 0
+  decreases time - earliest_micros
+
+  if time > earliest_micros { no_count_before_start(first, time - 1) }
+}
+
+proof fn count_stands_still(first: Booking, from: Int, time: Int) {
+  require from <= time and every moment in from..time { not counts(first, moment) }
+  claim counted_before(first, time) == counted_before(first, from)
+  decreases time - from
+
+  if from < time { count_stands_still(first, from, time - 1) }
+}
+
+proof fn same_moments_same_count(one: Booking, other: Booking, time: Moment) {
+  require every moment: Moment {
+    if moment < time {
+      counts(one, moment.micros()) == counts(other, moment.micros())
+    }
+  }
+
+  claim counted_before(one, time.micros()) == counted_before(other, time.micros())
+  decreases time.micros() - earliest_micros
+
+  if time.micros() > earliest_micros { same_moments_same_count(one, other, time - 1us) }
+}
+
+proof fn instructing_keeps_the_past(before: Booking, after: Booking, now: Moment) {
+  require is_only_instructed(before, after, now)
+  claim has_started(after.history.entries, now.micros())
+    == has_started(before.history.entries, now.micros())
+  claim counted_before(after, now.micros()) == counted_before(before, now.micros())
+
+  if after != before {
+    spec entries = after.history.entries
+    prove entries[..entries.size - 1] == before.history.entries
+    prove every moment: Moment {
+      if moment < now {
+        counts(before, moment.micros()) == counts(after, moment.micros())
+      }
+    } by {
+      was_up_by_last(entries, moment.micros())
+    }
+
+    same_moments_same_count(before, after, now)
+  }
+}
