@@ -87,8 +87,6 @@ pub proof fn time_down_is_not_used_up(first: Booking, withdrawal: Entry, later: 
   require first.window.until is none and withdrawal.issued_at <= later
   claim counted_before(first, later.micros())
     == counted_before(first, withdrawal.issued_at.micros())
-
-  count_stands_still(first, withdrawal.issued_at.micros(), later.micros())
 }
 
 // While the first title's edition is up, confirming a later instruction there doesn't move the
@@ -117,7 +115,6 @@ pub fn running_period_keeps_its_end(
       == was_up(after.history.entries, moment.micros())
   }
 
-  proof same_moments_same_count(before, after, time)
   proof_only(has_had(after, period, time.micros()) == has_had(before, period, time.micros()))
 }
 
@@ -167,10 +164,6 @@ proof fn clearance_stays(scheduler: Scheduler, place: Place, now: Moment, later:
   claim scheduler.is_cleared(place, later) == scheduler.is_cleared(place, now)
 
   licenses_stay(scheduler, place.title, now, later)
-  if scheduler.stories.get(place.story) is some(story) and story.exclusive is some(exclusive) {
-    prove scheduler.has_waited(place, exclusive, later)
-      == scheduler.has_waited(place, exclusive, now)
-  }
 }
 
 spec fn Scheduler.has_issued(self, instruction: Instruction) -> Bool {

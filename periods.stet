@@ -5,8 +5,8 @@ part of embargo
 
 const end_of_time = Moment.epoch() + 1us * (1 << 59)
 
-// When this edition has had a period, unless it's told to withdraw before then. It's none if the
-// edition has to be published first.
+// When this edition's period ends, going by its instructions and dates so far. It's none if the
+// edition has to be published, or put back, before the period can end.
 fn Booking.period_end(self, period: Duration) -> Moment? {
   proved require period >= 0s
   claim is_period_end(self, period, result) by { ends_once(self, period, result) }
@@ -14,11 +14,9 @@ fn Booking.period_end(self, period: Duration) -> Moment? {
   start = try @history.first_published()
   finish = max(@window.until else end_of_time, start)
   var counted = time_up(@history.entries, finish)
-  prove starts_at(@history.entries, start)
   if counted < period {
     spec end = finish.micros() + period.micros() - counted.micros()
     proof ends_by_spans(self, period, start, finish, min(end, end_of_time.micros()))
-    proof ends_by_spans(self, period, start, finish, min(end - 1, end_of_time.micros()))
     return Moment.checked_from_micros(finish.micros() + (period - counted).micros())
   }
 
@@ -36,12 +34,8 @@ fn Booking.period_end(self, period: Duration) -> Moment? {
 
     span = added_span(entry, before)
     counted -= span.until - span.from
-    prove @history.entries[..at + 1][..at] == @history.entries[..at]
     if counted < period {
       spec end = span.from + (period - counted)
-      prove span.from < end <= span.until
-      prove up_before(@history.entries, end.micros()) == period.micros()
-      prove up_before(@history.entries, (end - 1us).micros()) == period.micros() - 1
       proof ends_by_spans(self, period, start, finish, end.micros())
       proof ends_by_spans(self, period, start, finish, end.micros() - 1)
       return span.from + (period - counted)
@@ -50,7 +44,6 @@ fn Booking.period_end(self, period: Duration) -> Moment? {
     before = span.from
   }
 
-  proof ends_by_spans(self, period, start, finish, start.micros())
   start  // The period has no length.
 }
 
@@ -61,12 +54,7 @@ fn Booking.is_stopped(self, now: Moment) -> Bool {
   time = max(now, @history.first_published() else now)
   if @window.has_closed(time) { return false }
 
-  for number, entry in reverse @history.entries {
-    invariant was_up(@history.entries, time.micros())
-      == was_up(@history.entries[..number], time.micros())
-
-    proof was_up_by_last(@history.entries[..number + 1], time.micros())
-    prove @history.entries[..number + 1][..number] == @history.entries[..number]
+  for entry in reverse @history.entries {
     if entry.action is :withdraw and entry.issued_at <= time { return true }
     if entry.published_at() is some(at) and at <= time { return false }
   }
@@ -84,7 +72,6 @@ fn time_up(entries: [Entry], limit: Moment) -> Duration {
       and total.micros() + up_before(entries[..at], before.micros())
         == up_before(entries, limit.micros())
 
-    prove entries[..at + 1][..at] == entries[..at]
     span = added_span(entry, before)
     total += span.until - span.from
     before = span.from
