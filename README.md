@@ -31,7 +31,7 @@ A *place* is a story's edition in one title, or a named teaser for that edition.
 1. **Report** with `AddStory`, `SetEmbargo`, `SetExclusive`, `AddRevision`, `SetLicense`, `Schedule` and `Approve`, or `RevokeApproval` and `RevokeLicense`. Report a story's embargoes and exclusive before its approvals, since the next poll acts on what it knows. [main.go](hosts/go/main.go) sets up a whole feature.
 2. **`Poll(now)`** for instructions. Each is repeated until it's confirmed or superseded, so carrying one out twice must be harmless.
 3. **`Save`** a snapshot before you act on them. `Restore` carries on from it after a restart. If you can't store it, hold back publications in places that weren't `PossiblyLive` in the last one that you stored. Carry out the rest, or a lapsed picture would stay up.
-4. **Carry them out** in order, and **`Confirm`** each. A confirmation is what starts an exclusive period and releases a teaser, so poll again. An instruction is right as of its poll, so just before you publish or replace, check that `Decide` still gives that content. If it doesn't, skip it and poll again.
+4. **Carry them out** in order, and **`Confirm`** each. A confirmation is what starts or resumes an exclusive period and releases a teaser, so poll again. An instruction is right as of its poll, so just before you publish or replace, check that `Decide` still gives that content. If it doesn't, skip it and poll again.
 5. **Sleep** until `NextDeadline(now)` or the next report.
 
 **Confirm every copy that you carry out,** after it has taken effect, even if that instruction was confirmed before or has been superseded. If you queue instructions, two polls can queue two copies, and the second may land after a newer instruction and undo it. Its confirmation is how the next poll knows to put that right. Or do as the sample does, and don't poll again while an instruction could still take effect.
@@ -42,15 +42,22 @@ A *place* is a story's edition in one title, or a named teaser for that edition.
 
 A poll looks at every place, and nothing is ever forgotten. With 10,000 stories in six titles, a poll takes about 0.1 s, and so does a snapshot of about 20 MB.
 
+## Exclusive periods
+A period starts when the first title's edition is first confirmed, and counts only the time that it's up. It stops at the poll that tells that edition to withdraw, and goes on from the date of the confirmation that puts it back. Once it has started, all time from the edition's end date counts too, so a title that has finished with a story doesn't hold its sisters for ever. One that's down with no end date holds them until it's back, or you change the exclusive. While a period is stopped, a sister's hold gives no end. [NOTES.md](NOTES.md) has the details.
+
+**Time down that the library can't measure still counts.** Neither `Reissue` nor a late copy of an old withdrawal stops a period, since it can't tell how long the edition was down. Nor does a withdrawal that a crash lost from the snapshot. Lengthen the period if the first title is owed that time.
+
 ## Before you upgrade
 **`Restore` refuses a snapshot that has no checksum,** as unreadable. The first release saved them that way, and they don't begin with `EMB1`. If you still have one, first `Restore` and `Save` it with the previous version of the library (commit 272c2d3), which adds the checksum.
+
+**Upgrading can take a sister down.** Snapshots with a checksum still open, but their exclusive periods, which used to run on the calendar, are counted as above from what they already record. If a first title was withdrawn before it had its whole period, the next poll can withdraw a sister that's already up, even for an old story. To keep it up, shorten or remove that exclusive before you poll.
 
 ## What's proved
 The rules are in [rules.stet](rules.stet). At every poll, going by the time and the reports that it's been given:
 
 - Only the revision that's approved for a place is published there.
 - Nothing is published before all of its story's embargoes have lifted, or outside its own dates.
-- A sister title gets nothing until a full exclusive period after a confirmed publication of the first title's edition.
+- A sister title gets nothing until the first title has had its full period, counted as above, and the exclusive holds it no longer than that. That's never sooner than a full period after the first confirmed publication.
 - A teaser is left up only if its edition's publication was confirmed, and the edition hasn't been told to come down since. Its withdrawal is listed before its edition's.
 - Each picture is the first of its slot's choices that's licensed for that title at that time. A slot is empty only if it's optional and none is licensed.
 - A place that no longer meets these rules is told to come down or to replace what it shows, and one that meets them is told to go up. Every place's last instruction is returned until it's confirmed.
@@ -59,20 +66,22 @@ Of the other calls, it's proved that:
 
 - A report is accepted unless it refers to a story, revision, place or license that hasn't been reported, or would change a revision. It's then recorded, and leaves every other report, instruction and confirmation alone. A refused one changes nothing.
 - A confirmation is accepted exactly when its instruction was issued, unless that's still awaited and the confirmation is dated before it. It changes no report, and confirms no other instruction.
-- Once an exclusive period has started, no confirmation makes it end sooner or later.
+- Once an exclusive period has started, no confirmation moves its start. Once a publication is confirmed, and until it's withdrawn, confirming a later instruction doesn't move the period's end.
+- A poll takes back none of the time that a first title had before that poll's time. An edition that's been told to withdraw, and has no end date, uses up none of its period by staying down.
+- If `Decide` holds a sister for an exclusive that has started, it gives the period's end while that runs, and no end while it's stopped.
 - If an instruction is confirmed, however late or often, and what it showed isn't right, a poll straight afterwards gives that place a right instruction. If it differs from the place's last instruction, no report or confirmation before the next poll can cancel that.
 - A confirmation makes a place live only if it's of the instruction that's awaited there.
 - `PossiblyLive` lists exactly the places that a poll would withdraw if they could show nothing.
-- `NextDeadline` is the next time at which an embargo, a date, a license or an exclusive period starts or ends. Until then, time alone changes nothing about what any place may show.
+- `NextDeadline` is the next time at which an embargo or an exclusive period ends, or a place's dates or a license start or end. Until then, time alone changes nothing about what any place may show.
 - After `Reissue`, the next poll instructs every place that has ever had an instruction. No report or confirmation is lost.
 - A snapshot reads back as it was saved, and is refused if any one of its bytes has been changed. None is restored unless it has a checksum, and that's right.
 
 [harms.stet](harms.stet) has the claims that span several calls. The proofs are about the Stet source, and assume that memory doesn't run out. `go doc` lists each call's claims as proved if the package came from `stet release`, since `stet build` skips the proofs.
 
 ## What's only tested or checked
-- Tested against a plain model: that a whole site ends up right when it carries out instructions late, out of order or more than once, when its clock goes back, and after `Reissue`.
+- Tested against a plain model: that a whole site ends up right when it carries out instructions late, out of order or more than once, when its clock goes back, and after `Reissue`, with exclusive periods that stop and go on many times.
 - Tested with random reports, delays, outages and crashes: that the caller in hosts/go puts up only what's allowed at that moment, and leaves nothing wrong up once the site is working, even while the store is down.
-- Tested by examples: which error a refusal gives, the reason given for a hold, the rest of a poll's order, that an awaited instruction keeps its number unless the clock has gone back, that older snapshots with a checksum are still read, the generated Go, and concurrent callers.
+- Tested by examples: which error a refusal gives, which reason is given for a hold, the rest of a poll's order, that an awaited instruction keeps its number unless the clock has gone back, that older snapshots with a checksum are still read, the generated Go, and concurrent callers.
 - Checked on every call: that ids aren't empty, dates are in order, periods aren't negative and slots have a picture. A bad one gives `ErrInvalidArgument`.
 - Checked on every `Restore`: a 32-bit checksum, which makes wider damage very unlikely to pass. It doesn't stop a forgery, or tell that a snapshot is out of date.
 

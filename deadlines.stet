@@ -2,9 +2,9 @@
 
 part of embargo
 
-// Returns the first time after `now` at which an embargo, a window, a license or an exclusive
-// period starts or ends. Until then, only a report or a confirmation can change a decision. Pass
-// the time of the last poll, and not a later one, or a deadline could fall between the two.
+// Returns the first time after `now` at which an embargo or an exclusive period ends, or a window
+// or a license starts or ends. Until then, only a report or a confirmation can change what a place
+// may show. Pass the time of the last poll, and not a later one, or a deadline could fall between.
 export fn Scheduler.next_deadline(self, now: Moment) -> Moment? {
   claim if result is some(deadline) { now < deadline and @is_edge(deadline) }
   claim every id, story in @stories { @is_story_steady(id, story, now, result) }
