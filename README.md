@@ -67,7 +67,7 @@ Of the other calls, it's proved that:
 - A report is accepted unless it refers to a story, revision, place or license that hasn't been reported, or would change a revision. It's then recorded, and leaves every other report, instruction and confirmation alone. A refused one changes nothing.
 - A confirmation is accepted exactly when its instruction was issued, unless that's still awaited and the confirmation is dated before it. It changes no report, and confirms no other instruction.
 - Once an exclusive period has started, no confirmation moves its start. Once a publication is confirmed, and until it's withdrawn, confirming a later instruction doesn't move the period's end.
-- A poll takes back none of the time that a first title had before that poll's time. An edition that's been told to withdraw, and has no end date, uses up none of its period by staying down.
+- A poll takes back none of the time that a first title had before that poll's time. An edition whose last instruction is to withdraw, and that has no end date, uses up none of its period by staying down.
 - If `Decide` holds a sister for an exclusive that has started, it gives the period's end while that runs, and no end while it's stopped.
 - If an instruction is confirmed, however late or often, and what it showed isn't right, a poll straight afterwards gives that place a right instruction. If it differs from the place's last instruction, no report or confirmation before the next poll can cancel that.
 - A confirmation makes a place live only if it's of the instruction that's awaited there.
