@@ -1,10 +1,7 @@
 # Notes
 
 ## Open questions
-SPEC.md and its tickets leave these open. Each has the answer that the library gives today.
-
-- **If the clock goes back, and the first title is then told to withdraw, what has it had?** Only the time before that poll, even if it had been up for longer. So a poll that's wrongly dated in the past can hold a sister again. Counting the later time could run the period out while the edition is down.
-- **Once the first title's edition is confirmed to be back, may a later instruction's confirmation date that earlier?** No, as with the period's start. The exception is a publication that has been withdrawn by the time it's confirmed, which counts from its own date.
+None.
 
 ## Rules that always hold
 1. Only the exact revision that was approved for an edition or a teaser is published there.
@@ -14,6 +11,9 @@ SPEC.md and its tickets leave these open. Each has the answer that the library g
 5. A picture with no valid license is replaced or withdrawn.
 6. What may no longer be shown comes down, and what may be shown goes up. The system is told so at every poll until it confirms.
 7. No snapshot is restored unless it has a checksum, and that's right.
+8. If nothing more is reported, and the system does as a forecast assumes, it's given exactly that forecast's changes, at those times and in that order.
+9. A forecast changes nothing. It issues no instruction, starts no exclusive period, and leaves the snapshot the same.
+10. Narrowing a forecast never changes what it says of a place.
 
 ## Other rules
 ### Exclusive periods
@@ -21,6 +21,8 @@ SPEC.md and its tickets leave these open. Each has the answer that the library g
 - From then on, only time in which that edition is up counts. Its teasers don't count, and no moment counts twice.
 - The period stops at the poll that tells the edition to withdraw, for any reason, whenever that's confirmed. It goes on from the date of the confirmation that puts the edition back.
 - A publication that's confirmed after it was withdrawn counts from its confirmation's date until that withdrawal's poll, or not at all if that poll came first.
+- If the clock goes back, and the edition is then told to withdraw, it has had only the time before that poll, even if it had been up for longer. So a poll that's wrongly dated in the past can hold a sister again.
+- Once the edition is confirmed to be back, a later instruction's confirmation can't date that earlier. The exception is a publication that has been withdrawn by the time it's confirmed, as above.
 - A replacement doesn't stop the period. Nor does `Reissue`, or a late copy of an old withdrawal.
 - Once the period has started, all time from the edition's end date counts, going by its dates as they now stand. So putting that date off can hold the sisters again.
 - Sisters are free at the instant that the counted time reaches the period. Taking the first title down after that doesn't hold them again, unless the period is lengthened.
@@ -29,6 +31,15 @@ SPEC.md and its tickets leave these open. Each has the answer that the library g
 - If the first title never publishes, or is down with no end date, its sisters wait until it's up or the exclusive is changed.
 - If an exclusive is reported while a sister is up, the sister is told to come down, and the period runs even if that fails.
 - A story has at most one exclusive. If it's given to another title, it's counted from that title's first confirmed publication.
+
+### Forecasts
+- A forecast includes both its start and its end. An end before the start is an invalid argument.
+- It assumes no more reports, and a poll at its start and at every deadline. Each instruction is confirmed at its poll's time, and the system polls again until none is left.
+- An instruction that's still awaited is one of its changes, at its start, unless that first poll supersedes it.
+- A withdrawal's reason is the one that holds the place just before that poll.
+- A change's lapsed pictures come from the place's highest-numbered confirmed instruction and every later one, or from all of them if none is confirmed. They're those with no license for that title at the change's time, once each, by instruction and then by slot. A publication can have them too.
+- The held places are those that may show nothing at the end, after the changes, in the order that they were first scheduled. A place whose dates have ended is left out, and so is a teaser whose edition's have. A teaser whose edition was never scheduled is held.
+- An unknown story is refused. A title with no places gives two empty lists.
 
 ### The rest
 - A story may appear at the very instant that its embargo, or an exclusive period, ends. A license or a place's dates include their start and exclude their end.
