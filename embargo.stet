@@ -5,7 +5,7 @@
 // A panic would cost the caller its Scheduler, and all that it had reported.
 must only panic explicitly
 
-part reports, decisions, periods, instructions, deadlines, rules, harms, proofs/periods
+part reports, decisions, periods, instructions, deadlines, forecasts, rules, harms, proofs/periods
 
 import bytes { Bytes }
 import ./history { Action, Entry, History }

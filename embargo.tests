@@ -773,3 +773,127 @@ test "an older snapshot's period is counted by the new rule, which can take a si
   expect restored.run(hour(25)) == [(beta, :withdraw)]
   restored.expect_beta_at(43)
 }
+
+const ocean = Place { story: "reef", title: "ocean" }
+const ocean_teaser = Place { ..ocean, kind: :teaser(name: "front") }
+const travel = Place { story: "reef", title: "travel" }
+const no_picture = Reason.unlicensed(picture: "agency")
+
+// A story that's embargoed until hour 10, and that ocean has to itself for 48 hours. Its picture is
+// licensed until hour 100, and the fallback until hour 200.
+fn feature() -> Scheduler {
+  var scheduler = approved_in([ocean, ocean_teaser, travel])
+  slot = Slot { pictures: ["agency", "freelance"] }
+  scheduler.add_revision("reef", Revision { id: "art", slots: [slot] })
+  for place in [ocean, travel] { scheduler.approve(place, "art") }
+  scheduler.set_embargo("reef", "journal", hour(10))
+  scheduler.set_exclusive("reef", Exclusive { title: "ocean", period: 48h })
+  scheduler.license("agency", Window { until: hour(100) })
+  scheduler.license("freelance", Window { until: hour(200) })
+  scheduler
+}
+
+fn Scheduler.license(edit self, picture: Id, window: Window) {
+  @set_license(picture, "deal", License { titles: ["ocean", "travel"], window })
+}
+
+fn published(at: Int, place: Place, picture: Id) -> Change {
+  Change { at: hour(at), place, action: :publish(pictured(picture)) }
+}
+
+fn teased(at: Int) -> Change {
+  Change { at: hour(at), place: ocean_teaser, action: :publish(text_only("r1")) }
+}
+
+fn replaced(at: Int, place: Place, picture: Id) -> Change {
+  Change { at: hour(at), place, action: :replace(pictured(picture)) }
+}
+
+fn withdrawn(at: Int, place: Place, reason: Reason) -> Change {
+  Change { at: hour(at), place, action: :withdraw, reason }
+}
+
+test "a forecast follows a story from its embargo to its last license, and changes nothing" {
+  var scheduler = feature()
+  snapshot = scheduler.save()
+  forecast = scheduler.forecast(hour(0), hour(300))
+  expect forecast.changes == [
+    published(10, ocean, "agency"),
+    teased(10),
+    published(58, travel, "agency"),
+    replaced(100, ocean, "freelance"),
+    replaced(100, travel, "freelance"),
+    withdrawn(200, ocean_teaser, :story_not_live),
+    withdrawn(200, ocean, no_picture),
+    withdrawn(200, travel, no_picture),
+  ]
+
+  expect scheduler.save() == snapshot
+  expect scheduler.poll(hour(10))
+    == [Instruction { place: ocean, number: 0, action: :publish(pictured("agency")) }]
+}
+
+test "a forecast includes its end, and nothing after it" {
+  changes = [published(10, ocean, "agency"), teased(10), published(58, travel, "agency")]
+  expect feature().forecast(hour(0), hour(58)) == Forecast { changes }
+  expect feature().forecast(hour(0), hour(58) - 1us) == Forecast { changes: changes[..2] }
+  expect feature().forecast(hour(0), hour(0)) == Forecast { changes: [] }
+}
+
+test "nothing is forecast to go up while the first title isn't approved" {
+  var scheduler = feature()
+  scheduler.revoke_approval(ocean, "art")
+  forecast = scheduler.forecast(hour(0), hour(60))
+  expect forecast.changes == []
+}
+
+test "a forecast counts the time after the first title's end date" {
+  var scheduler = feature()
+  scheduler.schedule(ocean, Window { until: hour(24) })
+  forecast = scheduler.forecast(hour(0), hour(60))
+  expect forecast.changes == [
+    published(10, ocean, "agency"),
+    teased(10),
+    withdrawn(24, ocean_teaser, :story_not_live),
+    withdrawn(24, ocean, :window_closed),
+    published(58, travel, "agency"),
+  ]
+}
+
+test "a forecast takes an awaited instruction to be confirmed now" {
+  var scheduler = feature()
+  publication = scheduler.poll_one(hour(10))
+  expect scheduler.forecast(hour(15), hour(70)).changes
+    == [published(15, ocean, "agency"), teased(15), published(63, travel, "agency")]
+
+  scheduler.confirm(publication, hour(10))
+  expect scheduler.forecast(hour(15), hour(70)).changes
+    == [teased(15), published(58, travel, "agency")]
+}
+
+test "a withdrawal's reason is from before the poll that stops the period" {
+  var scheduler = feature()
+  for at in [10, 10, 58] { _ = scheduler.run(hour(at)) }
+  scheduler.set_exclusive("reef", Exclusive { title: "ocean", period: 72h })
+  scheduler.revoke_approval(ocean, "art")
+  expect scheduler.forecast(hour(60), hour(60)).changes == [
+    withdrawn(60, ocean_teaser, :story_not_live),
+    withdrawn(60, ocean, :not_approved),
+    withdrawn(60, travel, :exclusive(title: "ocean", until: hour(82))),
+  ]
+}
+
+test "several stories' changes are in the order that the polls would give them" {
+  dune = Place { story: "dune", title: "alpha" }
+  var scheduler = approved_in([alpha_teaser, alpha])
+  scheduler.add_story("dune")
+  scheduler.add_revision("dune", Revision { id: "r1" })
+  for place in [dune, beta] {
+    scheduler.schedule(place, Window { until: hour(5) })
+    scheduler.approve(place, "r1")
+  }
+
+  scheduler.schedule(alpha_teaser, Window { until: hour(5) })
+  expect scheduler.forecast(hour(0), hour(5)).changes.map(change => change.place)
+    == [alpha, dune, beta, alpha_teaser, alpha_teaser, dune, beta]
+}

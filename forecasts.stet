@@ -1,0 +1,100 @@
+// Says what will go up, change and come down, by running copies of the Scheduler ahead of time.
+//
+// Stories share only their licenses, which no poll changes. So each story is run alone, and is
+// polled only at its own deadlines.
+
+part of embargo
+
+pub data Forecast { changes: List<Change> }
+
+// An instruction that a poll would give. It has no number, since it isn't to be confirmed.
+pub data Change {
+  at: Moment,
+  place: Place,
+  action: Action,
+  // For a withdrawal, why the place is held just before that poll.
+  reason: Reason? = none,
+}
+
+// Says what the system will be told to do from `now` to `end`, with both included, and changes
+// nothing. It assumes that no more reports come, and that the system polls now and at every
+// deadline, confirms each instruction at its poll's time, and polls again until none is left.
+export fn Scheduler.forecast(self, now: Moment, end: Moment) -> Forecast {
+  require now <= end, "can't end before it starts"
+
+  var places_by_story = Map<Id, List<Place>>(), positions = Map<Place, Int>()
+  for place, _ in @bookings {
+    places_by_story.get_or_insert(place.story, []).push(place)
+    positions[place] = positions.size
+  }
+
+  var steps = List<Step>()
+  for id, places in places_by_story {
+    var rehearsal = Rehearsal { scheduler: @excerpt(id, places) }
+    rehearsal.run(now, end)
+    steps.append(rehearsal.steps)
+  }
+
+  // One poll of all the stories would list them by urgency, and then as they were scheduled.
+  steps.sort_by(step => (step.change.at, step.round, step.urgency, positions[step.change.place]))
+  Forecast { changes: steps.map(step => step.change) }
+}
+
+// A Scheduler with just these places of one story, and what it takes to decide them.
+fn Scheduler.excerpt(self, id: Id, places: [Place]) -> Scheduler {
+  story = @stories.get(id) else panic("only a known story can be scheduled")
+  var excerpt = Scheduler {}
+  excerpt.stories[id] = Story { embargoes: story.embargoes, exclusive: story.exclusive }
+  for place in places {
+    booking = @bookings.get(place) else panic("only a scheduled place is forecast")
+    excerpt.bookings[place] = booking
+    revision = booking.approved else continue
+    for slot in revision.slots {
+      for picture in slot.pictures {
+        if excerpt.rights.licenses.has(picture) { continue }
+        excerpt.rights.licenses[picture] = @rights.licenses.get(picture) else continue
+      }
+    }
+  }
+
+  excerpt
+}
+
+// A copy of one story, and the changes that it has been taken through.
+data Rehearsal { scheduler: Scheduler, steps: List<Step> = [] }
+
+// A change, and where it comes among those at its time. `round` counts the polls at that time.
+data Step { change: Change, round: Int, urgency: Int }
+
+fn Rehearsal.run(edit self, now: Moment, end: Moment) {
+  var time = now
+  while time <= end {
+    var round = 0
+    while @play_round(time, round) { round += 1 }
+    time = @scheduler.next_deadline(time) else break
+  }
+}
+
+// Polls, and confirms every instruction. Returns false if there were none.
+fn Rehearsal.play_round(edit self, now: Moment, round: Int) -> Bool {
+  // A poll can stop an exclusive period, and so change a reason.
+  var reasons = Map<Place, Reason>()
+  for place, booking in @scheduler.bookings {
+    if @scheduler.decision(place, booking, now) is :hold(reason) { reasons[place] = reason }
+  }
+
+  instructions = @scheduler.poll(now)
+  for given in instructions {
+    change = Change {
+      at: now,
+      place: given.place,
+      action: given.action,
+      reason: reasons.get(given.place),
+    }
+
+    @steps.push(Step { change, round, urgency: urgency(given) })
+    @scheduler.confirm(given, now) catch _ { panic("a poll's instructions can be confirmed then") }
+  }
+
+  not instructions.is_empty()
+}
