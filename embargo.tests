@@ -813,6 +813,8 @@ fn withdrawn(at: Int, place: Place, reason: Reason) -> Change {
   Change { at: hour(at), place, action: :withdraw, reason }
 }
 
+fn Change.lapsing(self, lapsed: [Id]) -> Change { Change { ..self, lapsed } }
+
 test "a forecast follows a story from its embargo to its last license, and changes nothing" {
   var scheduler = feature()
   snapshot = scheduler.save()
@@ -821,11 +823,11 @@ test "a forecast follows a story from its embargo to its last license, and chang
     published(10, ocean, "agency"),
     teased(10),
     published(58, travel, "agency"),
-    replaced(100, ocean, "freelance"),
-    replaced(100, travel, "freelance"),
+    replaced(100, ocean, "freelance").lapsing(["agency"]),
+    replaced(100, travel, "freelance").lapsing(["agency"]),
     withdrawn(200, ocean_teaser, :story_not_live),
-    withdrawn(200, ocean, no_picture),
-    withdrawn(200, travel, no_picture),
+    withdrawn(200, ocean, no_picture).lapsing(["freelance"]),
+    withdrawn(200, travel, no_picture).lapsing(["freelance"]),
   ]
 
   expect scheduler.save() == snapshot
@@ -871,9 +873,15 @@ test "a forecast takes an awaited instruction to be confirmed now" {
     == [teased(15), published(58, travel, "agency")]
 }
 
-test "a withdrawal's reason is from before the poll that stops the period" {
+// All three places have gone up, and been confirmed.
+fn live_feature() -> Scheduler {
   var scheduler = feature()
   for at in [10, 10, 58] { _ = scheduler.run(hour(at)) }
+  scheduler
+}
+
+test "a withdrawal's reason is from before the poll that stops the period" {
+  var scheduler = live_feature()
   scheduler.set_exclusive("reef", Exclusive { title: "ocean", period: 72h })
   scheduler.revoke_approval(ocean, "art")
   expect scheduler.forecast(hour(60), hour(60)).changes == [
@@ -896,4 +904,50 @@ test "several stories' changes are in the order that the polls would give them" 
   scheduler.schedule(alpha_teaser, Window { until: hour(5) })
   expect scheduler.forecast(hour(0), hour(5)).changes.map(change => change.place)
     == [alpha, dune, beta, alpha_teaser, alpha_teaser, dune, beta]
+}
+
+test "a withdrawal takes off the confirmed picture, and one that may have replaced it" {
+  var scheduler = live_feature()
+  expect scheduler.poll(hour(100)).size == 2
+  expect scheduler.forecast(hour(200), hour(200)).changes == [
+    withdrawn(200, ocean_teaser, :story_not_live),
+    withdrawn(200, ocean, no_picture).lapsing(["agency", "freelance"]),
+    withdrawn(200, travel, no_picture).lapsing(["agency", "freelance"]),
+  ]
+}
+
+test "a publication after a reissue takes off a lapsed picture" {
+  var scheduler = live_feature()
+  scheduler.reissue()
+  expect scheduler.forecast(hour(100), hour(100)).changes == [
+    withdrawn(100, ocean_teaser, :story_not_live),
+    published(100, ocean, "freelance").lapsing(["agency"]),
+    published(100, travel, "freelance").lapsing(["agency"]),
+    teased(100),
+  ]
+}
+
+test "with nothing confirmed, every instruction's lapsed pictures are listed, once each" {
+  var scheduler = illustrated()
+  slots: List<Slot> = [Slot { pictures: ["staff"] }, Slot { pictures: ["agency"] }]
+  scheduler.add_revision("reef", Revision { id: "spread", slots })
+  for revision in ["spread", "art"] {
+    scheduler.approve(alpha, revision)
+    _ = scheduler.poll(hour(0))
+  }
+
+  scheduler.approve(alpha, "r1")
+  expect scheduler.forecast(hour(20), hour(20)).changes[0].lapsed == ["staff", "agency"]
+
+  // The approved revision has no pictures, but an earlier one's license still counts.
+  expect scheduler.forecast(hour(10), hour(10)).changes[0].lapsed == ["agency"]
+}
+
+test "a picture has lapsed in a title, whatever other titles may do with it" {
+  var scheduler = live_feature()
+  scheduler.set_license("agency", "renewal", License { titles: ["ocean"], window: Window {} })
+  expect scheduler.forecast(hour(60), hour(300)).changes == [
+    replaced(100, travel, "freelance").lapsing(["agency"]),
+    withdrawn(200, travel, no_picture).lapsing(["freelance"]),
+  ]
 }

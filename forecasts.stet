@@ -14,6 +14,8 @@ pub data Change {
   action: Action,
   // For a withdrawal, why the place is held just before that poll.
   reason: Reason? = none,
+  // The pictures that it takes off, and that have no license for this title at this time.
+  lapsed: List<Id> = [],
 }
 
 // Says what the system will be told to do from `now` to `end`, with both included, and changes
@@ -31,7 +33,7 @@ export fn Scheduler.forecast(self, now: Moment, end: Moment) -> Forecast {
   var steps = List<Step>()
   for id, places in places_by_story {
     var rehearsal = Rehearsal { scheduler: @excerpt(id, places) }
-    rehearsal.run(now, end)
+    rehearsal.run(@rights, now, end)
     steps.append(rehearsal.steps)
   }
 
@@ -66,17 +68,18 @@ data Rehearsal { scheduler: Scheduler, steps: List<Step> = [] }
 // A change, and where it comes among those at its time. `round` counts the polls at that time.
 data Step { change: Change, round: Int, urgency: Int }
 
-fn Rehearsal.run(edit self, now: Moment, end: Moment) {
+// Takes all of the rights, since the story's copy lacks those for pictures in its older revisions.
+fn Rehearsal.run(edit self, rights: Rights, now: Moment, end: Moment) {
   var time = now
   while time <= end {
     var round = 0
-    while @play_round(time, round) { round += 1 }
+    while @play_round(rights, time, round) { round += 1 }
     time = @scheduler.next_deadline(time) else break
   }
 }
 
 // Polls, and confirms every instruction. Returns false if there were none.
-fn Rehearsal.play_round(edit self, now: Moment, round: Int) -> Bool {
+fn Rehearsal.play_round(edit self, rights: Rights, now: Moment, round: Int) -> Bool {
   // A poll can stop an exclusive period, and so change a reason.
   var reasons = Map<Place, Reason>()
   for place, booking in @scheduler.bookings {
@@ -85,11 +88,13 @@ fn Rehearsal.play_round(edit self, now: Moment, round: Int) -> Bool {
 
   instructions = @scheduler.poll(now)
   for given in instructions {
+    booking = @scheduler.bookings.get(given.place) else panic("only a scheduled place is told")
     change = Change {
       at: now,
       place: given.place,
       action: given.action,
       reason: reasons.get(given.place),
+      lapsed: lapsed_pictures(booking.history.entries, rights, given.place.title, now),
     }
 
     @steps.push(Step { change, round, urgency: urgency(given) })
@@ -97,4 +102,21 @@ fn Rehearsal.play_round(edit self, now: Moment, round: Int) -> Bool {
   }
 
   not instructions.is_empty()
+}
+
+// The unlicensed pictures that a place may be showing. Any instruction since the last confirmed one
+// may have been carried out.
+fn lapsed_pictures(entries: [Entry], rights: Rights, title: Id, now: Moment) -> List<Id> {
+  first = entries.find_last_where(entry => entry.confirmed_at is not none) else 0
+  var lapsed = List<Id>()
+  for entry in entries[first..] {
+    content = entry.action.content() else continue
+    for shown in content.pictures {
+      if shown is some(picture) and not rights.allows(picture, title, now) {
+        lapsed.push_unique(picture)
+      }
+    }
+  }
+
+  lapsed
 }

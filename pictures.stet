@@ -22,7 +22,7 @@ fn License.covers(self, title: Id, now: Moment) -> Bool {
   @window.has_opened(now) and not @window.has_closed(now) and @titles.has(title)
 }
 
-fn Rights.allows(self, picture: Id, title: Id, now: Moment) -> Bool {
+pub fn Rights.allows(self, picture: Id, title: Id, now: Moment) -> Bool {
   licenses = @licenses.get(picture) else return false
   licenses.any((_, license) => license.covers(title, now))
 }
