@@ -813,6 +813,8 @@ fn withdrawn(at: Int, place: Place, reason: Reason) -> Change {
   Change { at: hour(at), place, action: :withdraw, reason }
 }
 
+fn held(place: Place, reason: Reason) -> Hold { Hold { place, reason } }
+
 fn Change.lapsing(self, lapsed: [Id]) -> Change { Change { ..self, lapsed } }
 
 test "a forecast follows a story from its embargo to its last license, and changes nothing" {
@@ -830,6 +832,9 @@ test "a forecast follows a story from its embargo to its last license, and chang
     withdrawn(200, travel, no_picture).lapsing(["freelance"]),
   ]
 
+  expect forecast.held
+    == [held(ocean, no_picture), held(ocean_teaser, :story_not_live), held(travel, no_picture)]
+
   expect scheduler.save() == snapshot
   expect scheduler.poll(hour(10))
     == [Instruction { place: ocean, number: 0, action: :publish(pictured("agency")) }]
@@ -837,9 +842,16 @@ test "a forecast follows a story from its embargo to its last license, and chang
 
 test "a forecast includes its end, and nothing after it" {
   changes = [published(10, ocean, "agency"), teased(10), published(58, travel, "agency")]
-  expect feature().forecast(hour(0), hour(58)) == Forecast { changes }
-  expect feature().forecast(hour(0), hour(58) - 1us) == Forecast { changes: changes[..2] }
-  expect feature().forecast(hour(0), hour(0)) == Forecast { changes: [] }
+  expect feature().forecast(hour(0), hour(58)) == Forecast { changes, held: [] }
+  expect feature().forecast(hour(0), hour(58) - 1us) == Forecast {
+    changes: changes[..2],
+    held: [held(travel, :exclusive(title: "ocean", until: hour(58)))],
+  }
+
+  expect feature().forecast(hour(0), hour(0)) == Forecast {
+    changes: [],
+    held: [held(ocean, :embargoed), held(ocean_teaser, :embargoed), held(travel, :embargoed)],
+  }
 }
 
 test "nothing is forecast to go up while the first title isn't approved" {
@@ -847,6 +859,11 @@ test "nothing is forecast to go up while the first title isn't approved" {
   scheduler.revoke_approval(ocean, "art")
   forecast = scheduler.forecast(hour(0), hour(60))
   expect forecast.changes == []
+  expect forecast.held == [
+    held(ocean, :not_approved),
+    held(ocean_teaser, :story_not_live),
+    held(travel, :exclusive(title: "ocean", until: none)),
+  ]
 }
 
 test "a forecast counts the time after the first title's end date" {
@@ -860,6 +877,8 @@ test "a forecast counts the time after the first title's end date" {
     withdrawn(24, ocean, :window_closed),
     published(58, travel, "agency"),
   ]
+
+  expect forecast.held == []
 }
 
 test "a forecast takes an awaited instruction to be confirmed now" {
@@ -950,4 +969,22 @@ test "a picture has lapsed in a title, whatever other titles may do with it" {
     replaced(100, travel, "freelance").lapsing(["agency"]),
     withdrawn(200, travel, no_picture).lapsing(["freelance"]),
   ]
+}
+
+test "held places are in the order that they were first scheduled, even after a restore" {
+  dune = Place { story: "dune", title: "alpha" }
+  var scheduler = approved_in([beta_teaser])
+  scheduler.add_story("dune")
+  for place in [dune, alpha, beta_teaser] { scheduler.schedule(place, Window {}) }
+  expect each(scheduler, restore(scheduler.save())).forecast(hour(0), hour(1)).held
+    == [held(beta_teaser, :story_not_live), held(dune, :not_approved), held(alpha, :not_approved)]
+}
+
+test "a teaser isn't held once its own dates or its edition's have ended, whatever else holds it" {
+  var scheduler = feature()
+  ended = each(ocean, ocean_teaser)
+  scheduler.schedule(ended, Window { until: hour(5) })
+  expect scheduler.forecast(hour(0), hour(5) - 1us).held.size == 3
+  expect scheduler.forecast(hour(0), hour(5)).held.map(hold => hold.place)
+    == if ended == ocean { [travel] } else { [ocean, travel] }
 }

@@ -5,7 +5,13 @@
 
 part of embargo
 
-pub data Forecast { changes: List<Change> }
+pub data Forecast {
+  // In the order that the polls would give them.
+  changes: List<Change>,
+  // The places that may show nothing at the end, in the order that they were first scheduled.
+  // Nobody is waiting for one whose dates, or whose edition's, have ended, so those are left out.
+  held: List<Hold>,
+}
 
 // An instruction that a poll would give. It has no number, since it isn't to be confirmed.
 pub data Change {
@@ -17,6 +23,8 @@ pub data Change {
   // The pictures that it takes off, and that have no license for this title at this time.
   lapsed: List<Id> = [],
 }
+
+pub data Hold { place: Place, reason: Reason }
 
 // Says what the system will be told to do from `now` to `end`, with both included, and changes
 // nothing. It assumes that no more reports come, and that the system polls now and at every
@@ -30,16 +38,31 @@ export fn Scheduler.forecast(self, now: Moment, end: Moment) -> Forecast {
     positions[place] = positions.size
   }
 
-  var steps = List<Step>()
+  var steps = List<Step>(), held = List<Hold>()
   for id, places in places_by_story {
     var rehearsal = Rehearsal { scheduler: @excerpt(id, places) }
     rehearsal.run(@rights, now, end)
+    held.append(rehearsal.scheduler.holds(end))
     steps.append(rehearsal.steps)
   }
 
   // One poll of all the stories would list them by urgency, and then as they were scheduled.
   steps.sort_by(step => (step.change.at, step.round, step.urgency, positions[step.change.place]))
-  Forecast { changes: steps.map(step => step.change) }
+  held.sort_by(hold => positions[hold.place])
+  Forecast { changes: steps.map(step => step.change), held }
+}
+
+// The places that may show nothing at this time, and that someone may still be waiting for.
+fn Scheduler.holds(self, now: Moment) -> List<Hold> {
+  @bookings.filter_map((place, booking) => {
+    if @has_ended(place, now) or @has_ended(Place { ..place, kind: :edition }, now) { return none }
+    :hold(reason) = @decision(place, booking, now) else return none
+    Hold { place, reason }
+  })
+}
+
+fn Scheduler.has_ended(self, place: Place, now: Moment) -> Bool {
+  @bookings.get(place) is some(booking) and booking.window.has_closed(now)
 }
 
 // A Scheduler with just these places of one story, and what it takes to decide them.
