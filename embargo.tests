@@ -988,3 +988,23 @@ test "a teaser isn't held once its own dates or its edition's have ended, whatev
   expect scheduler.forecast(hour(0), hour(5)).held.map(hold => hold.place)
     == if ended == ocean { [travel] } else { [ocean, travel] }
 }
+
+test "a sister's own forecast allows for the time that the first title is down" {
+  var scheduler = feature()
+  scheduler.license("agency", Window { until: hour(20) })
+  scheduler.license("freelance", Window { from: hour(30), until: hour(200) })
+  story: Id? = each(none, "reef")
+  expect scheduler.forecast(hour(0), hour(100), story, "travel")
+    == Forecast { changes: [published(68, travel, "freelance")], held: [] }
+}
+
+test "a forecast refuses an unknown story, and is empty for a story or a title with no places" {
+  var scheduler = feature()
+  scheduler.add_story("dune")
+  title: Id? = each(none, "ocean", "weekend")
+  expect scheduler.forecast(hour(0), hour(300), "reed", title) fails :unknown_story("reed")
+
+  nothing = Forecast { changes: [], held: [] }
+  expect scheduler.forecast(hour(0), hour(300), "dune", title) == nothing
+  expect scheduler.forecast(hour(0), hour(300), title: "weekend") == nothing
+}

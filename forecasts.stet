@@ -29,28 +29,46 @@ pub data Hold { place: Place, reason: Reason }
 // Says what the system will be told to do from `now` to `end`, with both included, and changes
 // nothing. It assumes that no more reports come, and that the system polls now and at every
 // deadline, confirms each instruction at its poll's time, and polls again until none is left.
-export fn Scheduler.forecast(self, now: Moment, end: Moment) -> Forecast {
+// Naming a story, a title or both leaves the other places out of the answer.
+export fn Scheduler.forecast(
+  self,
+  now: Moment,
+  end: Moment,
+  story: Id? = none,
+  title: Id? = none,
+) -> Forecast fails Problem {
   require now <= end, "can't end before it starts"
+
+  if story is some(id) and not @stories.has(id) { fail :unknown_story(id) }
 
   var places_by_story = Map<Id, List<Place>>(), positions = Map<Place, Int>()
   for place, _ in @bookings {
+    if not is_wanted(place.story, story) { continue }
     places_by_story.get_or_insert(place.story, []).push(place)
     positions[place] = positions.size
   }
 
   var steps = List<Step>(), held = List<Hold>()
   for id, places in places_by_story {
+    if not places.any(place => is_wanted(place.title, title)) { continue }
+
+    // The other titles are run too, since a sister's times depend on the first title's.
     var rehearsal = Rehearsal { scheduler: @excerpt(id, places) }
     rehearsal.run(@rights, now, end)
     held.append(rehearsal.scheduler.holds(end))
     steps.append(rehearsal.steps)
   }
 
+  steps.retain(step => is_wanted(step.change.place.title, title))
+  held.retain(hold => is_wanted(hold.place.title, title))
+
   // One poll of all the stories would list them by urgency, and then as they were scheduled.
   steps.sort_by(step => (step.change.at, step.round, step.urgency, positions[step.change.place]))
   held.sort_by(hold => positions[hold.place])
   Forecast { changes: steps.map(step => step.change), held }
 }
+
+fn is_wanted(id: Id, only: Id?) -> Bool { only is none or only == id }
 
 // The places that may show nothing at this time, and that someone may still be waiting for.
 fn Scheduler.holds(self, now: Moment) -> List<Hold> {
