@@ -3,7 +3,7 @@
 // the library's rules.
 
 import random
-import ./embargo { Instruction, Scheduler }
+import ./embargo { Change, Forecast, Hold, Instruction, Scheduler }
 import ./pictures { License, Slot }
 import ./story { Exclusive, Revision }
 import ./terms { Content, Id, Place, Window }
@@ -14,12 +14,13 @@ const picture_ids: List<Id> = ["agency", "staff"]
 const contracts: List<Id> = ["first", "second"]
 const last_hour = 24
 
+// The stories are mixed, since a forecast has to put their places back in this order.
 const places: List<Place> = [
   Place { story: "reef", title: "alpha", kind: :teaser(name: "front") },
   Place { story: "reef", title: "alpha" },
+  Place { story: "dune", title: "alpha" },
   Place { story: "reef", title: "beta" },
   Place { story: "reef", title: "beta", kind: :teaser(name: "front") },
-  Place { story: "dune", title: "alpha" },
   Place { story: "dune", title: "beta" },
 ]
 
@@ -358,4 +359,85 @@ test "a period that's often interrupted is counted as the model counts it" (seed
   }
 
   trial.catch_up()
+}
+
+// Does as a forecast assumes, with polls of the whole Scheduler, and notes what happens.
+fn Trial.live_until(edit self, end: Int) -> Forecast {
+  var changes = List<Change>()
+  while @now <= end {
+    before = @scheduler
+    instructions = @poll()
+    for given in instructions {
+      decision = before.decide(given.place, hour(@now))
+      changes.push(Change {
+        at: hour(@now),
+        place: given.place,
+        action: given.action,
+        reason: if decision is :hold(reason) { reason } else { none },
+        lapsed: @lapsed(given.place),
+      })
+
+      expect (decision is :hold(_)) == (given.action is :withdraw)
+      @carry_out(given)
+    }
+
+    if instructions.is_empty() {
+      deadline = @scheduler.next_deadline(hour(@now)) else break
+      @now = deadline.seconds() / 3600
+    }
+  }
+
+  var held = List<Hold>()
+  for place in places {
+    if [place, edition_of(place)].any(dated => (@model.spans[dated].until else 999) <= end) {
+      continue
+    }
+
+    if @scheduler.decide(place, hour(end)) is :hold(reason) { held.push(Hold { place, reason }) }
+  }
+
+  Forecast { changes, held }
+}
+
+fn Trial.lapsed(self, place: Place) -> List<Id> {
+  var lapsed = List<Id>()
+  for (given, _) in @issued {
+    if given.place != place { continue }
+    if @confirmed.has(given) { lapsed.clear() }
+    content = outcome(given) else continue
+    for picture in content.pictures.filter_map(shown => shown) {
+      if not @model.is_licensed(picture, place.title, @now) { lapsed.push_unique(picture) }
+    }
+  }
+
+  lapsed
+}
+
+fn Trial.check_forecast(self, end: Int) {
+  var future = self
+  lived = future.live_until(end)
+  story_choices: List<Id?> = [none, "reef", "dune"]
+  title_choices: List<Id?> = [none, "alpha", "beta"]
+  for story in story_choices {
+    for title in title_choices {
+      asked = places.filter(place => {
+        place.story == (story else place.story) and place.title == (title else place.title)
+      })
+
+      expect @scheduler.forecast(hour(@now), hour(end), story, title) == Forecast {
+        changes: lived.changes.filter(change => asked.has(change.place)),
+        held: lived.held.filter(hold => asked.has(hold.place)),
+      }
+    }
+  }
+}
+
+test "a forecast is what then happens, however it's narrowed" (seed: u32) {
+  var trial = Trial.new(seed)
+  for _ in 0..30 { trial.report() }
+  for _ in 0..12 {
+    hours = trial.rng.below(last_hour)
+    trial.check_forecast(trial.now + hours)
+    for _ in 0..10 { trial.step() }
+  }
 }
