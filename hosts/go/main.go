@@ -1,16 +1,20 @@
-// Newsroom runs one feature through three magazines on a pretend clock, and prints each instruction.
+// Newsroom prints the forecast for one feature in three magazines. It then runs the feature on a
+// pretend clock, and prints each instruction.
 package main
 
 import (
 	"errors"
 	"fmt"
 	"log"
+	"strings"
 	"time"
 
 	"stet/embargo"
 )
 
 const day = 24 * time.Hour
+
+const timeLayout = "Jan _2 15:04"
 
 var launch = time.Date(2027, time.March, 1, 9, 0, 0, 0, time.UTC)
 
@@ -31,13 +35,18 @@ func run() error {
 	}
 
 	now := launch.Add(-day)
+	if err := printForecast(scheduler, now, launch.Add(31*day)); err != nil {
+		return err
+	}
+
+	fmt.Println("\nInstructions:")
 	publisher := Publisher{
 		Scheduler: scheduler,
 		Now:       func() time.Time { return now },
 		Store:     func([]byte) error { return nil }, // A real system writes this to its database.
 		CarryOut: func(instruction embargo.Instruction) error {
 			place, err := instruction.Place.Text()
-			fmt.Printf("%s  %s: %s\n", now.Format("Jan _2 15:04"), place, describe(instruction.Action))
+			fmt.Printf("%s  %s: %s\n", now.Format(timeLayout), place, describe(instruction.Action))
 			return err
 		},
 	}
@@ -48,6 +57,32 @@ func run() error {
 		}
 		now = *next
 	}
+}
+
+func printForecast(scheduler *embargo.Scheduler, now, end time.Time) error {
+	forecast, err := scheduler.Forecast(now, end, nil, nil) // Every story, in every title.
+	if err != nil {
+		return err
+	}
+
+	fmt.Println("Forecast:")
+	for _, change := range forecast.Changes {
+		place, err := change.Place.Text()
+		if err != nil {
+			return err
+		}
+		fmt.Printf("%s  %s: %s\n", change.At.Format(timeLayout), place, describeChange(change))
+	}
+
+	fmt.Printf("\nHeld at %s:\n", end.Format(timeLayout))
+	for _, hold := range forecast.Held {
+		place, err := hold.Place.Text()
+		if err != nil {
+			return err
+		}
+		fmt.Printf("%s: %s\n", place, describeReason(hold.Reason))
+	}
+	return nil
 }
 
 // reportFeature reports a story that's embargoed until launch. The first title has a teaser, and
@@ -104,4 +139,39 @@ func describeContent(content embargo.Content) string {
 		}
 	}
 	return text
+}
+
+func describeChange(change embargo.Change) string {
+	text := describe(change.Action)
+	if change.Reason != nil {
+		text += ", as " + describeReason(change.Reason)
+	}
+	if len(change.Lapsed) > 0 {
+		text += " (lapsed: " + strings.Join(change.Lapsed, ", ") + ")"
+	}
+	return text
+}
+
+func describeReason(reason embargo.Reason) string {
+	switch reason := reason.(type) {
+	case embargo.ReasonWindowClosed:
+		return "its dates have ended"
+	case embargo.ReasonEmbargoed:
+		return "it's embargoed"
+	case embargo.ReasonWindowNotOpen:
+		return "its dates haven't begun"
+	case embargo.ReasonExclusive:
+		if reason.Until == nil {
+			return reason.Title + " has it first"
+		}
+		return reason.Title + " has it first, until " + reason.Until.Format(timeLayout)
+	case embargo.ReasonNotApproved:
+		return "it isn't approved"
+	case embargo.ReasonUnlicensed:
+		return reason.Picture + " is unlicensed"
+	case embargo.ReasonStoryNotLive:
+		return "its story isn't live"
+	default:
+		return fmt.Sprintf("%#v", reason)
+	}
 }
