@@ -1,0 +1,119 @@
+package main
+
+import (
+	"errors"
+	"fmt"
+	"reflect"
+	"sync"
+	"testing"
+	"time"
+
+	"stet/embargo"
+)
+
+const year = 365 * day
+
+func TestAForecastRefusesBadArguments(t *testing.T) {
+	n := newNewsroom(t)
+	check(t, reportFeature(n.Scheduler, "reef", twoTitles))
+	_, err := n.Scheduler.Forecast(launch.Add(5*time.Hour), launch.Add(4*time.Hour), nil, nil)
+	if !errors.Is(err, embargo.ErrInvalidArgument) {
+		t.Errorf("an end before the start gave %v", err)
+	}
+
+	story := "reed"
+	var unknown embargo.ProblemUnknownStory
+	if _, err := n.Scheduler.Forecast(launch, launch, &story, nil); !errors.As(err, &unknown) {
+		t.Errorf("an unknown story gave %v", err)
+	}
+
+	n.syncAt(t, 0, nil)
+	n.expectSite(t, site{ocean: original, front: "publish blurb"})
+}
+
+func TestDesksForecastWhileThePublisherSyncs(t *testing.T) {
+	n := newNewsroom(t)
+	check(t, reportFeature(n.Scheduler, "reef", twoTitles))
+
+	// However far the publisher has got with the launch, the sister's year is the same.
+	sister := twoTitles[1]
+	want, err := n.Scheduler.Forecast(launch, launch.Add(year), nil, &sister)
+	check(t, err)
+	if len(want.Changes) != 3 {
+		t.Fatalf("got %v", want)
+	}
+
+	var running sync.WaitGroup
+	for range 8 {
+		running.Add(1)
+		go func() {
+			defer running.Done()
+			for range 50 {
+				got, err := n.Scheduler.Forecast(launch, launch.Add(year), nil, &sister)
+				if err != nil || !reflect.DeepEqual(got, want) {
+					t.Errorf("got %v and %v, want %v", got, err, want)
+				}
+			}
+		}()
+	}
+	for range 50 {
+		n.syncAt(t, 0, nil)
+	}
+	running.Wait()
+	n.expectSite(t, site{ocean: original, front: "publish blurb"})
+}
+
+func TestAYearOfTenThousandFeaturesInSixTitles(t *testing.T) {
+	if testing.Short() {
+		t.Skip("too slow under the race detector")
+	}
+
+	// Each story's picture lapses at a time of its own, and they all fall back on the same one.
+	const stories = 10_000
+	s := newNewsroom(t).Scheduler
+	for index := range stories {
+		story := fmt.Sprint("story", index)
+		picture, lapse := story+"-agency.jpg", launch.Add(3*day+time.Duration(index)*50*time.Minute)
+		check(t, reportFeature(s, story, sixTitles))
+		check(t, s.SetLicense(picture, "contract-1", licenseUntil(lapse, sixTitles)))
+		slots := []embargo.Slot{{Pictures: []string{picture, "house.jpg"}}}
+		check(t, s.AddRevision(story, embargo.Revision{ID: "r8", Slots: slots}))
+		for _, title := range sixTitles {
+			check(t, s.Approve(edition(story, title), "r8"))
+		}
+	}
+	check(t, s.SetLicense("house.jpg", "staff", embargo.License{Titles: sixTitles}))
+
+	// Seven places go up for each story, and six have their picture replaced.
+	forecastYear := func(story *string, changes int) {
+		forecast, err := s.Forecast(launch, launch.Add(year), story, nil)
+		check(t, err)
+		if len(forecast.Changes) != changes || len(forecast.Held) != 0 {
+			t.Fatalf("%d changes, and %d places held", len(forecast.Changes), len(forecast.Held))
+		}
+	}
+
+	story := "story5000"
+	whole := fastest(1, func() { forecastYear(nil, 13*stories) })
+	one := fastest(5, func() { forecastYear(&story, 13) })
+	poll := fastest(5, func() {
+		_, err := s.Poll(launch.Add(-day)) // The cheapest poll, since everything is embargoed.
+		check(t, err)
+	})
+	t.Logf("the year took %v, one story's %v, and a poll %v", whole, one, poll)
+
+	// A poll is the yardstick, so that this holds on a slow machine too.
+	if whole > 1000*poll || one > poll {
+		t.Error("the forecast is too slow")
+	}
+}
+
+func fastest(tries int, work func()) time.Duration {
+	best := year
+	for range tries {
+		start := time.Now()
+		work()
+		best = min(best, time.Since(start))
+	}
+	return best
+}
