@@ -1008,3 +1008,19 @@ test "a forecast refuses an unknown story, and is empty for a story or a title w
   expect scheduler.forecast(hour(0), hour(300), "dune", title) == nothing
   expect scheduler.forecast(hour(0), hour(300), title: "weekend") == nothing
 }
+
+test "a forecast runs through renewals, in whatever order they came, and stops at a gap" {
+  var scheduler = feature()
+  scheduler.revoke_license("freelance", "deal")
+  for (from, until) in [(141, 150), (120, 140), (100, 125), (105, 110), (140, 140)] {
+    window = Window { from: hour(from), until: hour(until) }
+    scheduler.set_license("agency", "from {from}", License { titles: ["travel"], window })
+  }
+
+  expect scheduler.forecast(hour(0), hour(300), title: "travel").changes == [
+    published(58, travel, "agency"),
+    withdrawn(140, travel, no_picture).lapsing(["agency"]),
+    published(141, travel, "agency"),
+    withdrawn(150, travel, no_picture).lapsing(["agency"]),
+  ]
+}

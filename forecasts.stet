@@ -48,12 +48,12 @@ export fn Scheduler.forecast(
     positions[place] = positions.size
   }
 
-  var steps = List<Step>(), held = List<Hold>()
+  var steps = List<Step>(), held = List<Hold>(), joined = Rights {}
   for id, places in places_by_story {
     if not places.any(place => is_wanted(place.title, title)) { continue }
 
     // The other titles are run too, since a sister's times depend on the first title's.
-    var rehearsal = Rehearsal { scheduler: @excerpt(id, places) }
+    var rehearsal = Rehearsal { scheduler: @excerpt(id, places, edit joined) }
     rehearsal.run(@rights, now, end)
     held.append(rehearsal.scheduler.holds(end))
     steps.append(rehearsal.steps)
@@ -83,8 +83,10 @@ fn Scheduler.has_ended(self, place: Place, now: Moment) -> Bool {
   @bookings.get(place) is some(booking) and booking.window.has_closed(now)
 }
 
-// A Scheduler with just these places of one story, and what it takes to decide them.
-fn Scheduler.excerpt(self, id: Id, places: [Place]) -> Scheduler {
+// A Scheduler with just these places of one story, and what it takes to decide them. Its
+// licenses are joined, or every story would be polled at each renewal of a picture that they share.
+// `joined` keeps them for the next story.
+fn Scheduler.excerpt(self, id: Id, places: [Place], edit joined: Rights) -> Scheduler {
   story = @stories.get(id) else panic("only a known story can be scheduled")
   var excerpt = Scheduler {}
   excerpt.stories[id] = Story { embargoes: story.embargoes, exclusive: story.exclusive }
@@ -95,7 +97,8 @@ fn Scheduler.excerpt(self, id: Id, places: [Place]) -> Scheduler {
     for slot in revision.slots {
       for picture in slot.pictures {
         if excerpt.rights.licenses.has(picture) { continue }
-        excerpt.rights.licenses[picture] = @rights.licenses.get(picture) else continue
+        excerpt.rights.licenses[picture] =
+          joined.licenses.get_or_insert_by(picture, () => @rights.joined_licenses(picture))
       }
     }
   }

@@ -36,3 +36,29 @@ pub fn Rights.choose(self, slot: Slot, title: Id, now: Moment) -> Id? {
 pub fn Rights.blocks(self, slot: Slot, title: Id, now: Moment) -> Bool {
   not slot.is_optional and not slot.pictures.any(picture => @allows(picture, title, now))
 }
+
+// Returns a picture's licenses, with each run of renewals for the same titles joined into one. They
+// allow just the same, and have fewer starts and ends.
+pub fn Rights.joined_licenses(self, picture: Id) -> Map<Id, License> {
+  var joined = Map<Id, License>(), latest: Id? = none
+  licenses = @licenses.get(picture) else return joined
+  for entry in licenses.entry_list().sorted_by(entry => renewal_order(entry.value)) {
+    if latest is some(id) and joined.get(id)?.joined_with(entry.value) is some(both) {
+      joined[id] = both
+    } else {
+      joined[entry.key] = entry.value
+      latest = entry.key
+    }
+  }
+
+  joined
+}
+
+fn renewal_order(license: License) -> (List<Id>, Bool, Moment) {
+  (license.titles, license.window.from is not none, license.window.from else Moment.epoch())
+}
+
+fn License.joined_with(self, other: License) -> License? {
+  if @titles != other.titles { return none }
+  License { titles: @titles, window: try @window.union(other.window) }
+}

@@ -18,6 +18,16 @@ pub fn Window.has_opened(self, now: Moment) -> Bool { not (@from is some(start) 
 
 pub fn Window.has_closed(self, now: Moment) -> Bool { @until is some(end) and end <= now }
 
+// The one window that covers just what these two do, if they overlap or meet.
+pub fn Window.union(self, other: Window) -> Window? {
+  if not is_in_order(@from, other.until) or not is_in_order(other.from, @until) { return none }
+
+  Window {
+    from: if @from is some(one) and other.from is some(two) { min(one, two) } else { none },
+    until: if @until is some(one) and other.until is some(two) { max(one, two) } else { none },
+  }
+}
+
 // A title has one edition of a story, and may have teasers for it, each with its own name.
 pub type Kind = edition | teaser(name: Id)
 

@@ -82,7 +82,14 @@ func TestAYearOfTenThousandFeaturesInSixTitles(t *testing.T) {
 			check(t, s.Approve(edition(story, title), "r8"))
 		}
 	}
-	check(t, s.SetLicense("house.jpg", "staff", embargo.License{Titles: sixTitles}))
+
+	// That one is renewed every day, which mustn't cost every story a poll.
+	for days := range 366 {
+		from := launch.Add(time.Duration(days) * day)
+		license := licenseUntil(from.Add(day), sixTitles)
+		license.Window.From = &from
+		check(t, s.SetLicense("house.jpg", fmt.Sprint("day", days), license))
+	}
 
 	// Seven places go up for each story, and six have their picture replaced.
 	forecastYear := func(story *string, changes int) {
