@@ -38,6 +38,10 @@ export fn Scheduler.forecast(
   title: Id? = none,
 ) -> Forecast fails Problem {
   require now <= end, "can't end before it starts"
+  claim succeeds == (if story is some(id) { @stories.has(id) } else { true })
+  claim if succeeds {
+    every change in result.changes { now <= change.at <= end and @is_sound(change) }
+  }
 
   if story is some(id) and not @stories.has(id) { fail :unknown_story(id) }
 
@@ -50,11 +54,14 @@ export fn Scheduler.forecast(
 
   var steps = List<Step>(), held = List<Hold>(), joined = Rights {}
   for id, places in places_by_story {
+    invariant is_drawn_from(joined, @rights)
+    invariant every step in steps { now <= step.change.at <= end and @is_sound(step.change) }
+
     if not places.any(place => is_wanted(place.title, title)) { continue }
 
     // The other titles are run too, since a sister's times depend on the first title's.
     var rehearsal = Rehearsal { scheduler: @excerpt(id, places, edit joined) }
-    rehearsal.run(@rights, now, end)
+    rehearsal.run(self, now, end)
     held.append(rehearsal.scheduler.holds(end))
     steps.append(rehearsal.steps)
   }
@@ -63,9 +70,16 @@ export fn Scheduler.forecast(
   held.retain(hold => is_wanted(hold.place.title, title))
 
   // One poll of all the stories would list them by urgency, and then as they were scheduled.
-  steps.sort_by(step => (step.change.at, step.round, step.urgency, positions[step.change.place]))
-  held.sort_by(hold => positions[hold.place])
+  steps.sort_by(step => {
+    (step.change.at, step.round, step.urgency, position_of(step.change.place, positions))
+  })
+
+  held.sort_by(hold => position_of(hold.place, positions))
   Forecast { changes: steps.map(step => step.change), held }
+}
+
+fn position_of(place: Place, positions: Map<Place, Int>) -> Int {
+  positions.get(place) else panic("only a scheduled place is forecast")
 }
 
 fn is_wanted(id: Id, only: Id?) -> Bool { only is none or only == id }
@@ -87,23 +101,54 @@ fn Scheduler.has_ended(self, place: Place, now: Moment) -> Bool {
 // licenses are joined, or every story would be polled at each renewal of a picture that they share.
 // `joined` keeps them for the next story.
 fn Scheduler.excerpt(self, id: Id, places: [Place], edit joined: Rights) -> Scheduler {
+  proved require every place in places { place.story == id }
+  proved require is_drawn_from(joined, @rights)
+  claim is_drawn_from(joined, @rights) and result.has_terms_of(self)
+
   story = @stories.get(id) else panic("only a known story can be scheduled")
-  var excerpt = Scheduler {}
-  excerpt.stories[id] = Story { embargoes: story.embargoes, exclusive: story.exclusive }
+  var bookings = Map<Place, Booking>()
   for place in places {
-    booking = @bookings.get(place) else panic("only a scheduled place is forecast")
-    excerpt.bookings[place] = booking
-    revision = booking.approved else continue
-    for slot in revision.slots {
-      for picture in slot.pictures {
-        if excerpt.rights.licenses.has(picture) { continue }
-        excerpt.rights.licenses[picture] =
-          joined.licenses.get_or_insert_by(picture, () => @rights.joined_licenses(picture))
+    invariant every copied, booking in bookings {
+      copied.story == id and @bookings.get(copied) == booking
+    }
+
+    bookings[place] = @bookings.get(place) else panic("only a scheduled place is forecast")
+  }
+
+  var rights = Rights {}
+  pictures = approved_pictures(bookings)
+  for picture in pictures {
+    invariant every done in pictures { _rest.has(done) or rights.licenses.has(done) }
+    invariant is_drawn_from(joined, @rights) and is_drawn_from(rights, @rights)
+
+    if not joined.licenses.has(picture) {
+      joined.licenses[picture] = @rights.joined_licenses(picture)
+    }
+
+    rights.licenses[picture] = joined.licenses[picture]
+  }
+
+  var stories = Map<Id, Story>()
+  stories[id] = Story { embargoes: story.embargoes, exclusive: story.exclusive }
+  Scheduler { stories, bookings, rights }
+}
+
+fn approved_pictures(bookings: Map<Place, Booking>) -> Set<Id> {
+  claim every _, booking in bookings {
+    if booking.approved is some(revision) {
+      every slot in revision.slots {
+        every picture in slot.pictures { result.has(picture) }
       }
     }
   }
 
-  excerpt
+  var pictures = Set<Id>()
+  for _, booking in bookings {
+    revision = booking.approved else continue
+    for slot in revision.slots { pictures.extend(slot.pictures) }
+  }
+
+  pictures
 }
 
 // A copy of one story, and the changes that it has been taken through.
@@ -112,35 +157,49 @@ data Rehearsal { scheduler: Scheduler, steps: List<Step> = [] }
 // A change, and where it comes among those at its time. `round` counts the polls at that time.
 data Step { change: Change, round: Int, urgency: Int }
 
-// Takes all of the rights, since the story's copy lacks those for pictures in its older revisions.
-fn Rehearsal.run(edit self, rights: Rights, now: Moment, end: Moment) {
+// `original` is the real Scheduler. The copy lacks the licenses for its older revisions' pictures.
+fn Rehearsal.run(edit self, original: Scheduler, now: Moment, end: Moment) {
+  proved require @scheduler.has_terms_of(original) and @steps.is_empty()
+  claim every step in @steps {
+    now <= step.change.at <= end and original.is_sound(step.change)
+  }
+
   var time = now
   while time <= end {
     var round = 0
-    while @play_round(rights, time, round) { round += 1 }
+    while @play_round(original, time, round) { round += 1 }
     time = @scheduler.next_deadline(time) else break
   }
 }
 
 // Polls, and confirms every instruction. Returns false if there were none.
-fn Rehearsal.play_round(edit self, rights: Rights, now: Moment, round: Int) -> Bool {
-  // A poll can stop an exclusive period, and so change a reason.
-  var reasons = Map<Place, Reason>()
-  for place, booking in @scheduler.bookings {
-    if @scheduler.decision(place, booking, now) is :hold(reason) { reasons[place] = reason }
+fn Rehearsal.play_round(edit self, original: Scheduler, now: Moment, round: Int) -> Bool {
+  proved require @scheduler.has_terms_of(original)
+  claim @scheduler.has_terms_of(original)
+  claim every step in @steps {
+    (old @steps).has(step) or (step.change.at == now and original.is_sound(step.change))
   }
 
+  // A poll can stop an exclusive period, and so change a reason.
+  reasons = @scheduler.reasons(now)
+  spec before = @scheduler
   instructions = @scheduler.poll(now)
   for given in instructions {
+    invariant @scheduler.has_terms_of(original)
+    invariant every step in @steps {
+      (old @steps).has(step) or (step.change.at == now and original.is_sound(step.change))
+    }
+
     booking = @scheduler.bookings.get(given.place) else panic("only a scheduled place is told")
     change = Change {
       at: now,
       place: given.place,
       action: given.action,
       reason: reasons.get(given.place),
-      lapsed: lapsed_pictures(booking.history.entries, rights, given.place.title, now),
+      lapsed: lapsed_pictures(booking.history.entries, original.rights, given.place.title, now),
     }
 
+    proof same_terms_allow_the_same(before, original, change)
     @steps.push(Step { change, round, urgency: urgency(given) })
     @scheduler.confirm(given, now) catch _ { panic("a poll's instructions can be confirmed then") }
   }
@@ -148,19 +207,89 @@ fn Rehearsal.play_round(edit self, rights: Rights, now: Moment, round: Int) -> B
   not instructions.is_empty()
 }
 
+fn Scheduler.reasons(self, now: Moment) -> Map<Place, Reason> {
+  claim every place, _ in @bookings { result.has(place) == not @may_run(place, now) }
+
+  var reasons = Map<Place, Reason>()
+  for place, booking in @bookings {
+    if @decision(place, booking, now) is :hold(reason) { reasons[place] = reason }
+  }
+
+  reasons
+}
+
 // The unlicensed pictures that a place may be showing. Any instruction since the last confirmed one
 // may have been carried out.
 fn lapsed_pictures(entries: [Entry], rights: Rights, title: Id, now: Moment) -> List<Id> {
+  claim every picture: Id {
+    result.has(picture)
+      == (may_be_showing(entries, picture) and not is_licensed(rights, picture, title, now))
+  }
+
   first = entries.find_last_where(entry => entry.confirmed_at is not none) else 0
+  shown = entries[first..].flat_map(entry => pictures_shown(entry.action))
+  prove every picture: Id { shown.has(picture) == may_be_showing(entries, picture) }
+
   var lapsed = List<Id>()
-  for entry in entries[first..] {
-    content = entry.action.content() else continue
-    for shown in content.pictures {
-      if shown is some(picture) and not rights.allows(picture, title, now) {
-        lapsed.push_unique(picture)
-      }
+  for at, picture in shown {
+    invariant every other: Id {
+      lapsed.has(other) == (shown[..at].has(other) and not is_licensed(rights, other, title, now))
     }
+
+    if not rights.allows(picture, title, now) { lapsed.push_unique(picture) }
   }
 
   lapsed
+}
+
+fn pictures_shown(action: Action) -> List<Id> {
+  claim every picture: Id {
+    result.has(picture) == (action.content() is some(content) and content.pictures.has(picture))
+  }
+
+  content = action.content() else return []
+  content.pictures.filter_map(picture => picture)
+}
+
+// The copy's places have the original's dates, approvals and embargoes, and their approved pictures
+// are licensed just as they are there.
+spec fn Scheduler.has_terms_of(self, original: Scheduler) -> Bool {
+  every place, booking in @bookings {
+    original.bookings.get(place) is some(real)
+      and booking.window == real.window
+      and booking.approved == real.approved
+      and identical(
+        @stories.get(place.story)?.embargoes,
+        original.stories.get(place.story)?.embargoes,
+      )
+      and has_pictures_of(@rights, booking.approved)
+  } and is_drawn_from(@rights, original.rights)
+}
+
+spec fn has_pictures_of(rights: Rights, approved: Revision?) -> Bool {
+  revision = approved else return true
+  every slot in revision.slots {
+    every picture in slot.pictures { rights.licenses.has(picture) }
+  }
+}
+
+// Each picture that `some_rights` lists is licensed just as it is in `all_rights`.
+spec fn is_drawn_from(some_rights: Rights, all_rights: Rights) -> Bool {
+  every picture, _ in some_rights.licenses {
+    every title: Id, time: Moment {
+      is_licensed(some_rights, picture, title, time)
+        == is_licensed(all_rights, picture, title, time)
+    }
+  }
+}
+
+proof fn same_terms_allow_the_same(excerpt: Scheduler, original: Scheduler, change: Change) {
+  require excerpt.has_terms_of(original) and excerpt.bookings.has(change.place)
+  require excerpt.is_right(change.place, change.action.content(), change.at)
+  require (change.reason is none) == excerpt.may_run(change.place, change.at)
+  require every picture in change.lapsed {
+    not is_licensed(original.rights, picture, change.place.title, change.at)
+  }
+
+  claim original.is_sound(change)
 }

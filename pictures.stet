@@ -40,14 +40,26 @@ pub fn Rights.blocks(self, slot: Slot, title: Id, now: Moment) -> Bool {
 // Returns a picture's licenses, with each run of renewals for the same titles joined into one. They
 // allow just the same, and have fewer starts and ends.
 pub fn Rights.joined_licenses(self, picture: Id) -> Map<Id, License> {
+  claim every title: Id, time: Moment {
+    is_covered(result, title, time)
+      == (@licenses.get(picture) is some(all) and is_covered(all, title, time))
+  }
+
   var joined = Map<Id, License>(), latest: Id? = none
   licenses = @licenses.get(picture) else return joined
-  for entry in licenses.entry_list().sorted_by(entry => renewal_order(entry.value)) {
-    if latest is some(id) and joined.get(id)?.joined_with(entry.value) is some(both) {
-      joined[id] = both
+  ids = licenses.keys().sorted_by(id => renewal_order(licenses[id]))
+  for at, id in ids {
+    invariant every known, _ in joined { ids[..at].has(known) }
+    invariant every title: Id, time: Moment {
+      is_covered(joined, title, time)
+        == any done in ids[..at] { licenses[done].covers(title, time) }
+    }
+
+    if latest is some(run) and joined.get(run)?.joined_with(licenses[id]) is some(both) {
+      joined[run] = both
     } else {
-      joined[entry.key] = entry.value
-      latest = entry.key
+      joined[id] = licenses[id]
+      latest = id
     }
   }
 
@@ -59,6 +71,16 @@ fn renewal_order(license: License) -> (List<Id>, Bool, Moment) {
 }
 
 fn License.joined_with(self, other: License) -> License? {
+  claim if result is some(both) {
+    every title: Id, time: Moment {
+      both.covers(title, time) == (@covers(title, time) or other.covers(title, time))
+    }
+  }
+
   if @titles != other.titles { return none }
   License { titles: @titles, window: try @window.union(other.window) }
+}
+
+pub spec fn is_covered(licenses: Map<Id, License>, title: Id, time: Moment) -> Bool {
+  any _, license in licenses { license.covers(title, time) }
 }

@@ -166,3 +166,27 @@ spec fn is_only_instructed(before: Booking, after: Booking, now: Moment) -> Bool
     and last.issued_at == now
     and last.confirmed_at is none
 }
+
+// Rules 1, 2 and 5, of a forecast's change. Only a withdrawal has a reason, and it always has one.
+spec fn Scheduler.is_sound(self, change: Change) -> Bool {
+  booking = @bookings.get(change.place) else return false
+  story = @stories.get(change.place.story) else return false
+  if any picture in change.lapsed { is_licensed(@rights, picture, change.place.title, change.at) } {
+    return false
+  }
+
+  content = change.action.content() else return change.reason is not none
+  change.reason is none
+    and is_within(booking.window, change.at)
+    and (every _, until in story.embargoes { until <= change.at })
+    and @is_right_content(change.place, content, change.at)
+}
+
+// The picture is in an instruction, and no later one has been confirmed.
+spec fn may_be_showing(entries: [Entry], picture: Id) -> Bool {
+  any number, entry in entries {
+    entry.action.content() is some(content)
+      and content.pictures.has(picture)
+      and every later in number + 1..entries.size { entries[later].confirmed_at is none }
+  }
+}
