@@ -6,6 +6,7 @@
 must only panic explicitly
 
 part reports, decisions, periods, instructions, deadlines, forecasts, rules, harms, proofs/periods
+part proofs/forecasts
 
 import bytes { Bytes }
 import ./history { Action, Entry, History }
