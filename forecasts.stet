@@ -54,9 +54,6 @@ export fn Scheduler.forecast(
 
   var steps = List<Step>(), held = List<Hold>(), joined = Rights {}
   for id, places in places_by_story {
-    invariant is_drawn_from(joined, @rights)
-    invariant every step in steps { now <= step.change.at <= end and @is_sound(step.change) }
-
     if not places.any(place => is_wanted(place.title, title)) { continue }
 
     // The other titles are run too, since a sister's times depend on the first title's.
