@@ -9,8 +9,28 @@ This builds the Go package `stet/embargo`, which needs Go 1.24 and no cgo, and r
     cd hosts/go
     go run .
 
-It prints:
+It prints its forecast, and then what it's told to do:
 
+    Forecast:
+    Mar  1 09:00  reef in ocean: publish r7 + reef-agency.jpg
+    Mar  1 09:00  teaser front for reef in ocean: publish blurb
+    Mar  3 09:00  reef in travel: publish r7 + reef-agency.jpg
+    Mar  3 09:00  reef in weekend: publish r7 + reef-agency.jpg
+    Mar  8 09:00  reef in ocean: replace with r7 + reef-freelance.jpg (lapsed: reef-agency.jpg)
+    Mar  8 09:00  reef in travel: replace with r7 + reef-freelance.jpg (lapsed: reef-agency.jpg)
+    Mar  8 09:00  reef in weekend: replace with r7 + reef-freelance.jpg (lapsed: reef-agency.jpg)
+    Mar 31 09:00  teaser front for reef in ocean: withdraw, as its story isn't live
+    Mar 31 09:00  reef in ocean: withdraw, as reef-agency.jpg is unlicensed (lapsed: reef-freelance.jpg)
+    Mar 31 09:00  reef in travel: withdraw, as reef-agency.jpg is unlicensed (lapsed: reef-freelance.jpg)
+    Mar 31 09:00  reef in weekend: withdraw, as reef-agency.jpg is unlicensed (lapsed: reef-freelance.jpg)
+
+    Held at Apr  1 09:00:
+    teaser front for reef in ocean: its story isn't live
+    reef in ocean: reef-agency.jpg is unlicensed
+    reef in travel: reef-agency.jpg is unlicensed
+    reef in weekend: reef-agency.jpg is unlicensed
+
+    Instructions:
     Mar  1 09:00  reef in ocean: publish r7 + reef-agency.jpg
     Mar  1 09:00  teaser front for reef in ocean: publish blurb
     Mar  3 09:00  reef in travel: publish r7 + reef-agency.jpg
@@ -41,6 +61,23 @@ A *place* is a story's edition in one title, or a named teaser for that edition.
 [publisher.go](hosts/go/publisher.go) does steps 2 to 4 and returns the deadline, and is meant to be copied. `Decide` says what a place may show, or why it's held, and `IsLive` whether it's up. Any goroutine may call a Scheduler.
 
 A poll looks at every place, and nothing is ever forgotten. With 10,000 stories in six titles, a poll takes about 0.1 s, and so does a snapshot of about 20 MB.
+
+## Forecasts
+`Forecast` says what will go up, change and come down from now to an end, with both included. It changes nothing.
+
+```go
+title := "travel"
+forecast, err := scheduler.Forecast(now, monday, nil, &title) // Every story, in one title.
+```
+
+- **`Changes`** has one entry for each instruction that you'd be given, in order, with its time, place and action. A withdrawal has its `Reason`. `Lapsed` lists the unlicensed pictures that a change takes off, which are the ones to renew. A change has no number, and isn't to be confirmed.
+- **`Held`** has the places that may show nothing at the end, with their reasons. It leaves out a place whose dates have ended, and a teaser whose edition's have.
+
+Name a story, a title, both or neither. That only leaves the other places out, so a sister's times still allow for the first title's. An unknown story is refused, and an end before now is an invalid argument.
+
+It assumes that no more reports come, that you poll now and at every deadline, and that you confirm each instruction at its poll's time and poll again until none is left. One that's still awaited is taken to be confirmed now, unless that first poll supersedes it. **So a late confirmation or a new report makes a forecast out of date.** Ask again after either.
+
+With 10,000 stories in six titles, a year's forecast takes about 1.5 s, and one story's about 3 ms. Polls, confirmations and reports wait while it runs, so if that's too long, forecast from a `Restore` of your last snapshot.
 
 ## Exclusive periods
 A period starts when the first title's edition is first confirmed, and counts only the time that it's up. It stops at the poll that tells that edition to withdraw, and goes on from the date of the confirmation that puts it back. Once it has started, all time from the edition's end date counts too, so a title that has finished with a story doesn't hold its sisters for ever. One that's down with no end date holds them until it's back, or you change the exclusive. While a period is stopped, a sister's hold gives no end. [NOTES.md](NOTES.md) has the details.
@@ -73,6 +110,7 @@ Of the other calls, it's proved that:
 - A confirmation makes a place live only if it's of the instruction that's awaited there.
 - `PossiblyLive` lists exactly the places that a poll would withdraw if they could show nothing.
 - `NextDeadline` is the next time at which an embargo or an exclusive period ends, or a place's dates or a license start or end. Until then, time alone changes nothing about what any place may show.
+- A forecast is refused only for an unknown story, given an end that isn't before now, and each of its changes falls between those times. Whatever it puts up is the approved revision, past its embargoes, within its dates and with the first licensed picture in each slot. Every withdrawal has a reason, and no picture that it calls lapsed is licensed for that title then. That it misses nothing, and gets exclusive periods and teasers right, is only tested.
 - After `Reissue`, the next poll instructs every place that has ever had an instruction. No report or confirmation is lost.
 - A snapshot reads back as it was saved, and is refused if any one of its bytes has been changed. None is restored unless it has a checksum, and that's right.
 
@@ -80,8 +118,10 @@ Of the other calls, it's proved that:
 
 ## What's only tested or checked
 - Tested against a plain model: that a whole site ends up right when it carries out instructions late, out of order or more than once, when its clock goes back, and after `Reissue`, with exclusive periods that stop and go on many times.
+- Tested from that model's random states: that a forecast's changes, reasons, lapsed pictures and held places are just what polling the whole Scheduler then gives, however it's narrowed.
 - Tested with random reports, delays, outages and crashes: that the caller in hosts/go puts up only what's allowed at that moment, and leaves nothing wrong up once the site is working, even while the store is down.
 - Tested by examples: which error a refusal gives, which reason is given for a hold, the rest of a poll's order, that an awaited instruction keeps its number unless the clock has gone back, that older snapshots with a checksum are still read, the generated Go, and concurrent callers.
+- Checked by the compiler: that `Forecast` can't change the Scheduler.
 - Checked on every call: that ids aren't empty, dates are in order, periods aren't negative and slots have a picture. A bad one gives `ErrInvalidArgument`.
 - Checked on every `Restore`: a 32-bit checksum, which makes wider damage very unlikely to pass. It doesn't stop a forgery, or tell that a snapshot is out of date.
 
