@@ -47,19 +47,21 @@ pub fn Rights.joined_licenses(self, picture: Id) -> Map<Id, License> {
 
   var joined = Map<Id, License>(), latest: Id? = none
   licenses = @licenses.get(picture) else return joined
-  ids = licenses.keys().sorted_by(id => renewal_order(licenses[id]))
-  for at, id in ids {
-    invariant every known, _ in joined { ids[..at].has(known) }
-    invariant every title: Id, time: Moment {
-      is_covered(joined, title, time)
-        == any done in ids[..at] { licenses[done].covers(title, time) }
+  sorted = licenses.entry_list().sorted_by(entry => renewal_order(entry.value))
+  for at, entry in sorted {
+    invariant every known, _ in joined {
+      any done in sorted[..at] { done.key == known }
     }
 
-    if latest is some(run) and joined.get(run)?.joined_with(licenses[id]) is some(both) {
+    invariant every title: Id, time: Moment {
+      is_covered(joined, title, time) == any done in sorted[..at] { done.value.covers(title, time) }
+    }
+
+    if latest is some(run) and joined.get(run)?.joined_with(entry.value) is some(both) {
       joined[run] = both
     } else {
-      joined[id] = licenses[id]
-      latest = id
+      joined[entry.key] = entry.value
+      latest = entry.key
     }
   }
 
