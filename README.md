@@ -110,7 +110,7 @@ Of the other calls, it's proved that:
 - A confirmation makes a place live only if it's of the instruction that's awaited there.
 - `PossiblyLive` lists exactly the places that a poll would withdraw if they could show nothing.
 - `NextDeadline` is the next time at which an embargo or an exclusive period ends, or a place's dates or a license start or end. Until then, time alone changes nothing about what any place may show.
-- A forecast is refused only for an unknown story, given an end that isn't before now, and each of its changes falls between those times. Whatever it puts up is the approved revision, past its embargoes, within its dates and with the first licensed picture in each slot. Every withdrawal has a reason, and no picture that it calls lapsed is licensed for that title then. That it misses nothing, and gets exclusive periods and teasers right, is only tested.
+- A forecast is refused only for an unknown story, given an end that isn't before now, and each of its changes falls between those times. Whatever it puts up is the approved revision, past its embargoes, within its dates and with the first licensed picture in each slot. Every withdrawal has a reason, and no picture that it calls lapsed is licensed for that title then. That it finishes, misses nothing, and gets exclusive periods and teasers right, is only tested.
 - After `Reissue`, the next poll instructs every place that has ever had an instruction. No report or confirmation is lost.
 - A snapshot reads back as it was saved, and is refused if any one of its bytes has been changed. None is restored unless it has a checksum, and that's right.
 
