@@ -1,7 +1,7 @@
 # Notes
 
 ## Open questions
-None.
+- Should a first title's end date go on counting toward its exclusive period once its edition is unscheduled? For now it doesn't, since its dates are gone and a period goes by the dates as they now stand. So a sister that was free only because of the time after that date is held again, and comes down, until the exclusive is changed. A report has no time, so the library can't keep just an end date that has passed, and keeping them all could free a sister by a date that's no longer agreed.
 
 ## Rules that always hold
 1. Only the exact revision that was approved for an edition or a teaser is published there.
@@ -14,6 +14,8 @@ None.
 8. If nothing more is reported, and the system does as a forecast assumes, it's given exactly that forecast's changes, at those times and in that order.
 9. A forecast changes nothing. It issues no instruction, starts no exclusive period, and leaves the snapshot the same.
 10. Narrowing a forecast never changes what it says of a place.
+11. A place that has been unscheduled is never told to publish until it's scheduled and approved again.
+12. Unscheduling changes the dates and approval of no other place, apart from an edition's own teasers.
 
 ## Other rules
 ### Exclusive periods
@@ -38,8 +40,16 @@ None.
 - An instruction that's still awaited is one of its changes, at its start, unless that first poll supersedes it.
 - A withdrawal's reason is the one that holds the place just before that poll.
 - A change's lapsed pictures come from the place's highest-numbered confirmed instruction and every later one, or from all of them if none is confirmed. They're those with no license for that title at the change's time, once each, by instruction and then by slot. A publication can have them too.
-- The held places are those that may show nothing at the end, after the changes, in the order that they were first scheduled. A place whose dates have ended is left out, and so is a teaser whose edition's have. A teaser whose edition was never scheduled is held.
+- The held places are those that may show nothing at the end, after the changes, in the order that they were scheduled. A place that's unscheduled or whose dates have ended is left out, and so is a teaser whose edition's have. A scheduled teaser whose edition isn't scheduled is held.
 - An unknown story is refused. A title with no places gives two empty lists.
+
+### Unscheduling
+- An unscheduled place has no dates and no approval. Asking what it may show, approving it, revoking its approval and unscheduling it are refused as not scheduled, even if it has teasers that are scheduled.
+- An edition's teasers are unscheduled with it, and don't come back with it.
+- A place that's scheduled again has no approval, and comes last in order. Changing a scheduled place's dates doesn't move it.
+- Rule 6 covers an unscheduled place. If it may be up, it's told to withdraw, which a forecast lists with the reason "not scheduled". Its instructions can still be confirmed, `Reissue` covers it, and its numbers go on if it's scheduled again.
+- A first title that's unscheduled keeps its exclusive, its period's start and the time that it was up. Its period stops at the poll that withdraws it, and it has no end date.
+- Recovery gives every place the dates and approval that it had. If it repeats reports that the snapshot already has, a place that they unschedule and schedule again can come later in order than it did.
 
 ### The rest
 - A story may appear at the very instant that its embargo, or an exclusive period, ends. A license or a place's dates include their start and exclude their end.
