@@ -12,6 +12,9 @@ fn Decision.content(self) -> Content? {
 
 // Why a place may show nothing. If several apply, the first in this list is given.
 pub type Reason =
+  // The place has been unscheduled. Only a forecast's withdrawal gives this, as `decide` refuses
+  // it.
+  | not_scheduled
   | window_closed
   | embargoed
   | window_not_open
@@ -26,11 +29,12 @@ pub type Reason =
 
 // Says what a place may show at a time, or why it may show nothing, going by the reports so far.
 export fn Scheduler.decide(self, place: Place, now: Moment) -> Decision fails Problem {
-  claim succeeds == @bookings.has(place)
+  claim succeeds == @is_scheduled(place)
   claim if succeeds { @is_right(place, result.content(), now) }
   claim if succeeds and result is :hold(reason) { @is_right_hold(place.story, reason, now) }
 
   booking = @bookings.get(place) else fail :not_scheduled(place)
+  if not booking.is_scheduled { fail :not_scheduled(place) }
   @decision(place, booking, now)
 }
 
@@ -58,6 +62,7 @@ fn Scheduler.own_decision(self, place: Place, booking: Booking, now: Moment) -> 
   claim if result is :hold(reason) { @is_right_hold(place.story, reason, now) }
 
   story = @stories.get(place.story) else panic("only a known story can be scheduled")
+  if not booking.is_scheduled { return :hold(:not_scheduled) }
   if booking.window.has_closed(now) { return :hold(:window_closed) }
   if story.is_embargoed(now) { return :hold(:embargoed) }
   if not booking.window.has_opened(now) { return :hold(:window_not_open) }

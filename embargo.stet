@@ -25,8 +25,15 @@ pub type Scheduler {
 
 Scheduler is Bytes { is_saved = true }
 
-// What has been agreed, approved and instructed for one place.
-data Booking { window: Window, approved: Revision? = none, history: History }
+// What has been agreed, approved and instructed for one place. It's kept when the place is
+// unscheduled, since that may still have to come down, and an exclusive is counted from its
+// history.
+data Booking {
+  window: Window,
+  approved: Revision? = none,
+  history: History,
+  is_scheduled: Bool = true,
+} where is_scheduled or (window.from is none and window.until is none and approved is none)
 
 // Why a call was refused. A call that's refused changes nothing.
 pub type Problem =

@@ -1024,3 +1024,128 @@ test "a forecast runs through renewals, in whatever order they came, and stops a
     withdrawn(150, travel, no_picture).lapsing(["agency"]),
   ]
 }
+
+const travel_teaser = Place { ..travel, kind: :teaser(name: "front") }
+const weekend = Place { story: "reef", title: "weekend" }
+
+// A story that's embargoed until hour 10, and approved in four places.
+fn syndicated() -> Scheduler {
+  var scheduler = approved_in([ocean, travel, travel_teaser, weekend])
+  scheduler.set_embargo("reef", "journal", hour(10))
+  scheduler
+}
+
+// Just these places go up as the embargo lifts, and nothing is held.
+fn launch_of(places: [Place]) -> Forecast {
+  changes = places.map(place => Change { at: hour(10), place, action: :publish(text_only("r1")) })
+  Forecast { changes, held: [] }
+}
+
+test "an unscheduled place is no longer held, and calls that name it are refused" {
+  var scheduler = syndicated()
+  scheduler.revoke_approval(weekend, "r1")
+  expect scheduler.forecast(hour(0), hour(100)).held == [held(weekend, :not_approved)]
+  scheduler.unschedule(weekend)
+  expect scheduler.forecast(hour(0), hour(100)) == launch_of([ocean, travel, travel_teaser])
+
+  snapshot = scheduler.save()
+  expect scheduler.decide(weekend, hour(10)) fails :not_scheduled(_)
+  expect scheduler.approve(weekend, "r1") fails :not_scheduled(_)
+  expect scheduler.revoke_approval(weekend, "r1") fails :not_scheduled(_)
+  expect scheduler.unschedule(weekend) fails :not_scheduled(_)
+  expect scheduler.save() == snapshot
+}
+
+test "an edition's teasers are unscheduled with it, and that lasts through a snapshot" {
+  var scheduler = syndicated()
+  scheduler.unschedule(travel)
+  scheduler = restore(scheduler.save())
+  expect scheduler.decide(travel_teaser, hour(10)) fails :not_scheduled(_)
+  expect scheduler.forecast(hour(0), hour(0)).held
+    == [held(ocean, :embargoed), held(weekend, :embargoed)]
+
+  expect scheduler.poll(hour(10)) == [
+    Instruction { place: ocean, number: 0, action: :publish(text_only("r1")) },
+    Instruction { place: weekend, number: 0, action: :publish(text_only("r1")) },
+  ]
+}
+
+test "unscheduling a teaser leaves its edition" {
+  var scheduler = syndicated()
+  scheduler.unschedule(travel_teaser)
+  expect scheduler.forecast(hour(0), hour(100)) == launch_of([ocean, travel, weekend])
+}
+
+test "a teaser goes alone, and an edition takes every one of its own" {
+  sidebar = Place { ..travel, kind: :teaser(name: "sidebar") }
+  var scheduler = approved_in([travel_teaser, travel, sidebar, ocean, ocean_teaser])
+  gone = each(travel_teaser, travel)
+  scheduler.unschedule(gone)
+  left: List<Place> = if gone == travel {
+    [ocean, ocean_teaser]
+  } else {
+    [travel, ocean, sidebar, ocean_teaser]
+  }
+
+  expect scheduler.forecast(hour(10), hour(100)) == launch_of(left)
+}
+
+test "an unscheduled place's dates aren't deadlines" {
+  var scheduler = syndicated()
+  scheduler.schedule(weekend, Window { from: hour(5), until: hour(20) })
+  expect scheduler.next_deadline(hour(0)) == hour(5)
+  scheduler.unschedule(weekend)
+  expect scheduler.next_deadline(hour(0)) == hour(10)
+  expect scheduler.next_deadline(hour(10)) is none
+}
+
+test "unscheduling one sister leaves the other to wait out the exclusive" {
+  var scheduler = syndicated()
+  scheduler.set_exclusive("reef", Exclusive { title: "ocean", period: 48h })
+  expect scheduler.run(hour(10)) == [(ocean, :publish(text_only("r1")))]
+  scheduler.unschedule(travel)
+  expect scheduler.run(hour(57)) == []
+  expect scheduler.run(hour(58)) == [(weekend, :publish(text_only("r1")))]
+}
+
+test "unscheduling refuses an unknown story, and an edition that has only a teaser" {
+  food = Place { story: "reef", title: "food" }
+  food_teaser = Place { ..food, kind: :teaser(name: "front") }
+  var scheduler = syndicated()
+  expect scheduler.unschedule(Place { ..ocean, story: "reed" }) fails :unknown_story("reed")
+
+  if each(false, true) {
+    scheduler.schedule(food, Window {})
+    scheduler.unschedule(food)
+  }
+
+  scheduler.schedule(food_teaser, Window {})
+  expect scheduler.unschedule(food) fails :not_scheduled(_)
+  expect scheduler.decide(food_teaser, hour(0)) == :hold(:embargoed)
+}
+
+test "an unscheduled edition and its teaser are told to come down until they confirm" {
+  var scheduler = syndicated()
+  for _ in 0..2 { _ = scheduler.run(hour(10)) }
+  scheduler.unschedule(travel)
+  if each(false, true) { scheduler = restore(scheduler.save()) }
+  expect scheduler.forecast(hour(11), hour(100)) == Forecast {
+    changes: [withdrawn(11, travel_teaser, :not_scheduled), withdrawn(11, travel, :not_scheduled)],
+    held: [],
+  }
+
+  expect scheduler.poll(hour(11)).size == 2
+  expect scheduler.possibly_live() == [ocean, travel, travel_teaser, weekend]
+  expect scheduler.run(hour(12)) == [(travel_teaser, :withdraw), (travel, :withdraw)]
+  expect scheduler.run(hour(12)) == []
+  expect scheduler.possibly_live() == [ocean, weekend]
+}
+
+test "an unscheduled place's awaited publication is withdrawn, and again if it may have landed" {
+  var scheduler = approved_in([alpha])
+  slow = scheduler.poll_one(hour(0))
+  scheduler.unschedule(alpha)
+  expect scheduler.run(hour(1)) == [(alpha, :withdraw)]
+  if each(true, false) { scheduler.confirm(slow, hour(2)) } else { scheduler.reissue() }
+  expect scheduler.run(hour(2)) == [(alpha, :withdraw)]
+}

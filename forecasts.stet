@@ -8,7 +8,7 @@ part of embargo
 pub data Forecast {
   // In the order that the polls would give them.
   changes: List<Change>,
-  // The places that may show nothing at the end, in the order that they were first scheduled.
+  // The scheduled places that may show nothing at the end, in the order that they were scheduled.
   // Nobody is waiting for one whose dates, or whose edition's, have ended, so those are left out.
   held: List<Hold>,
 }
@@ -76,7 +76,7 @@ export fn Scheduler.forecast(
 }
 
 fn position_of(place: Place, positions: Map<Place, Int>) -> Int {
-  positions.get(place) else panic("only a scheduled place is forecast")
+  positions.get(place) else panic("only a booked place is forecast")
 }
 
 fn is_wanted(id: Id, only: Id?) -> Bool { only is none or only == id }
@@ -84,6 +84,7 @@ fn is_wanted(id: Id, only: Id?) -> Bool { only is none or only == id }
 // The places that may show nothing at this time, and that someone may still be waiting for.
 fn Scheduler.holds(self, now: Moment) -> List<Hold> {
   @bookings.filter_map((place, booking) => {
+    if not booking.is_scheduled { return none }
     if @has_ended(place, now) or @has_ended(Place { ..place, kind: :edition }, now) { return none }
     :hold(reason) = @decision(place, booking, now) else return none
     Hold { place, reason }
@@ -109,7 +110,7 @@ fn Scheduler.excerpt(self, id: Id, places: [Place], edit joined: Rights) -> Sche
       copied.story == id and @bookings.get(copied) == booking
     }
 
-    bookings[place] = @bookings.get(place) else panic("only a scheduled place is forecast")
+    bookings[place] = @bookings.get(place) else panic("only a booked place is forecast")
   }
 
   var rights = Rights {}
@@ -187,7 +188,7 @@ fn Rehearsal.play_round(edit self, original: Scheduler, now: Moment, round: Int)
       (old @steps).has(step) or (step.change.at == now and original.is_sound(step.change))
     }
 
-    booking = @scheduler.bookings.get(given.place) else panic("only a scheduled place is told")
+    booking = @scheduler.bookings.get(given.place) else panic("only a booked place is told")
     change = Change {
       at: now,
       place: given.place,

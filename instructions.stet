@@ -224,7 +224,7 @@ fn Scheduler.issue(edit self, changes: Map<Place, Content?>, now: Moment) {
         }
     }
 
-    edit booking = @bookings.get(place) else panic("only a scheduled place can change")
+    edit booking = @bookings.get(place) else panic("only a booked place can change")
     booking.history.issue(wanted, now)
   }
 }

@@ -80,14 +80,32 @@ export fn Scheduler.schedule(edit self, place: Place, window: Window) fails Prob
   claim if fails { identical(self, old self) }
   claim if succeeds {
     before = (old @bookings).get(place) else Booking { window, approved: none, history: History() }
-    @bookings[place] == Booking { ..before, window }
+    @bookings[place] == Booking { ..before, window, is_scheduled: true }
   }
 
   claim keeps_histories(old self, self)
   claim changes_only_booking(old self, self, place)
 
   if not @stories.has(place.story) { fail :unknown_story(place.story) }
-  @bookings.get_or_insert(place, Booking { window, history: History() }).window = window
+  edit booking = @bookings.get_or_insert(place, Booking { window, history: History() })
+  booking.is_scheduled = true
+  booking.window = window
+}
+
+// Takes a place off the schedule, with its dates and its approval. An edition's teasers go with it.
+// The next poll withdraws any of them that may be up.
+export fn Scheduler.unschedule(edit self, place: Place) fails Problem {
+  claim keeps_histories(old self, self)
+
+  if not @stories.has(place.story) { fail :unknown_story(place.story) }
+  if @bookings.get(place)?.is_scheduled != true { fail :not_scheduled(place) }
+
+  for other, edit booking in @bookings {
+    if other.story != place.story or other.title != place.title { continue }
+    if place.kind is :edition or other.kind == place.kind {
+      booking = Booking { window: Window {}, history: booking.history, is_scheduled: false }
+    }
+  }
 }
 
 // Approves a revision for one place, instead of any that was approved there before.
@@ -104,6 +122,7 @@ export fn Scheduler.approve(edit self, place: Place, revision: Id) fails Problem
 
   approved = @revision(place.story, revision)
   edit booking = @bookings.get(place) else fail :not_scheduled(place)
+  if not booking.is_scheduled { fail :not_scheduled(place) }
   booking.approved = approved
 }
 
@@ -123,6 +142,7 @@ export fn Scheduler.revoke_approval(edit self, place: Place, revision: Id) fails
 
   revoked = @revision(place.story, revision)
   edit booking = @bookings.get(place) else fail :not_scheduled(place)
+  if not booking.is_scheduled { fail :not_scheduled(place) }
   if booking.approved == revoked { booking.approved = none }
 }
 
@@ -160,8 +180,12 @@ spec fn Scheduler.may_add(self, story: Id, revision: Revision) -> Bool {
   not known.revisions.has(revision.id) or known.revisions.get(revision.id) == revision
 }
 
+spec fn Scheduler.is_scheduled(self, place: Place) -> Bool {
+  @bookings.get(place) is some(booking) and booking.is_scheduled
+}
+
 spec fn Scheduler.knows_both(self, place: Place, revision: Id) -> Bool {
-  @bookings.has(place)
+  @is_scheduled(place)
     and @stories.get(place.story) is some(story)
     and story.revisions.has(revision)
 }

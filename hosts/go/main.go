@@ -154,6 +154,8 @@ func describeChange(change embargo.Change) string {
 
 func describeReason(reason embargo.Reason) string {
 	switch reason := reason.(type) {
+	case embargo.ReasonNotScheduled:
+		return "it isn't scheduled"
 	case embargo.ReasonWindowClosed:
 		return "its dates have ended"
 	case embargo.ReasonEmbargoed:
