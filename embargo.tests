@@ -1149,3 +1149,54 @@ test "an unscheduled place's awaited publication is withdrawn, and again if it m
   if each(true, false) { scheduler.confirm(slow, hour(2)) } else { scheduler.reissue() }
   expect scheduler.run(hour(2)) == [(alpha, :withdraw)]
 }
+
+test "a place that's scheduled again has no approval or teasers, and comes last" {
+  var scheduler = syndicated()
+  scheduler.unschedule(travel)
+  scheduler.schedule(travel, Window {})
+  if each(false, true) { scheduler = restore(scheduler.save()) }
+  expect scheduler.decide(travel, hour(10)) == :hold(:not_approved)
+  scheduler.approve(travel, "r1")
+  expect scheduler.forecast(hour(0), hour(100)) == launch_of([ocean, weekend, travel])
+}
+
+test "a live place that's scheduled again before a poll comes down, and its numbers go on" {
+  var scheduler = approved_in([alpha])
+  _ = scheduler.run(hour(0))
+  scheduler.unschedule(alpha)
+  scheduler.schedule(alpha, Window {})
+  expect scheduler.poll(hour(1)) == [Instruction { place: alpha, number: 1, action: :withdraw }]
+}
+
+test "unscheduling the first title stops its period, which goes on if it comes back" {
+  var scheduler = running_since_hour_0()
+  scheduler.schedule(alpha, each(Window {}, Window { until: hour(24) }))
+  scheduler.unschedule(alpha)
+  expect scheduler.run(hour(10)) == [(alpha, :withdraw)]
+  expect scheduler.next_deadline(hour(10)) is none
+  expect scheduler.decide(beta, hour(100)) == held_until(none)
+  scheduler.schedule(alpha, Window {})
+  scheduler.put_alpha_back(100)
+  scheduler.expect_beta_at(138)
+}
+
+test "a sister stays up when a first title that was up for its whole period is unscheduled" {
+  var scheduler = running_since_hour_0()
+  scheduler.expect_beta_at(48)
+  scheduler.unschedule(alpha)
+  expect scheduler.run(hour(50)) == [(alpha, :withdraw)]
+  scheduler.schedule(alpha, Window {})
+  scheduler.put_alpha_back(60)
+  expect scheduler.run(hour(61)) == [] and scheduler.is_live(beta)
+}
+
+test "the time after an unscheduled first title's end date no longer counts" {
+  var scheduler = running_since_hour_0()
+  scheduler.schedule(alpha, Window { until: hour(24) })
+  expect scheduler.run(hour(24)) == [(alpha, :withdraw)]
+  scheduler.expect_beta_at(48)
+  scheduler.unschedule(alpha)
+  expect scheduler.decide(beta, hour(50)) == held_until(none)
+  scheduler.set_exclusive("reef", none)
+  expect scheduler.run(hour(50)) == []
+}

@@ -74,7 +74,8 @@ export fn Scheduler.set_exclusive(edit self, story: Id, exclusive: Exclusive?) f
   known.exclusive = exclusive
 }
 
-// Sets or changes the dates between which a place may show its story.
+// Sets or changes the dates between which a place may show its story. A place that was unscheduled
+// has no approval, and comes last in order, like a new one.
 export fn Scheduler.schedule(edit self, place: Place, window: Window) fails Problem {
   claim succeeds == (old @stories).has(place.story)
   claim if fails { identical(self, old self) }
@@ -87,9 +88,13 @@ export fn Scheduler.schedule(edit self, place: Place, window: Window) fails Prob
   claim changes_only_booking(old self, self, place)
 
   if not @stories.has(place.story) { fail :unknown_story(place.story) }
-  edit booking = @bookings.get_or_insert(place, Booking { window, history: History() })
-  booking.is_scheduled = true
-  booking.window = window
+  if @bookings.get(place) is some(former) and not former.is_scheduled {
+    booking = Booking { window, history: copy former.history }
+    @bookings.retain((other, _) => other != place)
+    @bookings[place] = booking
+  } else {
+    @bookings.get_or_insert(place, Booking { window, history: History() }).window = window
+  }
 }
 
 // Takes a place off the schedule, with its dates and its approval. An edition's teasers go with it.
