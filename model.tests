@@ -3,7 +3,7 @@
 // the library's rules.
 
 import random
-import ./embargo { Change, Forecast, Hold, Instruction, Scheduler }
+import ./embargo { Change, Decision, Forecast, Hold, Instruction, Scheduler }
 import ./pictures { License, Slot }
 import ./story { Exclusive, Revision }
 import ./terms { Content, Id, Place, Window }
@@ -45,6 +45,7 @@ fn Span.window(self) -> Window { Window { from: @from.map(hour), until: @until.m
 fn hour(count: Int) -> Moment { Moment.epoch() + 1h * count }
 
 type Model {
+  // The scheduled places, in order.
   spans: Map<Place, Span> = Map(),
   approvals: Map<Place, Revision> = Map(),
   embargoes: Map<(Id, Id), Int> = Map(),
@@ -59,7 +60,7 @@ data Publication { instruction: Instruction, dated: Int? = none, withdrawn: Int?
 
 // Whether this hour counts toward an edition's exclusive period.
 fn Model.counts(self, edition: Place, now: Int) -> Bool {
-  now >= (@spans[edition].until else 999) or @publications.any(given => {
+  now >= (@spans.get(edition)?.until else 999) or @publications.any(given => {
     given.instruction.place == edition
       and (given.dated else 999) <= now < (given.withdrawn else 999)
   })
@@ -137,12 +138,39 @@ fn Trial.any_span(edit self) -> Span {
   }
 }
 
+fn Trial.schedule(edit self, place: Place, span: Span = Span { from: none, until: none }) {
+  @scheduler.schedule(place, span.window())
+  @model.spans[place] = span
+}
+
+fn Trial.unschedule(edit self, place: Place) {
+  if not @model.spans.has(place) {
+    expect @scheduler.unschedule(place) fails :not_scheduled(_)
+    return
+  }
+
+  @scheduler.unschedule(place)
+  @model.spans.retain((at, _) => at != place and edition_of(at) != place)
+  @model.approvals.retain((at, _) => at != place and edition_of(at) != place)
+}
+
+// An unscheduled place is scheduled again, or a long run would have few places left.
 fn Trial.approve(edit self, place: Place, revision: Revision) {
+  if not @model.spans.has(place) {
+    expect @scheduler.approve(place, revision.id) fails :not_scheduled(_)
+    @schedule(place)
+  }
+
   @scheduler.approve(place, revision.id)
   @model.approvals[place] = revision
 }
 
 fn Trial.revoke_approval(edit self, place: Place, revision: Revision) {
+  if not @model.spans.has(place) {
+    expect @scheduler.revoke_approval(place, revision.id) fails :not_scheduled(_)
+    return
+  }
+
   @scheduler.revoke_approval(place, revision.id)
   @model.approvals.retain((at, approved) => at != place or approved != revision)
 }
@@ -154,13 +182,10 @@ fn Trial.report(edit self) {
   contract = pick(edit @rng, contracts)
   span = @any_span()
   hours = @rng.below(4)
-  match @rng.below(12) {
+  match @rng.below(13) {
     0..=2 => @approve(place, revision)
     3 => @revoke_approval(place, revision)
-    4 => {
-      @scheduler.schedule(place, span.window())
-      @model.spans[place] = span
-    }
+    4 => @schedule(place, span)
     5 => {
       @scheduler.set_embargo(place.story, contract, hour(@now + hours))
       @model.embargoes[(place.story, contract)] = @now + hours
@@ -176,6 +201,7 @@ fn Trial.report(edit self) {
     8 => if @model.licenses.swap_remove((picture, contract)) is not none {
       @scheduler.revoke_license(picture, contract)
     }
+    9 => @unschedule(place)
     else => {
       covered: List<Id> = if @rng.below(3) == 0 { [place.title] } else { titles }
       @scheduler.set_license(picture, contract, License { titles: covered, window: span.window() })
@@ -226,6 +252,11 @@ fn Trial.note_issued(edit self, instruction: Instruction) {
 
 // A sister's hold gives its period's end, unless that's stopped.
 fn Trial.check_hold(self, place: Place) {
+  if not @model.spans.has(place) {
+    expect @scheduler.decide(place, hour(@now)) fails :not_scheduled(_)
+    return
+  }
+
   :hold(:exclusive(title, until)) = @scheduler.decide(place, hour(@now)) else return
   first = Place { story: place.story, title }
   end = @model.period_end(first, @model.exclusives[place.story].1)
@@ -324,11 +355,7 @@ fn Trial.new(seed: u32) -> Trial {
     for revision in revisions { trial.scheduler.add_revision(id, revision) }
   }
 
-  for place in places {
-    trial.scheduler.schedule(place, Window {})
-    trial.model.spans[place] = Span { from: none, until: none }
-  }
-
+  for place in places { trial.schedule(place) }
   trial
 }
 
@@ -368,7 +395,12 @@ fn Trial.live_until(edit self, end: Int) -> Forecast {
     before = @scheduler
     instructions = @poll()
     for given in instructions {
-      decision = before.decide(given.place, hour(@now))
+      decision: Decision = if @model.spans.has(given.place) {
+        before.decide(given.place, hour(@now))
+      } else {
+        :hold(:not_scheduled)
+      }
+
       changes.push(Change {
         at: hour(@now),
         place: given.place,
@@ -388,8 +420,8 @@ fn Trial.live_until(edit self, end: Int) -> Forecast {
   }
 
   var held = List<Hold>()
-  for place in places {
-    if [place, edition_of(place)].any(dated => (@model.spans[dated].until else 999) <= end) {
+  for place, _ in @model.spans {
+    if [place, edition_of(place)].any(dated => (@model.spans.get(dated)?.until else 999) <= end) {
       continue
     }
 
