@@ -106,6 +106,36 @@ func TestDesksReportWhileThePublisherSyncs(t *testing.T) {
 	n.expectSite(t, want)
 }
 
+func TestDesksUnscheduleWhileThePublisherSyncs(t *testing.T) {
+	const desks = 8
+	n := newNewsroom(t)
+	want := site{}
+	var running sync.WaitGroup
+	for desk := range desks {
+		story := fmt.Sprint("story", desk)
+		s, place := n.Scheduler, edition(story, "ocean")
+		check(t, reportFeature(s, story, sixTitles))
+		n.syncAt(t, 0, nil)
+		want[place] = "publish r7 + " + story + "-agency.jpg"
+		running.Add(1)
+		go func() {
+			defer running.Done()
+			for range 200 {
+				err := errors.Join(s.Unschedule(place), s.Schedule(place, embargo.Window{}), s.Approve(place, "r7"))
+				if err != nil {
+					t.Error(err)
+				}
+			}
+		}()
+	}
+	for range 50 {
+		n.syncAt(t, 0, nil)
+	}
+	running.Wait()
+	n.syncAt(t, 0, nil)
+	n.expectSite(t, want)
+}
+
 func TestTenThousandFeaturesInSixTitles(t *testing.T) {
 	if testing.Short() {
 		t.Skip("too slow under the race detector")

@@ -114,6 +114,9 @@ func (p *Publisher) checkStillAllowed(instruction embargo.Instruction) error {
 		return nil
 	}
 	decision, err := p.Scheduler.Decide(instruction.Place, p.Now())
+	if errors.As(err, new(embargo.ProblemNotScheduled)) {
+		return errOutOfDate
+	}
 	if err != nil {
 		return err
 	}

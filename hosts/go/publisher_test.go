@@ -302,3 +302,18 @@ func TestRecoveryGivesNoSchedulerIfItsReportsCannotBeRepeated(t *testing.T) {
 		t.Fatalf("Recover gave %v, %v", scheduler, err)
 	}
 }
+
+func TestAPlaceThatIsUnscheduledDuringASyncIsNotPublished(t *testing.T) {
+	n := newNewsroom(t)
+	check(t, reportFeature(n.Scheduler, "reef", twoTitles))
+	n.Store = func([]byte) error {
+		n.Store = n.store
+		return n.Scheduler.Unschedule(ocean)
+	}
+	n.CarryOut = func(instruction embargo.Instruction) error {
+		err := n.carryOut(instruction)
+		n.expectSite(t, site{})
+		return err
+	}
+	n.syncAt(t, 0, nil)
+}
