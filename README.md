@@ -58,6 +58,8 @@ A *place* is a story's edition in one title, or a named teaser for that edition.
 
 **After a crash, `Restore`, repeat your reports, and `Reissue`,** all before you poll, as the sample's `Recover` does. A snapshot lacks whatever came after it, and a lost embargo or revocation would put its story back up. So keep your own record of the reports that were accepted, and repeat them in order, from the snapshot or any time before it. `Reissue` makes up for the lost instructions. Every place that it has instructed is then published or withdrawn afresh, and teasers come down until their editions are confirmed. If a lost instruction is carried out after that, its confirmation is refused as unknown, so `Reissue` again. Its number may have been reused, so don't skip an instruction by its number.
 
+A report from before the snapshot is refused as not scheduled if its place had been unscheduled by then. Don't stop there, and don't skip it, which could bring back an unscheduled edition's teaser. `Recover` takes the reports one by one, and puts such a place back until its unscheduling is repeated. Every place ends up with the right dates and approval, but one that those earlier reports unschedule and schedule again can come later in order than it did.
+
 [publisher.go](hosts/go/publisher.go) does steps 2 to 4 and returns the deadline, and is meant to be copied. `Decide` says what a place may show, or why it's held, and `IsLive` whether it's up. Any goroutine may call a Scheduler.
 
 A poll looks at every place, and nothing is ever forgotten. With 10,000 stories in six titles, a poll takes about 0.1 s, and so does a snapshot of about 20 MB.

@@ -25,18 +25,49 @@ type Publisher struct {
 
 var errOutOfDate = errors.New("the instruction is out of date")
 
+// A Report makes exactly one report, such as one call of Approve.
+type Report func(*embargo.Scheduler) error
+
 // Recover makes the Scheduler for a new Publisher after a crash, which loses whatever happened
-// since the snapshot. repeatReports has to make every report that was accepted since then, in order,
-// or a lost embargo or revocation would put its story back up. It may start with earlier ones.
-func Recover(snapshot []byte, repeatReports func(*embargo.Scheduler) error) (*embargo.Scheduler, error) {
+// since the snapshot. reports has to hold every report that was accepted since then, in order, or a
+// lost embargo or revocation would put its story back up. It may start with earlier ones.
+func Recover(snapshot []byte, reports []Report) (*embargo.Scheduler, error) {
 	scheduler, err := embargo.Restore(snapshot)
 	if err != nil {
 		return nil, err
 	}
-	if err := errors.Join(repeatReports(scheduler), scheduler.Reissue()); err != nil {
+	if err := errors.Join(repeatReports(scheduler, reports), scheduler.Reissue()); err != nil {
 		return nil, errors.Join(err, scheduler.Close())
 	}
 	return scheduler, nil
+}
+
+// A report from before the snapshot is refused if its place had been unscheduled by then. Skipping
+// it won't do, since an edition's unscheduling has to take off any teasers that were just repeated.
+// So the place is put back, with dates that ended long ago, until its unscheduling is repeated.
+func repeatReports(scheduler *embargo.Scheduler, reports []Report) error {
+	longAgo := time.Time{}.AddDate(-1, 0, 0)
+	var putBack []embargo.Place
+	for _, report := range reports {
+		err := report(scheduler)
+		var refused embargo.ProblemNotScheduled
+		if errors.As(err, &refused) {
+			putBack = append(putBack, refused.Value)
+			err = errors.Join(scheduler.Schedule(refused.Value, embargo.Window{Until: &longAgo}), report(scheduler))
+		}
+		if err != nil {
+			return err
+		}
+	}
+
+	// If a place still has those dates, a report is missing, and the refusal was right.
+	for _, place := range putBack {
+		decision, err := scheduler.Decide(place, longAgo)
+		if err == nil && decision == (embargo.DecisionHold{Value: embargo.ReasonWindowClosed{}}) {
+			return embargo.ProblemNotScheduled{Value: place}
+		}
+	}
+	return nil
 }
 
 // Sync carries out instructions until there are none left, and returns the next deadline, if any.

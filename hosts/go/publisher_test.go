@@ -17,7 +17,7 @@ type newsroom struct {
 	now         time.Time
 	site        site
 	snapshot    []byte
-	journal     []func(*embargo.Scheduler) error
+	journal     []Report
 	isStoreDown bool
 	titleDown   string
 }
@@ -63,19 +63,10 @@ func (n *newsroom) syncAt(t *testing.T, sinceLaunch time.Duration, want error) {
 }
 
 // report makes a report, and keeps it in the journal.
-func (n *newsroom) report(t *testing.T, report func(*embargo.Scheduler) error) {
+func (n *newsroom) report(t *testing.T, report Report) {
 	t.Helper()
 	check(t, report(n.Scheduler))
 	n.journal = append(n.journal, report)
-}
-
-func (n *newsroom) repeatReports(scheduler *embargo.Scheduler) error {
-	for _, report := range n.journal {
-		if err := report(scheduler); err != nil {
-			return err
-		}
-	}
-	return nil
 }
 
 func (n *newsroom) restart(t *testing.T) {
@@ -87,7 +78,7 @@ func (n *newsroom) restart(t *testing.T) {
 
 func (n *newsroom) recoverFromCrash(t *testing.T) {
 	t.Helper()
-	recovered, err := Recover(n.snapshot, n.repeatReports)
+	recovered, err := Recover(n.snapshot, n.journal)
 	check(t, err)
 	n.startWith(t, recovered)
 }
@@ -297,7 +288,7 @@ func TestAStoryThatWasEmbargoedJustBeforeACrashStaysDown(t *testing.T) {
 func TestRecoveryGivesNoSchedulerIfItsReportsCannotBeRepeated(t *testing.T) {
 	n := newNewsroom(t)
 	n.syncAt(t, 0, nil)
-	scheduler, err := Recover(n.snapshot, func(*embargo.Scheduler) error { return errOutage })
+	scheduler, err := Recover(n.snapshot, []Report{func(*embargo.Scheduler) error { return errOutage }})
 	if scheduler != nil || !errors.Is(err, errOutage) {
 		t.Fatalf("Recover gave %v, %v", scheduler, err)
 	}

@@ -19,6 +19,7 @@ type trial struct {
 	rng    *rand.Rand
 	isCalm bool // The site works, and nothing happens during a Sync.
 
+	unscheduled    map[embargo.Place]bool
 	approved       map[embargo.Place]string
 	licensedUntil  map[string]time.Time
 	embargoedUntil time.Time
@@ -62,6 +63,7 @@ func newTrial(t *testing.T, seed uint64) *trial {
 			trialPictures[1]: launch.Add(30 * day),
 		},
 		embargoedUntil: launch,
+		unscheduled:    map[embargo.Place]bool{},
 	}
 	check(t, reportFeature(r.Scheduler, "reef", twoTitles))
 	check(t, r.save())
@@ -98,17 +100,32 @@ func (r *trial) expectRight(place embargo.Place) {
 	}
 }
 
+func (r *trial) expectNotScheduled(place embargo.Place, err error) {
+	r.t.Helper()
+	if !errors.Is(err, embargo.ProblemNotScheduled{Value: place}) {
+		r.t.Fatalf("%v is unscheduled, and a report on it gave %v", place, err)
+	}
+}
+
 // happen makes one report, or lets some time pass.
 func (r *trial) happen() {
 	place := trialPlaces[r.rng.IntN(len(trialPlaces))]
 	picture := trialPictures[r.rng.IntN(len(trialPictures))]
 	revision := []string{"r7", "blurb"}[r.rng.IntN(2)]
 	soon := r.now.Add(time.Duration(r.rng.IntN(4)) * day)
-	switch r.rng.IntN(8) {
+	switch r.rng.IntN(9) {
 	case 0, 1:
+		if r.unscheduled[place] {
+			delete(r.unscheduled, place)
+			r.report(r.t, schedule(place, embargo.Window{}))
+		}
 		r.approved[place] = revision
 		r.report(r.t, func(s *embargo.Scheduler) error { return s.Approve(place, revision) })
 	case 2:
+		if r.unscheduled[place] {
+			r.expectNotScheduled(place, r.Scheduler.RevokeApproval(place, revision))
+			return
+		}
 		if r.approved[place] == revision {
 			delete(r.approved, place)
 		}
@@ -121,6 +138,16 @@ func (r *trial) happen() {
 		contract := map[string]string{trialPictures[0]: "contract-1", trialPictures[1]: "contract-2"}[picture]
 		license := licenseUntil(soon, twoTitles)
 		r.report(r.t, func(s *embargo.Scheduler) error { return s.SetLicense(picture, contract, license) })
+	case 6:
+		if r.unscheduled[place] {
+			r.expectNotScheduled(place, r.Scheduler.Unschedule(place))
+			return
+		}
+		r.unscheduled[place], r.approved[place] = true, ""
+		if place == ocean {
+			r.unscheduled[front], r.approved[front] = true, ""
+		}
+		r.report(r.t, unschedule(place))
 	default:
 		r.now = soon
 	}

@@ -1,0 +1,107 @@
+package main
+
+import (
+	"errors"
+	"math/rand/v2"
+	"reflect"
+	"testing"
+	"time"
+
+	"stet/embargo"
+)
+
+func schedule(place embargo.Place, window embargo.Window) Report {
+	return func(s *embargo.Scheduler) error { return s.Schedule(place, window) }
+}
+
+func unschedule(place embargo.Place) Report {
+	return func(s *embargo.Scheduler) error { return s.Unschedule(place) }
+}
+
+func approve(place embargo.Place, revision string) Report {
+	return func(s *embargo.Scheduler) error { return s.Approve(place, revision) }
+}
+
+func TestRecoveryDoesNotBringBackAnUnscheduledEditionsTeaser(t *testing.T) {
+	n := newNewsroom(t)
+	check(t, reportFeature(n.Scheduler, "reef", twoTitles))
+	n.report(t, schedule(front, embargo.Window{}))
+	n.report(t, approve(front, "blurb"))
+	n.syncAt(t, 0, nil)
+	n.report(t, unschedule(ocean))
+	n.syncAt(t, day, nil)
+	n.expectSite(t, site{})
+
+	n.report(t, schedule(ocean, embargo.Window{}))
+	n.report(t, approve(ocean, "r7"))
+	n.recoverFromCrash(t)
+	n.syncAt(t, day, nil)
+	n.expectSite(t, site{ocean: original})
+}
+
+func TestRecoveryRefusesAnApprovalWhoseSchedulingIsMissing(t *testing.T) {
+	n := newNewsroom(t)
+	check(t, reportFeature(n.Scheduler, "reef", twoTitles))
+	n.syncAt(t, 0, nil)
+	food := edition("reef", "food")
+	scheduler, err := Recover(n.snapshot, []Report{approve(food, "r7")})
+	if scheduler != nil || !errors.Is(err, embargo.ProblemNotScheduled{Value: food}) {
+		t.Fatalf("Recover gave %v, %v", scheduler, err)
+	}
+}
+
+func TestRecoveryDecidesTheSameFromAnySnapshotAndAnyEarlierReport(t *testing.T) {
+	for seed := range uint64(100) {
+		rng := rand.New(rand.NewPCG(seed, 0))
+		n := newNewsroom(t)
+		check(t, reportFeature(n.Scheduler, "reef", twoTitles))
+		check(t, n.Scheduler.SetExclusive("reef", nil)) // It would hide travel's approval.
+		check(t, n.save())
+		snapshots := [][]byte{n.snapshot}
+		for len(n.journal) < 12 {
+			report := anyPlaceReport(rng)
+			err := report(n.Scheduler)
+			if errors.As(err, new(embargo.ProblemNotScheduled)) {
+				continue
+			}
+			check(t, errors.Join(err, n.save()))
+			n.journal, snapshots = append(n.journal, report), append(snapshots, n.snapshot)
+		}
+
+		want := decisions(n.Scheduler)
+		for saved, snapshot := range snapshots {
+			for first := range saved + 1 {
+				recovered, err := Recover(snapshot, n.journal[first:])
+				check(t, err)
+				if got := decisions(recovered); !reflect.DeepEqual(got, want) {
+					t.Fatalf("seed %d, snapshot %d, from report %d: got %v, want %v", seed, saved, first, got, want)
+				}
+				check(t, recovered.Close())
+			}
+		}
+	}
+}
+
+func anyPlaceReport(rng *rand.Rand) Report {
+	place := trialPlaces[rng.IntN(len(trialPlaces))]
+	revision := []string{"r7", "blurb"}[rng.IntN(2)]
+	until := launch.Add(time.Duration(1+rng.IntN(2)) * day)
+	return []Report{
+		schedule(place, embargo.Window{Until: &until}),
+		unschedule(place),
+		approve(place, revision),
+		func(s *embargo.Scheduler) error { return s.RevokeApproval(place, revision) },
+	}[rng.IntN(4)]
+}
+
+// decisions lists what Decide gives for each place, at launch and a day later.
+func decisions(scheduler *embargo.Scheduler) []any {
+	var answers []any
+	for _, place := range trialPlaces {
+		for _, at := range []time.Time{launch, launch.Add(day)} {
+			decision, err := scheduler.Decide(place, at)
+			answers = append(answers, decision, err)
+		}
+	}
+	return answers
+}
