@@ -118,6 +118,52 @@ pub fn running_period_keeps_its_end(
   proof_only(has_had(after, period, time.micros()) == has_had(before, period, time.micros()))
 }
 
+// An unscheduled place is only ever told to come down, and is told so if it may be up. Approving it
+// first and scheduling it afterwards doesn't change that.
+pub fn unscheduled_place_stays_down(
+  take scheduler: Scheduler,
+  place: Place,
+  revision: Id,
+  new_dates: Window?,
+  now: Moment,
+) -> ProofOnly<Bool> {
+  proved require not scheduler.is_scheduled(place)
+  claim result
+
+  spec may_be_up = scheduler.bookings.get(place) is some(booking) and is_owed(booking.history, none)
+  scheduler.approve(place, revision) catch _ {}
+  if new_dates is some(window) {
+    scheduler.schedule(place, window) catch _ {}
+  }
+
+  instructions = scheduler.poll(now)
+  spec is_told = any given in instructions { given.place == place }
+  proof_only(
+    (is_told or not may_be_up)
+      and every given in instructions { given.place != place or given.action is :withdraw }
+  )
+}
+
+// Unscheduling frees no sister early. Nor does it hold one again, unless it takes away the first
+// title's end date, and that has passed.
+pub fn unscheduling_keeps_the_exclusive(
+  take scheduler: Scheduler,
+  place: Place,
+  sister: Place,
+  exclusive: Exclusive,
+  now: Moment,
+) -> ProofOnly<Bool> {
+  claim result
+
+  spec before = scheduler
+  scheduler.unschedule(place) catch _ {}
+  spec first = Place { story: sister.story, title: exclusive.title }
+  spec had_ended = before.bookings.get(first)?.window.until is some(end) and end <= now
+  spec was_free = before.has_waited(sister, exclusive, now)
+  spec is_free = scheduler.has_waited(sister, exclusive, now)
+  proof_only(is_free == was_free or (was_free and place == first and had_ended))
+}
+
 // While the system sleeps until its deadline, what was right for a place stays right.
 pub proof fn sleeping_is_safe(
   scheduler: Scheduler,

@@ -100,7 +100,19 @@ export fn Scheduler.schedule(edit self, place: Place, window: Window) fails Prob
 // Takes a place off the schedule, with its dates and its approval. An edition's teasers go with it.
 // The next poll withdraws any of them that may be up.
 export fn Scheduler.unschedule(edit self, place: Place) fails Problem {
+  claim succeeds == (old self).is_scheduled(place)
+  claim if fails { identical(self, old self) }
+  claim every other, after in @bookings {
+    (old @bookings).get(other) is some(before)
+      and if succeeds and goes_with(other, place) {
+        not after.is_scheduled and after.window == Window {} and after.approved is none
+      } else {
+        after == before
+      }
+  }
+
   claim keeps_histories(old self, self)
+  claim identical(self, Scheduler { ..old self, bookings: @bookings })
 
   if not @stories.has(place.story) { fail :unknown_story(place.story) }
   if @bookings.get(place)?.is_scheduled != true { fail :not_scheduled(place) }
@@ -187,6 +199,11 @@ spec fn Scheduler.may_add(self, story: Id, revision: Revision) -> Bool {
 
 spec fn Scheduler.is_scheduled(self, place: Place) -> Bool {
   @bookings.get(place) is some(booking) and booking.is_scheduled
+}
+
+// `other` is this place, or a teaser whose edition is this place.
+spec fn goes_with(other: Place, place: Place) -> Bool {
+  other == place or Place { ..other, kind: :edition } == place
 }
 
 spec fn Scheduler.knows_both(self, place: Place, revision: Id) -> Bool {
