@@ -3,6 +3,7 @@ package main
 import (
 	"errors"
 	"fmt"
+	"maps"
 	"math"
 	"slices"
 	"sync"
@@ -164,4 +165,28 @@ func TestTenThousandFeaturesInSixTitles(t *testing.T) {
 	restored, err := embargo.Restore(n.snapshot)
 	check(t, err)
 	check(t, restored.Close())
+}
+
+func TestATitleDropsOutOfTenThousandFeatures(t *testing.T) {
+	if testing.Short() {
+		t.Skip("too slow under the race detector")
+	}
+
+	const stories = 10_000
+	n := newNewsroom(t)
+	for story := range stories {
+		check(t, reportFeature(n.Scheduler, fmt.Sprint("story", story), sixTitles))
+	}
+	n.syncAt(t, 0, nil)
+	n.syncAt(t, 2*day, nil)
+	want := maps.Clone(n.site)
+	maps.DeleteFunc(want, func(place embargo.Place, _ string) bool { return place.Title == "ocean" })
+
+	start := time.Now()
+	for story := range stories {
+		n.report(t, unschedule(edition(fmt.Sprint("story", story), "ocean")))
+	}
+	t.Logf("each unscheduling took %v", time.Since(start)/stories)
+	n.syncAt(t, 3*day, nil)
+	n.expectSite(t, want)
 }
