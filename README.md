@@ -48,10 +48,10 @@ In that folder, `go test .` runs the caller's tests, and `go doc -all stet/embar
 ## Use it
 A *place* is a story's edition in one title, or a named teaser for that edition. Each place has its own dates and its own approval.
 
-1. **Report** with `AddStory`, `SetEmbargo`, `SetExclusive`, `AddRevision`, `SetLicense`, `Schedule` and `Approve`, or `RevokeApproval` and `RevokeLicense`. Report a story's embargoes and exclusive before its approvals, since the next poll acts on what it knows. [main.go](hosts/go/main.go) sets up a whole feature.
+1. **Report** with `AddStory`, `SetEmbargo`, `SetExclusive`, `AddRevision`, `SetLicense`, `Schedule` and `Approve`, or `Unschedule`, `RevokeApproval` and `RevokeLicense`. Report a story's embargoes and exclusive before its approvals, since the next poll acts on what it knows. [main.go](hosts/go/main.go) sets up a whole feature.
 2. **`Poll(now)`** for instructions. Each is repeated until it's confirmed or superseded, so carrying one out twice must be harmless.
 3. **`Save`** a snapshot before you act on them. `Restore` carries on from it after a restart. If you can't store it, hold back publications in places that weren't `PossiblyLive` in the last one that you stored. Carry out the rest, or a lapsed picture would stay up.
-4. **Carry them out** in order, and **`Confirm`** each. A confirmation is what starts or resumes an exclusive period and releases a teaser, so poll again. An instruction is right as of its poll, so just before you publish or replace, check that `Decide` still gives that content. If it doesn't, skip it and poll again.
+4. **Carry them out** in order, and **`Confirm`** each. A confirmation is what starts or resumes an exclusive period and releases a teaser, so poll again. An instruction is right as of its poll, so just before you publish or replace, check that `Decide` still gives that content. If it doesn't, or the place is no longer scheduled, skip it and poll again.
 5. **Sleep** until `NextDeadline(now)` or the next report.
 
 **Confirm every copy that you carry out,** after it has taken effect, even if that instruction was confirmed before or has been superseded. If you queue instructions, two polls can queue two copies, and the second may land after a newer instruction and undo it. Its confirmation is how the next poll knows to put that right. Or do as the sample does, and don't poll again while an instruction could still take effect.
@@ -64,6 +64,17 @@ A report from before the snapshot is refused as not scheduled if its place had b
 
 A poll looks at every place, and nothing is ever forgotten. With 10,000 stories in six titles, a poll takes about 0.1 s, and so does a snapshot of about 20 MB.
 
+## Taking a place off the schedule
+`Unschedule(place)` removes a place's dates and approval, and an edition's teasers go with it. `Decide`, `Approve`, `RevokeApproval` and `Unschedule` then refuse it as not scheduled. The story keeps its revisions, embargoes and exclusive.
+
+**If it may be up, the next poll withdraws it,** and you confirm that as usual. A forecast gives that withdrawal the reason `ReasonNotScheduled`.
+
+You can `Schedule` it again. It then has no approval and comes last in order, and its teasers don't come back. Its instructions' numbers go on from where they were.
+
+**When a first title drops out, change or remove its exclusive too.** It keeps the time that it was up, and if that's less than its period, the sisters wait. Its end date is gone, so the time since then no longer counts, which can take down a sister that's already up.
+
+With 10,000 stories in six titles, unscheduling a place takes about 0.6 ms. Scheduling it again takes about 2.5 ms, and so does putting it back in `Recover`.
+
 ## Forecasts
 `Forecast` says what will go up, change and come down from now to an end, with both included. It changes nothing.
 
@@ -73,7 +84,7 @@ forecast, err := scheduler.Forecast(now, monday, nil, &title) // Every story, in
 ```
 
 - **`Changes`** has one entry for each instruction that you'd be given, in order, with its time, place and action. A withdrawal has its `Reason`. `Lapsed` lists the unlicensed pictures that a change takes off, which are the ones to renew. A change has no number, and isn't to be confirmed.
-- **`Held`** has the places that may show nothing at the end, with their reasons. It leaves out a place whose dates have ended, and a teaser whose edition's have.
+- **`Held`** has the places that may show nothing at the end, with their reasons. It leaves out a place that's unscheduled or whose dates have ended, and a teaser whose edition's have.
 
 Name a story, a title, both or neither. That only leaves the other places out, so a sister's times still allow for the first title's. An unknown story is refused, and an end before now is an invalid argument.
 
@@ -87,6 +98,10 @@ A period starts when the first title's edition is first confirmed, and counts on
 **Time down that the library can't measure still counts.** Neither `Reissue` nor a late copy of an old withdrawal stops a period, since it can't tell how long the edition was down. Nor does a withdrawal that a crash lost from the snapshot. Lengthen the period if the first title is owed that time.
 
 ## Before you upgrade
+**A version without `Unschedule` can't read this one's snapshots,** even if nothing has been unscheduled. This one reads that version's.
+
+**If you copied publisher.go, copy it again** before you use `Unschedule`. Its `Recover` now takes a list of single reports.
+
 **`Restore` refuses a snapshot that has no checksum,** as unreadable. The first release saved them that way, and they don't begin with `EMB1`. If you still have one, first `Restore` and `Save` it with the previous version of the library (commit 272c2d3), which adds the checksum.
 
 **Upgrading can take a sister down.** Snapshots with a checksum still open, but their exclusive periods, which used to run on the calendar, are counted as above from what they already record. If a first title was withdrawn before it had its whole period, the next poll can withdraw a sister that's already up, even for an old story. To keep it up, shorten or remove that exclusive before you poll.
@@ -103,7 +118,10 @@ The rules are in [rules.stet](rules.stet). At every poll, going by the time and 
 
 Of the other calls, it's proved that:
 
-- A report is accepted unless it refers to a story, revision, place or license that hasn't been reported, or would change a revision. It's then recorded, and leaves every other report, instruction and confirmation alone. A refused one changes nothing.
+- A report is accepted unless it refers to a story, revision, place or license that hasn't been reported, or would change a revision. Only `Schedule` accepts a place that's unscheduled. An accepted report is recorded, and leaves every other report, instruction and confirmation alone, apart from what `Unschedule` removes. A refused one changes nothing.
+- `Unschedule` removes the dates and approval of its place and of an edition's own teasers, and of no other place.
+- A poll tells an unscheduled place only to withdraw, and does so if it may be up. That's still so once it's scheduled again, until it's approved.
+- `Unschedule` lets no sister out of an exclusive early. It holds none again, unless it removes the first title's end date after that has passed.
 - A confirmation is accepted exactly when its instruction was issued, unless that's still awaited and the confirmation is dated before it. It changes no report, and confirms no other instruction.
 - Once an exclusive period has started, no confirmation moves its start. Once a publication is confirmed, and until it's withdrawn, confirming a later instruction doesn't move the period's end.
 - A poll takes back none of the time that a first title had before that poll's time. An edition whose last instruction is to withdraw, and that has no end date, uses up none of its period by staying down.
@@ -119,10 +137,11 @@ Of the other calls, it's proved that:
 [harms.stet](harms.stet) has the claims that span several calls. The proofs are about the Stet source, and assume that memory doesn't run out. `go doc` lists each call's claims as proved if the package came from `stet release`, since `stet build` skips the proofs.
 
 ## What's only tested or checked
-- Tested against a plain model: that a whole site ends up right when it carries out instructions late, out of order or more than once, when its clock goes back, and after `Reissue`, with exclusive periods that stop and go on many times.
+- Tested against a plain model: that a whole site ends up right when it carries out instructions late, out of order or more than once, when its clock goes back, when places are unscheduled and scheduled again, and after `Reissue`, with exclusive periods that stop and go on many times.
 - Tested from that model's random states: that a forecast's changes, reasons, lapsed pictures and held places are just what polling the whole Scheduler then gives, however it's narrowed.
 - Tested with random reports, delays, outages and crashes: that the caller in hosts/go puts up only what's allowed at that moment, and leaves nothing wrong up once the site is working, even while the store is down.
-- Tested by examples: which error a refusal gives, which reason is given for a hold, the rest of a poll's order, that an awaited instruction keeps its number unless the clock has gone back, that older snapshots with a checksum are still read, the generated Go, and concurrent callers.
+- Tested with random reports: that after `Recover`, from any snapshot and any earlier report, each place is decided as it was.
+- Tested by examples: which error a refusal gives, which reason is given for a hold, the rest of a poll's order, that a place that's scheduled again comes last, that an awaited instruction keeps its number unless the clock has gone back, that older snapshots with a checksum are still read, the generated Go, and concurrent callers.
 - Checked by the compiler: that `Forecast` can't change the Scheduler.
 - Checked on every call: that ids aren't empty, dates are in order, periods aren't negative and slots have a picture. A bad one gives `ErrInvalidArgument`.
 - Checked on every `Restore`: a 32-bit checksum, which makes wider damage very unlikely to pass. It doesn't stop a forgery, or tell that a snapshot is out of date.
