@@ -107,32 +107,51 @@ A period starts when the first title's edition is first confirmed, and counts on
 **Upgrading can take a sister down.** Snapshots with a checksum still open, but their exclusive periods, which used to run on the calendar, are counted as above from what they already record. If a first title was withdrawn before it had its whole period, the next poll can withdraw a sister that's already up, even for an old story. To keep it up, shorten or remove that exclusive before you poll.
 
 ## What's proved
-The rules are in [rules.stet](rules.stet). At every poll, going by the time and the reports that it's been given:
+The proofs are about what the library tells you, going by the times, reports and confirmations that you give it. They don't cover your site, or the sample's `Sync` and `Recover`. That places keep the order in which they were scheduled, in polls, forecasts and snapshots, is only tested.
+
+**At every poll** (the rules are in [rules.stet](rules.stet)):
 
 - Only the revision that's approved for a place is published there.
 - Nothing is published before all of its story's embargoes have lifted, or outside its own dates.
-- A sister title gets nothing until the first title has had its full period, counted as above, and the exclusive holds it no longer than that. That's never sooner than a full period after the first confirmed publication.
+- A sister title gets nothing until the first title has had its full period, [counted as above](#exclusive-periods), and the exclusive holds it no longer than that. That's never sooner than a full period after the first confirmed publication.
 - A teaser is left up only if its edition's publication was confirmed, and the edition hasn't been told to come down since. Its withdrawal is listed before its edition's.
 - Each picture is the first of its slot's choices that's licensed for that title at that time. A slot is empty only if it's optional and none is licensed.
 - A place that no longer meets these rules is told to come down or to replace what it shows, and one that meets them is told to go up. Every place's last instruction is returned until it's confirmed.
 
-Of the other calls, it's proved that:
+**Reports:**
 
-- A report is accepted unless it refers to a story, revision, place or license that hasn't been reported, or would change a revision. Only `Schedule` accepts a place that's unscheduled. An accepted report is recorded, and leaves every other report, instruction and confirmation alone, apart from what `Unschedule` removes. A refused one changes nothing.
+- A report is accepted unless it refers to an unknown story, revision or license, or would change a revision. Only `Schedule` accepts a place that isn't scheduled.
+- An accepted report is recorded. It changes no instruction, confirmation or other report, apart from what `Unschedule` removes. A refused one changes nothing.
 - `Unschedule` removes the dates and approval of its place and of an edition's own teasers, and of no other place.
-- A poll tells an unscheduled place only to withdraw, and does so if it may be up. That's still so once it's scheduled again, until it's approved.
-- `Unschedule` lets no sister out of an exclusive early. It holds none again, unless it removes the first title's end date after that has passed.
-- A confirmation is accepted exactly when its instruction was issued, unless that's still awaited and the confirmation is dated before it. It changes no report, and confirms no other instruction.
-- Once an exclusive period has started, no confirmation moves its start. Once a publication is confirmed, and until it's withdrawn, confirming a later instruction doesn't move the period's end.
-- A poll takes back none of the time that a first title had before that poll's time. An edition whose last instruction is to withdraw, and that has no end date, uses up none of its period by staying down.
-- If `Decide` holds a sister for an exclusive that has started, it gives the period's end while that runs, and no end while it's stopped.
-- If an instruction is confirmed, however late or often, and what it showed isn't right, a poll straight afterwards gives that place a right instruction. If it differs from the place's last instruction, no report or confirmation before the next poll can cancel that.
+- An unscheduled place is told to withdraw if it may be up. It's told nothing else until it's approved again, and it can't be approved while it's unscheduled. That a poll never puts it back on the schedule is only tested.
+
+**Confirmations:**
+
+- A confirmation is refused in just two cases: its instruction was never issued, or that's still awaited and the confirmation is dated before it. It changes no report, and confirms no other instruction.
 - A confirmation makes a place live only if it's of the instruction that's awaited there.
-- `PossiblyLive` lists exactly the places that a poll would withdraw if they could show nothing.
+- If you carry out and confirm an old instruction, however late or often, and that leaves a place wrong, a poll straight afterwards puts it right. If it differs from the place's latest instruction, the next poll instructs that place whatever you report or confirm in between.
+
+**Exclusive periods:**
+
+- Once a period has started, no confirmation moves its start. From when a publication is confirmed until it's withdrawn, confirming a later instruction doesn't move the period's end.
+- A poll takes back none of the time that a first title had before that poll's time. One that's wrongly dated in the past can take back the time since.
+- A first title that was last told to withdraw, and has no end date, uses up none of its period by staying down.
+- `Unschedule` frees no sister early. A sister that's already free stays free, unless you unschedule the first title's edition after its end date.
+- If `Decide` holds a sister for a period that has started, it gives the period's end while that runs, and no end while it's stopped.
+
+**Forecasts:**
+
+- A forecast is refused only for an unknown story, or an end that's before now. Each of its changes falls between now and the end.
+- Whatever it puts up is the approved revision, past its embargoes and within its dates. Each picture is the first of its slot's choices that's licensed.
+- Every withdrawal has a reason, and no picture that it calls lapsed is licensed for that title then.
+- The rest is only tested: that it finishes, misses nothing, withdraws nothing needlessly, holds a place that lacks a required picture, and gets exclusive periods, teasers, reasons and `Held` right.
+
+**Deadlines and restarts:**
+
 - `NextDeadline` is the next time at which an embargo or an exclusive period ends, or a place's dates or a license start or end. Until then, time alone changes nothing about what any place may show.
-- A forecast is refused only for an unknown story, given an end that isn't before now, and each of its changes falls between those times. Whatever it puts up is the approved revision, past its embargoes, within its dates and with the first licensed picture in each slot. Every withdrawal has a reason, and no picture that it calls lapsed is licensed for that title then. That it finishes, misses nothing, and gets exclusive periods and teasers right, is only tested.
-- After `Reissue`, the next poll instructs every place that has ever had an instruction. No report or confirmation is lost.
-- A snapshot reads back as it was saved, and is refused if any one of its bytes has been changed. None is restored unless it has a checksum, and that's right.
+- `PossiblyLive` lists exactly the places that have had an instruction and aren't known to be down.
+- After `Reissue`, the next poll instructs every place that this Scheduler remembers instructing. `Reissue` changes no report or confirmation, so it doesn't bring back those that a crash lost.
+- A snapshot reads back with every report, instruction and confirmation that was saved. It's refused if its checksum is missing or wrong, as it is when any one byte has been changed.
 
 [harms.stet](harms.stet) has the claims that span several calls. The proofs are about the Stet source, and assume that memory doesn't run out. `go doc` lists each call's claims as proved if the package came from `stet release`, since `stet build` skips the proofs.
 
