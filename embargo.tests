@@ -1200,3 +1200,50 @@ test "the time after an unscheduled first title's end date no longer counts" {
   scheduler.set_exclusive("reef", none)
   expect scheduler.run(hour(50)) == []
 }
+
+const publish_r1 = Action.publish(text_only("r1"))
+
+// A story that's embargoed until hour 10, and approved in ocean and travel.
+fn two_titles() -> Scheduler {
+  var scheduler = approved_in([ocean, travel])
+  scheduler.set_embargo("reef", "journal", hour(10))
+  scheduler
+}
+
+fn ocean_first() -> Scheduler {
+  var scheduler = two_titles()
+  scheduler.set_exclusive("reef", Exclusive { title: "ocean", period: 48h })
+  scheduler
+}
+
+test "recovery withdraws what went up after its snapshot, even if that's now unscheduled" {
+  var crashed = two_titles()
+  var recovered = restore(crashed.save())
+  crashed.schedule(weekend, Window {})
+  crashed.approve(weekend, "r1")
+  expect crashed.run(hour(10)).size == 3
+
+  recovered.schedule(weekend, Window {})
+  recovered.approve(weekend, "r1")
+  recovered.set_embargo("reef", "journal", hour(100))
+  recovered.unschedule(travel)
+  recovered.reissue()
+  if each(false, true) { recovered = restore(recovered.save()) }
+  possibly_live = recovered.possibly_live()
+  expect recovered.run(hour(11)) == [(ocean, :withdraw), (travel, :withdraw), (weekend, :withdraw)]
+  expect possibly_live == crashed.possibly_live()
+  expect recovered.run(hour(100)) == [(ocean, publish_r1), (weekend, publish_r1)]
+}
+
+test "a confirmation that recovery lost stays lost, so the sister waits again" {
+  var scheduler = ocean_first()
+  snapshot = scheduler.save()
+  expect scheduler.run(hour(10)) == [(ocean, publish_r1)]
+  expect scheduler.run(hour(58)) == [(travel, publish_r1)]
+
+  scheduler = restore(snapshot)
+  scheduler.reissue()
+  expect scheduler.run(hour(60)) == [(travel, :withdraw), (ocean, publish_r1)]
+  expect scheduler.run(hour(108) - 1us) == []
+  expect scheduler.run(hour(108)) == [(travel, publish_r1)]
+}
