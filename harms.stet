@@ -24,6 +24,25 @@ pub fn late_work_is_put_right(
   proof_only(is_corrected or confirmed.is_right(done.place, done.action.content(), now))
 }
 
+// A site may be showing anything when its system recovers, whatever the Scheduler has on record. So
+// every place that has ever been scheduled is told what's right for it.
+pub fn recovery_leaves_nothing_wrong_up(take scheduler: Scheduler, now: Moment) -> ProofOnly<Bool> {
+  claim result
+
+  spec recovered = scheduler
+  scheduler.reissue()
+  spec reissued = scheduler
+  instructions = scheduler.poll(now)
+  proof_only(
+    every place,
+    _ in recovered.bookings {
+      any given in instructions {
+        given.place == place and reissued.is_right(place, given.action.content(), now)
+      }
+    },
+  )
+}
+
 // Once the first title's publication has been confirmed, no other confirmation moves its period's
 // start, whatever it's dated.
 pub fn exclusive_start_stays(

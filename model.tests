@@ -324,7 +324,8 @@ fn Trial.catch_up(edit self) {
 // The site is changed by an instruction that a crash has made the scheduler forget.
 fn Trial.lose_instruction(edit self) {
   place = pick(edit @rng, places)
-  if @model.site.swap_remove(place) is not none and @rng.below(2) == 0 {
+  _ = @model.site.swap_remove(place)
+  if @rng.below(2) == 0 {
     @model.site[place] = Content { revision: "forgotten", pictures: [] }
   }
 

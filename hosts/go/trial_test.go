@@ -3,6 +3,7 @@ package main
 import (
 	"errors"
 	"fmt"
+	"maps"
 	"math/rand/v2"
 	"strings"
 	"testing"
@@ -197,9 +198,12 @@ func (r *trial) sync() {
 	if _, err := r.Sync(); err != nil && !(mayFail && errors.Is(err, errOutage)) {
 		r.t.Fatal(err)
 	}
-	if !r.isCalm {
-		return
+	if r.isCalm {
+		r.expectSiteRight()
 	}
+}
+
+func (r *trial) expectSiteRight() {
 	for _, place := range trialPlaces {
 		// Nothing wrong may stay up, but a place that's down may wait for the store. A sister waits
 		// longer if a publication's confirmation was lost, or a withdrawal was slow.
@@ -211,19 +215,48 @@ func (r *trial) sync() {
 }
 
 func TestTheSiteFollowsTheRulesWhateverHappens(t *testing.T) {
-	for seed := range uint64(200) {
-		passed := t.Run(fmt.Sprint("seed ", seed), func(t *testing.T) {
-			r := newTrial(t, seed)
-			for range 60 {
-				r.happen()
-				if r.rng.IntN(10) == 0 {
-					r.recoverFromCrash(t)
-					r.upTime = r.storedUpTime // A withdrawal that's lost doesn't stop the period.
-				}
-				r.sync()
+	forSeeds(t, func(r *trial) {
+		for range 60 {
+			r.happen()
+			if r.rng.IntN(10) == 0 {
+				r.recoverFromCrash(r.t)
+				r.upTime = r.storedUpTime // A withdrawal that's lost doesn't stop the period.
 			}
-		})
-		if !passed {
+			r.sync()
+		}
+	})
+}
+
+func TestRecoveryFromAnySnapshotLeavesNothingWrongUp(t *testing.T) {
+	type backup struct {
+		snapshot []byte
+		upTime   stopwatch
+	}
+
+	forSeeds(t, func(r *trial) {
+		var backups []backup
+		for range 12 {
+			backups = append(backups, backup{r.snapshot, r.storedUpTime})
+			r.sync()
+			r.happen()
+		}
+
+		atCrash := r.site
+		r.isCalm, r.isStoreDown = true, false
+		for _, backup := range backups {
+			r.site, r.snapshot, r.upTime = maps.Clone(atCrash), backup.snapshot, backup.upTime
+			r.recoverFromCrash(r.t)
+			_, err := r.Sync()
+			check(r.t, err)
+			r.expectSiteRight()
+		}
+	})
+}
+
+// forSeeds runs a test on one new trial after another, until it fails.
+func forSeeds(t *testing.T, test func(*trial)) {
+	for seed := range uint64(200) {
+		if !t.Run(fmt.Sprint("seed ", seed), func(t *testing.T) { test(newTrial(t, seed)) }) {
 			return
 		}
 	}
