@@ -16,6 +16,7 @@
 10. Narrowing a forecast never changes what it says of a place.
 11. A place that has been unscheduled is never told to publish until it's scheduled and approved again.
 12. Unscheduling changes the dates and approval of no other place, apart from an edition's own teasers.
+13. After recovery from any stored snapshot, with every report since, whatever is up and may not be shown is told to come down or be replaced.
 
 ## Other rules
 ### Exclusive periods
@@ -66,6 +67,7 @@
 - An edition comes down even if its teaser's withdrawal fails. The teaser then leads nowhere until a retry works, which is the one exception to rule 4.
 - A report that names an unknown story, revision, place or license is refused.
 - An unconfirmed publication may have happened, so it's withdrawn like a confirmed one. Only a live place is told to replace.
+- After `Reissue`, every place that has ever been scheduled is possibly live, until its withdrawal is confirmed.
 - A poll lists teasers' withdrawals, then editions' withdrawals, then replacements, and then publications.
 - An instruction is dated by its first confirmation. One dated before the instruction was issued is refused, or if the instruction has been superseded, counts from when it was issued.
 - A second confirmation is taken for a second copy, and not a repeated message. A repeated message can then cost a needless instruction, and take a teaser down until its edition is confirmed again.

@@ -56,7 +56,9 @@ A *place* is a story's edition in one title, or a named teaser for that edition.
 
 **Confirm every copy that you carry out,** after it has taken effect, even if that instruction was confirmed before or has been superseded. If you queue instructions, two polls can queue two copies, and the second may land after a newer instruction and undo it. Its confirmation is how the next poll knows to put that right. Or do as the sample does, and don't poll again while an instruction could still take effect.
 
-**After a crash, `Restore`, repeat your reports, and `Reissue`,** all before you poll, as the sample's `Recover` does. A snapshot lacks whatever came after it, and a lost embargo or revocation would put its story back up. So keep your own record of the reports that were accepted, and repeat them in order, from the snapshot or any time before it. `Reissue` makes up for the lost instructions. Every place that it has instructed is then published or withdrawn afresh, and teasers come down until their editions are confirmed. If a lost instruction is carried out after that, its confirmation is refused as unknown, so `Reissue` again. Its number may have been reused, so don't skip an instruction by its number.
+**After a crash, `Restore`, repeat your reports, and `Reissue`,** in that order and all before you poll, as the sample's `Recover` does. A snapshot lacks whatever came after it, and a lost embargo or revocation would put its story back up. So keep your own record of the reports that were accepted, and repeat them in order, from the snapshot or any time before it. `Reissue` makes up for the lost instructions. It can't tell how old the snapshot is, so the next poll instructs every place that has ever been scheduled, even one that's now unscheduled or has no instruction on record. Each is published if it may show something, and otherwise withdrawn, so teasers come down until their editions are confirmed. If a lost instruction is carried out after that, its confirmation is refused as unknown, so `Reissue` again. Its number may have been reused, so don't skip an instruction by its number.
+
+**Lost confirmations stay lost, so sisters can wait again.** If the snapshot is older than the first title's publication, its period starts afresh at the next confirmation, and a sister that's up comes down until that ends. Shorten or remove the exclusive to keep it up.
 
 A report from before the snapshot is refused as not scheduled if its place had been unscheduled by then. Don't stop there, and don't skip it, which could bring back an unscheduled edition's teaser. `Recover` takes the reports one by one, and puts such a place back until its unscheduling is repeated. Every place ends up with the right dates and approval, but one that those earlier reports unschedule and schedule again can come later in order than it did.
 
@@ -149,8 +151,8 @@ The proofs are about what the library tells you, going by the times, reports and
 **Deadlines and restarts:**
 
 - `NextDeadline` is the next time at which an embargo or an exclusive period ends, or a place's dates or a license start or end. Until then, time alone changes nothing about what any place may show.
-- `PossiblyLive` lists exactly the places that have had an instruction and aren't known to be down.
-- After `Reissue`, the next poll instructs every place that this Scheduler remembers instructing. `Reissue` changes no report or confirmation, so it doesn't bring back those that a crash lost.
+- `PossiblyLive` lists exactly the places that aren't known to be down. After `Reissue`, that's all of them.
+- After `Reissue`, the next poll tells every place that this Scheduler has ever had scheduled to show just what it may, or to come down. `Reissue` changes no report or confirmation, so it doesn't bring back those that a crash lost.
 - A snapshot reads back with every report, instruction and confirmation that was saved. It's refused if its checksum is missing or wrong, as it is when any one byte has been changed.
 
 [harms.stet](harms.stet) has the claims that span several calls. The proofs are about the Stet source, and assume that memory doesn't run out. `go doc` lists each call's claims as proved if the package came from `stet release`, since `stet build` skips the proofs.
@@ -159,7 +161,7 @@ The proofs are about what the library tells you, going by the times, reports and
 - Tested against a plain model: that a whole site ends up right when it carries out instructions late, out of order or more than once, when its clock goes back, when places are unscheduled and scheduled again, and after `Reissue`, with exclusive periods that stop and go on many times.
 - Tested from that model's random states: that a forecast's changes, reasons, lapsed pictures and held places are just what polling the whole Scheduler then gives, however it's narrowed.
 - Tested with random reports, delays, outages and crashes: that the caller in hosts/go puts up only what's allowed at that moment, and leaves nothing wrong up once the site is working, even while the store is down.
-- Tested with random reports: that after `Recover`, from any snapshot and any earlier report, each place is decided as it was.
+- Tested with random reports: that after `Recover`, from any snapshot and any earlier report, each place is decided as it was, apart from what lost confirmations change. From any snapshot, the next `Sync` leaves nothing wrong up if the site and the store work.
 - Tested by examples: which error a refusal gives, which reason is given for a hold, the rest of a poll's order, that a place that's scheduled again comes last, that an awaited instruction keeps its number unless the clock has gone back, that older snapshots with a checksum are still read, the generated Go, and concurrent callers.
 - Checked by the compiler: that `Forecast` can't change the Scheduler.
 - Checked on every call: that ids aren't empty, dates are in order, periods aren't negative and slots have a picture. A bad one gives `ErrInvalidArgument`.

@@ -358,13 +358,22 @@ test "an exclusive period stops while its edition is down, and doesn't restart" 
   expect scheduler.run(hour(46)) == [(beta, :publish(text_only("r1")))]
 }
 
+// A correction gives a replacement, and reissuing gives a second publication.
+fn Scheduler.instruct_alpha_again(edit self, now: Int) {
+  if each(true, false) {
+    @approve(alpha, "r2")
+    expect @run(hour(now)) == [(alpha, :replace(text_only("r2")))]
+  } else {
+    @reissue()
+    expect @run(hour(now)) == [(beta, :withdraw), (alpha, :publish(text_only("r1")))]
+  }
+}
+
 test "a later instruction doesn't shorten an exclusive period, though the clock has gone back" {
   var scheduler = alpha_first([alpha, beta])
   _ = scheduler.run(hour(100))
 
-  // A correction gives a replacement, and reissuing gives a second publication.
-  if each(true, false) { scheduler.approve(alpha, "r2") } else { scheduler.reissue() }
-  expect scheduler.run(hour(each(0, 99))).size == 1
+  scheduler.instruct_alpha_again(each(0, 99))
   expect scheduler.run(hour(124) - 1us) == []
   expect scheduler.run(hour(124)) == [(beta, :publish(text_only("r1")))]
 }
@@ -544,9 +553,10 @@ test "two publications that overlap count once, from the earlier date" {
 test "reissuing doesn't stop a period" {
   var scheduler = running_since_hour_0()
   scheduler.reissue()
-  publish = scheduler.poll_one(hour(10))
+  instructions = scheduler.poll(hour(10))
+  expect instructions.map(given => given.place) == [beta, alpha]
   expect scheduler.decide(beta, hour(11)) == held_until(hour(48))
-  scheduler.confirm(publish, hour(12))
+  for given in instructions { scheduler.confirm(given, hour(12)) }
   scheduler.expect_beta_at(48)
 }
 
@@ -581,8 +591,7 @@ test "a later instruction doesn't backdate an edition's return, though the clock
   scheduler.approve(alpha, "r1")
   scheduler.confirm(scheduler.poll_one(hour(20)), hour(72))
 
-  if each(true, false) { scheduler.approve(alpha, "r2") } else { scheduler.reissue() }
-  expect scheduler.run(hour(each(0, 2, 71))).size == 1
+  scheduler.instruct_alpha_again(each(0, 2, 71))
   scheduler.expect_beta_at(119)
 }
 
@@ -686,7 +695,8 @@ test "reissuing instructs each place afresh, and doesn't move an exclusive perio
   var scheduler = alpha_first([alpha, alpha_teaser, beta])
   for _ in 0..2 { _ = scheduler.run(hour(0)) }
   scheduler.reissue()
-  expect scheduler.run(hour(5)) == [(alpha_teaser, :withdraw), (alpha, :publish(text_only("r1")))]
+  expect scheduler.run(hour(5))
+    == [(alpha_teaser, :withdraw), (beta, :withdraw), (alpha, :publish(text_only("r1")))]
   expect scheduler.run(hour(5)) == [(alpha_teaser, :publish(text_only("r1")))]
   expect scheduler.run(hour(24) - 1us) == []
   expect scheduler.run(hour(24)) == [(beta, :publish(text_only("r1")))]

@@ -69,7 +69,7 @@ pub fn History.is_live(self) -> Bool {
   }
 }
 
-// Whether the place has been given an instruction, and isn't known to be down.
+// Whether the place isn't known to be down.
 pub fn History.may_be_live(self) -> Bool {
   @doubt != :settled or @is_pending() or @target() is not none
 }
@@ -171,10 +171,8 @@ pub fn History.confirm(edit self, number: Size, at: Moment) {
   @doubt = if done is none { :may_be_down } else { :may_be_stale }
 }
 
-// Records that the place may show anything or nothing, if it has ever been given an instruction.
-pub fn History.lose_track(edit self) {
-  if not @entries.is_empty() { @doubt = :may_be_down }
-}
+// Records that the place may show anything or nothing, even if it has no instruction on record.
+pub fn History.lose_track(edit self) { @doubt = :may_be_down }
 
 fn action_for(wanted: Content?, is_live: Bool) -> Action {
   content = wanted else return :withdraw

@@ -132,10 +132,10 @@ export fn Scheduler.confirm(edit self, instruction: Instruction, at: Moment) fai
   booking.history.confirm(instruction.number, max(since_published, entry.issued_at))
 }
 
-// Has the next poll publish or withdraw afresh every place that has ever had an instruction. Call
-// it after restoring a snapshot that may be older than something that was carried out. Teasers come
-// down until their editions are confirmed again. Before that poll, repeat the reports that the
-// snapshot lacks, or what they took down will go back up.
+// Has the next poll publish or withdraw afresh every place that has ever been scheduled. Call it
+// after restoring a snapshot that may be older than something that was carried out. First repeat
+// the reports that the snapshot lacks, or it will miss the places that they scheduled, and what
+// they took down will go back up. Teasers come down until their editions are confirmed again.
 export fn Scheduler.reissue(edit self) {
   claim identical(self, Scheduler { ..old self, bookings: @bookings })
   claim every place, _ in old @bookings { @bookings.has(place) }
@@ -143,7 +143,7 @@ export fn Scheduler.reissue(edit self) {
     (old @bookings).get(place) is some(before)
       and after == Booking { ..before, history: after.history }
       and after.history.entries == before.history.entries
-      and (after.history.is_in_doubt() or after.history.entries.is_empty())
+      and after.history.is_in_doubt()
       and not after.history.is_live()
   }
 
