@@ -105,3 +105,28 @@ func decisions(scheduler *embargo.Scheduler) []any {
 	}
 	return answers
 }
+
+func TestAfterRecoveryAPlaceThatIsStoredAsDownWaitsForTheStore(t *testing.T) {
+	n := newNewsroom(t)
+	embargoUntil := func(end time.Duration) Report {
+		return func(s *embargo.Scheduler) error { return s.SetEmbargo("reef", "journal", launch.Add(end)) }
+	}
+	check(t, n.Scheduler.AddStory("reef"))
+	check(t, n.Scheduler.AddRevision("reef", embargo.Revision{ID: "r1"}))
+	n.report(t, embargoUntil(10*time.Hour))
+	for _, place := range []embargo.Place{ocean, travel} {
+		n.report(t, schedule(place, embargo.Window{}))
+		n.report(t, approve(place, "r1"))
+	}
+	n.syncAt(t, 10*time.Hour, nil)
+	n.report(t, embargoUntil(20*time.Hour))
+	n.syncAt(t, 11*time.Hour, nil)
+
+	n.isStoreDown = true
+	n.recoverFromCrash(t)
+	n.syncAt(t, 20*time.Hour, errOutage)
+	n.expectSite(t, site{})
+	n.isStoreDown = false
+	n.syncAt(t, 21*time.Hour, nil)
+	n.expectSite(t, site{ocean: "publish r1", travel: "publish r1"})
+}
