@@ -308,3 +308,16 @@ func TestAPlaceThatIsUnscheduledDuringASyncIsNotPublished(t *testing.T) {
 	}
 	n.syncAt(t, 0, nil)
 }
+
+func TestReissuingDuringASaveDoesNotLetAPlaceGoUpUnstored(t *testing.T) {
+	n := newNewsroom(t)
+	check(t, reportFeature(n.Scheduler, "reef", twoTitles))
+	n.Store = func(snapshot []byte) error {
+		n.Store = n.store
+		return errors.Join(n.store(snapshot), n.Scheduler.Reissue())
+	}
+	n.syncAt(t, -day, nil)
+	n.isStoreDown = true
+	n.syncAt(t, 0, errOutage)
+	n.expectSite(t, site{})
+}

@@ -5,6 +5,7 @@ import (
 	"fmt"
 	"maps"
 	"math/rand/v2"
+	"slices"
 	"strings"
 	"testing"
 	"time"
@@ -101,6 +102,19 @@ func (r *trial) expectRight(place embargo.Place) {
 	}
 }
 
+// Nothing may go up in a place that a restart would take to be down.
+func (r *trial) expectStoredAsLive(place embargo.Place) {
+	r.t.Helper()
+	restarted, err := embargo.Restore(r.snapshot)
+	check(r.t, err)
+	defer restarted.Close()
+	live, err := restarted.PossiblyLive()
+	check(r.t, err)
+	if !slices.Contains(live, place) {
+		r.t.Fatalf("at %v, %v is put up, though it's stored as down", r.now, place)
+	}
+}
+
 func (r *trial) expectNotScheduled(place embargo.Place, err error) {
 	r.t.Helper()
 	if !errors.Is(err, embargo.ProblemNotScheduled{Value: place}) {
@@ -108,13 +122,13 @@ func (r *trial) expectNotScheduled(place embargo.Place, err error) {
 	}
 }
 
-// happen makes one report, or lets some time pass.
+// happen makes one report, reissues, or lets some time pass.
 func (r *trial) happen() {
 	place := trialPlaces[r.rng.IntN(len(trialPlaces))]
 	picture := trialPictures[r.rng.IntN(len(trialPictures))]
 	revision := []string{"r7", "blurb"}[r.rng.IntN(2)]
 	soon := r.now.Add(time.Duration(r.rng.IntN(4)) * day)
-	switch r.rng.IntN(9) {
+	switch r.rng.IntN(10) {
 	case 0, 1:
 		if r.unscheduled[place] {
 			delete(r.unscheduled, place)
@@ -149,6 +163,10 @@ func (r *trial) happen() {
 			r.unscheduled[front], r.approved[front] = true, ""
 		}
 		r.report(r.t, unschedule(place))
+	case 7:
+		if r.rng.IntN(3) == 0 { // Rarely, since it would hide other bugs.
+			check(r.t, r.Scheduler.Reissue())
+		}
 	default:
 		r.now = soon
 	}
@@ -173,6 +191,9 @@ func (r *trial) slowStore(snapshot []byte) error {
 // unreliableSite may fail before an instruction takes effect, or after.
 func (r *trial) unreliableSite(instruction embargo.Instruction) error {
 	defer r.meanwhile()
+	if instruction.Action != (embargo.ActionWithdraw{}) {
+		r.expectStoredAsLive(instruction.Place)
+	}
 	if r.isUnlucky() {
 		return errOutage
 	}
