@@ -2,6 +2,7 @@
 
 ## Open questions
 - Should a first title's end date go on counting toward its exclusive period once its edition is unscheduled? For now it doesn't, since its dates are gone and a period goes by the dates as they now stand. So a sister that was free only because of the time after that date is held again, and comes down, until the exclusive is changed. A report has no time, so the library can't keep just an end date that has passed, and keeping them all could free a sister by a date that's no longer agreed.
+- Should the sample withdraw a place whose publication it holds for the store after recovery? If the snapshot is older than the place's publication, and what's up there now has a lapsed picture or an old revision, rule 13 gives it a new publication, which rule 14 holds back. For now the old content stays up until the store works, and `Sync` gives the store's error.
 
 ## Rules that always hold
 1. Only the exact revision that was approved for an edition or a teaser is published there.
@@ -17,6 +18,7 @@
 11. A place that has been unscheduled is never told to publish until it's scheduled and approved again.
 12. Unscheduling changes the dates and approval of no other place, apart from an edition's own teasers.
 13. After recovery from any stored snapshot, with every report since, whatever is up and may not be shown is told to come down or be replaced.
+14. The sample never publishes in a place that its last stored snapshot has as down or never instructed.
 
 ## Other rules
 ### Exclusive periods
@@ -68,6 +70,7 @@
 - A report that names an unknown story, revision, place or license is refused.
 - An unconfirmed publication may have happened, so it's withdrawn like a confirmed one. Only a live place is told to replace.
 - After `Reissue`, every place that has ever been scheduled is possibly live, until its withdrawal is confirmed.
+- The sample's last stored snapshot is the last one that `Store` accepted with no error, or else the one that it restarted or recovered from.
 - A poll lists teasers' withdrawals, then editions' withdrawals, then replacements, and then publications.
 - An instruction is dated by its first confirmation. One dated before the instruction was issued is refused, or if the instruction has been superseded, counts from when it was issued.
 - A second confirmation is taken for a second copy, and not a repeated message. A repeated message can then cost a needless instruction, and take a teaser down until its edition is confirmed again.

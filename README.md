@@ -62,7 +62,7 @@ A *place* is a story's edition in one title, or a named teaser for that edition.
 
 A report from before the snapshot is refused as not scheduled if its place had been unscheduled by then. Don't stop there, and don't skip it, which could bring back an unscheduled edition's teaser. `Recover` takes the reports one by one, and puts such a place back until its unscheduling is repeated. Every place ends up with the right dates and approval, but one that those earlier reports unschedule and schedule again can come later in order than it did.
 
-[publisher.go](hosts/go/publisher.go) does steps 2 to 4 and returns the deadline, and is meant to be copied. `Decide` says what a place may show, or why it's held, and `IsLive` whether it's up. Any goroutine may call a Scheduler.
+[publisher.go](hosts/go/publisher.go) does steps 2 to 4 and returns the deadline, and is meant to be copied. Give a `Publisher` a new Scheduler, or call its `Restart` or `Recover` with the stored snapshot, which it needs for step 3. `Decide` says what a place may show, or why it's held, and `IsLive` whether it's up. Any goroutine may call a Scheduler.
 
 A poll looks at every place, and nothing is ever forgotten. With 10,000 stories in six titles, a poll takes about 0.1 s, and so does a snapshot of about 20 MB.
 
@@ -102,14 +102,14 @@ A period starts when the first title's edition is first confirmed, and counts on
 ## Before you upgrade
 **A version without `Unschedule` can't read this one's snapshots,** even if nothing has been unscheduled. This one reads that version's.
 
-**If you copied publisher.go, copy it again** before you use `Unschedule`. Its `Recover` now takes a list of single reports.
+**If you copied publisher.go, copy it again.** An older copy publishes what it should hold for the store, after any `Reissue`. `Recover` is now a method of `Publisher`, and takes a list of single reports. For a plain restart, call its `Restart` in place of `Restore`.
 
 **`Restore` refuses a snapshot that has no checksum,** as unreadable. The first release saved them that way, and they don't begin with `EMB1`. If you still have one, first `Restore` and `Save` it with the previous version of the library (commit 272c2d3), which adds the checksum.
 
 **Upgrading can take a sister down.** Snapshots with a checksum still open, but their exclusive periods, which used to run on the calendar, are counted as above from what they already record. If a first title was withdrawn before it had its whole period, the next poll can withdraw a sister that's already up, even for an old story. To keep it up, shorten or remove that exclusive before you poll.
 
 ## What's proved
-The proofs are about what the library tells you, going by the times, reports and confirmations that you give it. They don't cover your site, or the sample's `Sync` and `Recover`. That places keep the order in which they were scheduled, in polls, forecasts and snapshots, is only tested.
+The proofs are about what the library tells you, going by the times, reports and confirmations that you give it. They don't cover your site, or the sample. That places keep the order in which they were scheduled, in polls, forecasts and snapshots, is only tested.
 
 **At every poll** (the rules are in [rules.stet](rules.stet)):
 
@@ -160,7 +160,7 @@ The proofs are about what the library tells you, going by the times, reports and
 ## What's only tested or checked
 - Tested against a plain model: that a whole site ends up right when it carries out instructions late, out of order or more than once, when its clock goes back, when places are unscheduled and scheduled again, and after `Reissue`, with exclusive periods that stop and go on many times.
 - Tested from that model's random states: that a forecast's changes, reasons, lapsed pictures and held places are just what polling the whole Scheduler then gives, however it's narrowed.
-- Tested with random reports, delays, outages and crashes: that the caller in hosts/go puts up only what's allowed at that moment, and leaves nothing wrong up once the site is working, even while the store is down.
+- Tested with random reports, delays, outages and crashes: that the caller in hosts/go puts up only what's allowed at that moment, and never in a place that its last stored snapshot has as down or never instructed. It leaves nothing wrong up once the site is working, even while the store is down.
 - Tested with random reports: that after `Recover`, from any snapshot and any earlier report, each place is decided as it was, apart from what lost confirmations change. From any snapshot, the next `Sync` leaves nothing wrong up if the site and the store work.
 - Tested by examples: which error a refusal gives, which reason is given for a hold, the rest of a poll's order, that a place that's scheduled again comes last, that an awaited instruction keeps its number unless the clock has gone back, that older snapshots with a checksum are still read, the generated Go, and concurrent callers.
 - Checked by the compiler: that `Forecast` can't change the Scheduler.

@@ -3,6 +3,7 @@ package main
 import (
 	"errors"
 	"reflect"
+	"sync"
 	"time"
 
 	"stet/embargo"
@@ -11,16 +12,16 @@ import (
 // Publisher connects a Scheduler to the system that keeps the content and the clock.
 // Any goroutine may report to the Scheduler, but only one at a time should call Sync.
 type Publisher struct {
-	Scheduler *embargo.Scheduler
+	Scheduler *embargo.Scheduler // Set this to a new one, or have Restart or Recover set it.
 	Now       func() time.Time
-	Store     func(snapshot []byte) error
+	Store     func(snapshot []byte) error // It mustn't change the snapshot's bytes.
 
 	// CarryOut mustn't return, even with an error, while the instruction could still take effect.
 	// One that landed later, unconfirmed, could undo a newer one without the Scheduler knowing.
 	CarryOut func(embargo.Instruction) error
 
-	// The places that may be live, going by the stored snapshot.
-	storedLive map[embargo.Place]bool
+	// The last snapshot that was stored, if there is one.
+	stored []byte
 }
 
 var errOutOfDate = errors.New("the instruction is out of date")
@@ -28,18 +29,29 @@ var errOutOfDate = errors.New("the instruction is out of date")
 // A Report makes exactly one report, such as one call of Approve.
 type Report func(*embargo.Scheduler) error
 
-// Recover makes the Scheduler for a new Publisher after a crash, which loses whatever happened
-// since the snapshot. reports has to hold every report that was accepted since then, in order, or a
-// lost embargo or revocation would put its story back up. It may start with earlier ones.
-func Recover(snapshot []byte, reports []Report) (*embargo.Scheduler, error) {
+// Restart carries on from the stored snapshot, if nothing has happened since it was saved.
+func (p *Publisher) Restart(snapshot []byte) error {
 	scheduler, err := embargo.Restore(snapshot)
 	if err != nil {
-		return nil, err
+		return err
+	}
+	p.Scheduler, p.stored = scheduler, snapshot
+	return nil
+}
+
+// Recover carries on from a stored snapshot after a crash, which loses whatever happened since.
+// reports has to hold every report that was accepted since then, in order, or a lost embargo or
+// revocation would put its story back up. It may start with earlier ones.
+func (p *Publisher) Recover(snapshot []byte, reports []Report) error {
+	scheduler, err := embargo.Restore(snapshot)
+	if err != nil {
+		return err
 	}
 	if err := errors.Join(repeatReports(scheduler, reports), scheduler.Reissue()); err != nil {
-		return nil, errors.Join(err, scheduler.Close())
+		return errors.Join(err, scheduler.Close())
 	}
-	return scheduler, nil
+	p.Scheduler, p.stored = scheduler, snapshot
+	return nil
 }
 
 // A report from before the snapshot is refused if its place had been unscheduled by then. Skipping
@@ -73,12 +85,6 @@ func repeatReports(scheduler *embargo.Scheduler, reports []Report) error {
 // Sync carries out instructions until there are none left, and returns the next deadline, if any.
 // Call it again at that deadline, after any report, and soon after an error.
 func (p *Publisher) Sync() (*time.Time, error) {
-	if p.storedLive == nil { // Until its first poll, a Scheduler has only its snapshot's instructions.
-		if err := p.noteStored(); err != nil {
-			return nil, err
-		}
-	}
-
 	for {
 		now := p.Now()
 		instructions, err := p.Scheduler.Poll(now)
@@ -104,13 +110,17 @@ func (p *Publisher) Sync() (*time.Time, error) {
 // It goes on after an error, so that one title's outage doesn't hold up the others.
 func (p *Publisher) carryOutAll(instructions []embargo.Instruction) (int, error) {
 	saveErr := p.save()
+	storedLive := sync.OnceValues(p.storedLive)
 	confirmed, errs := 0, []error{saveErr}
 	for _, instruction := range instructions {
 		// No place goes up that a crash would make us forget. Any other instruction may remove
 		// something that's no longer allowed, so it can't wait for the store.
 		_, isPublish := instruction.Action.(embargo.ActionPublish)
-		if saveErr != nil && isPublish && !p.storedLive[instruction.Place] {
-			continue
+		if saveErr != nil && isPublish {
+			if live, err := storedLive(); !live[instruction.Place] {
+				errs = append(errs, err)
+				continue
+			}
 		}
 
 		err := p.carryOutAndConfirm(instruction)
@@ -165,17 +175,26 @@ func (p *Publisher) save() error {
 	if err := p.Store(snapshot); err != nil {
 		return err
 	}
-	return p.noteStored()
+	p.stored = snapshot
+	return nil
 }
 
-func (p *Publisher) noteStored() error {
-	places, err := p.Scheduler.PossiblyLive()
+// storedLive gives the places that may be live, going by the stored snapshot. The running Scheduler
+// can't say, since Reissue puts every place in doubt.
+func (p *Publisher) storedLive() (map[embargo.Place]bool, error) {
+	if p.stored == nil {
+		return nil, nil
+	}
+	stored, err := embargo.Restore(p.stored)
 	if err != nil {
-		return err
+		return nil, err
 	}
-	p.storedLive = make(map[embargo.Place]bool, len(places))
+	defer stored.Close()
+
+	places, err := stored.PossiblyLive()
+	live := make(map[embargo.Place]bool, len(places))
 	for _, place := range places {
-		p.storedLive[place] = true
+		live[place] = true
 	}
-	return nil
+	return live, err
 }

@@ -71,22 +71,21 @@ func (n *newsroom) report(t *testing.T, report Report) {
 
 func (n *newsroom) restart(t *testing.T) {
 	t.Helper()
-	restored, err := embargo.Restore(n.snapshot)
-	check(t, err)
-	n.startWith(t, restored)
+	n.stop(t)
+	check(t, n.Restart(n.snapshot))
 }
 
 func (n *newsroom) recoverFromCrash(t *testing.T) {
 	t.Helper()
-	recovered, err := Recover(n.snapshot, n.journal)
-	check(t, err)
-	n.startWith(t, recovered)
+	n.stop(t)
+	check(t, n.Recover(n.snapshot, n.journal))
 }
 
-func (n *newsroom) startWith(t *testing.T, scheduler *embargo.Scheduler) {
+// stop loses all that the Publisher has in memory.
+func (n *newsroom) stop(t *testing.T) {
 	t.Helper()
 	check(t, n.Scheduler.Close())
-	n.Publisher = Publisher{Scheduler: scheduler, Now: n.Now, Store: n.Store, CarryOut: n.CarryOut}
+	n.Publisher = Publisher{Now: n.Now, Store: n.Store, CarryOut: n.CarryOut}
 }
 
 func (n *newsroom) expectSite(t *testing.T, want site) {
@@ -246,7 +245,8 @@ func TestAPictureThatLapsesDuringASyncIsNotPublished(t *testing.T) {
 }
 
 func TestALapsedPictureInAnUnconfirmedEditionIsReplacedWhileTheStoreIsDown(t *testing.T) {
-	for _, restarts := range []bool{false, true} {
+	carryOn := func(*newsroom, *testing.T) {}
+	for _, interrupt := range []func(*newsroom, *testing.T){carryOn, (*newsroom).restart, (*newsroom).recoverFromCrash} {
 		n := newNewsroom(t)
 		check(t, reportFeature(n.Scheduler, "reef", twoTitles))
 
@@ -256,9 +256,7 @@ func TestALapsedPictureInAnUnconfirmedEditionIsReplacedWhileTheStoreIsDown(t *te
 		}
 		n.syncAt(t, 0, errOutage)
 		n.CarryOut = n.carryOut
-		if restarts {
-			n.restart(t)
-		}
+		interrupt(n, t)
 
 		n.isStoreDown = true
 		n.syncAt(t, 8*day, errOutage)
@@ -288,9 +286,10 @@ func TestAStoryThatWasEmbargoedJustBeforeACrashStaysDown(t *testing.T) {
 func TestRecoveryGivesNoSchedulerIfItsReportsCannotBeRepeated(t *testing.T) {
 	n := newNewsroom(t)
 	n.syncAt(t, 0, nil)
-	scheduler, err := Recover(n.snapshot, []Report{func(*embargo.Scheduler) error { return errOutage }})
-	if scheduler != nil || !errors.Is(err, errOutage) {
-		t.Fatalf("Recover gave %v, %v", scheduler, err)
+	var recovered Publisher
+	err := recovered.Recover(n.snapshot, []Report{func(*embargo.Scheduler) error { return errOutage }})
+	if recovered.Scheduler != nil || !errors.Is(err, errOutage) {
+		t.Fatalf("Recover gave %v, %v", recovered.Scheduler, err)
 	}
 }
 

@@ -44,9 +44,10 @@ func TestRecoveryRefusesAnApprovalWhoseSchedulingIsMissing(t *testing.T) {
 	check(t, reportFeature(n.Scheduler, "reef", twoTitles))
 	n.syncAt(t, 0, nil)
 	food := edition("reef", "food")
-	scheduler, err := Recover(n.snapshot, []Report{approve(food, "r7")})
-	if scheduler != nil || !errors.Is(err, embargo.ProblemNotScheduled{Value: food}) {
-		t.Fatalf("Recover gave %v, %v", scheduler, err)
+	var recovered Publisher
+	err := recovered.Recover(n.snapshot, []Report{approve(food, "r7")})
+	if recovered.Scheduler != nil || !errors.Is(err, embargo.ProblemNotScheduled{Value: food}) {
+		t.Fatalf("Recover gave %v, %v", recovered.Scheduler, err)
 	}
 }
 
@@ -71,12 +72,12 @@ func TestRecoveryDecidesTheSameFromAnySnapshotAndAnyEarlierReport(t *testing.T) 
 		want := decisions(n.Scheduler)
 		for saved, snapshot := range snapshots {
 			for first := range saved + 1 {
-				recovered, err := Recover(snapshot, n.journal[first:])
-				check(t, err)
-				if got := decisions(recovered); !reflect.DeepEqual(got, want) {
+				var recovered Publisher
+				check(t, recovered.Recover(snapshot, n.journal[first:]))
+				if got := decisions(recovered.Scheduler); !reflect.DeepEqual(got, want) {
 					t.Fatalf("seed %d, snapshot %d, from report %d: got %v, want %v", seed, saved, first, got, want)
 				}
-				check(t, recovered.Close())
+				check(t, recovered.Scheduler.Close())
 			}
 		}
 	}
