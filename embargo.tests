@@ -1257,3 +1257,78 @@ test "a confirmation that recovery lost stays lost, so the sister waits again" {
   expect scheduler.run(hour(108) - 1us) == []
   expect scheduler.run(hour(108)) == [(travel, publish_r1)]
 }
+
+fn held_for_ocean(end: Moment?) -> Decision { :hold(:exclusive(title: "ocean", until: end)) }
+
+// Ocean's dates end at hour 20, and it has gone up at hour 10.
+fn ocean_until_20() -> Scheduler {
+  var scheduler = ocean_first()
+  scheduler.schedule(ocean, Window { until: hour(20) })
+  expect scheduler.run(hour(10)) == [(ocean, publish_r1)]
+  scheduler
+}
+
+fn ocean_finished() -> Scheduler {
+  var scheduler = ocean_until_20()
+  expect scheduler.run(hour(20)) == [(ocean, :withdraw)]
+  expect scheduler.run(hour(58)) == [(travel, publish_r1)]
+  scheduler
+}
+
+test "a sister stays up when a finished first title is unscheduled" {
+  var scheduler = ocean_finished()
+  if each(false, true) { scheduler = restore(scheduler.save()) }
+  scheduler.unschedule(ocean)
+  scheduler = restore(scheduler.save())
+  expect scheduler.run(hour(1000)) == [] and scheduler.is_live(travel)
+}
+
+test "a sister stays up when a finished first title is booked a rerun" {
+  var scheduler = ocean_finished()
+  if each(false, true) { scheduler.unschedule(ocean) }
+  scheduler.schedule(ocean, Window { from: hour(2000), until: hour(2100) })
+  scheduler.approve(ocean, "r1")
+  expect scheduler.forecast(hour(1000), hour(3000)).changes == [
+    Change { at: hour(2000), place: ocean, action: publish_r1 },
+    withdrawn(2100, ocean, :window_closed),
+  ]
+}
+
+test "a first title that's unscheduled partway keeps what had counted by the last poll" {
+  var scheduler = ocean_until_20()
+  scheduler.revoke_approval(ocean, "r1")
+  expect scheduler.run(hour(15)) == [(ocean, :withdraw)]
+  expect scheduler.run(hour(30)) == []
+  scheduler.unschedule(ocean)
+  expect scheduler.decide(travel, hour(99)) == held_for_ocean(none)
+  if each(false, true) { expect scheduler.run(hour(99)) == [] }
+
+  scheduler.schedule(ocean, Window {})
+  scheduler.approve(ocean, "r1")
+  expect scheduler.run(hour(100)) == [(ocean, publish_r1)]
+  expect scheduler.next_deadline(hour(100)) == hour(133)
+  expect scheduler.run(hour(133) - 1us) == []
+  expect scheduler.run(hour(133)) == [(travel, publish_r1)]
+}
+
+test "dates that no poll saw leave nothing behind, even when recovery repeats them" {
+  var scheduler = ocean_first()
+  windows = [Window { until: hour(20) }, Window {}]
+  for window in windows { scheduler.schedule(ocean, window) }
+  expect scheduler.run(hour(10)) == [(ocean, publish_r1)]
+  scheduler.revoke_approval(ocean, "r1")
+  expect scheduler.run(hour(15)) == [(ocean, :withdraw)]
+  expect scheduler.run(hour(100)) == []
+
+  scheduler = restore(scheduler.save())
+  for place in [ocean, travel] {
+    scheduler.schedule(place, Window {})
+    scheduler.approve(place, "r1")
+  }
+
+  for window in windows { scheduler.schedule(ocean, window) }
+  scheduler.revoke_approval(ocean, "r1")
+  scheduler.reissue()
+  expect scheduler.run(hour(101)) == [(ocean, :withdraw), (travel, :withdraw)]
+  expect scheduler.decide(travel, hour(101)) == held_for_ocean(none)
+}
