@@ -183,6 +183,33 @@ pub fn unscheduling_keeps_the_exclusive(
   proof_only(is_free == was_free or (was_free and place == first and had_ended))
 }
 
+pub type Event = scheduled(Place, Window) | unscheduled(Place) | polled(Moment)
+
+// Once a poll has found a period over, no changes to dates or scheduling hold a sister again, with
+// any polls among them, so long as the clock doesn't go back before that poll.
+pub fn finished_period_stays_over(
+  take scheduler: Scheduler,
+  sister: Place,
+  exclusive: Exclusive,
+  now: Moment,
+  events: [Event],
+  later: Moment,
+) -> ProofOnly<Bool> {
+  proved require scheduler.has_waited(sister, exclusive, now) and now <= later
+  claim result
+
+  _ = scheduler.poll(now)
+  for event in events {
+    match event {
+      :scheduled(place, window) => scheduler.schedule(place, window) catch _ {}
+      :unscheduled(place) => scheduler.unschedule(place) catch _ {}
+      :polled(at) => if now <= at { _ = scheduler.poll(at) }
+    }
+  }
+
+  proof_only(scheduler.has_waited(sister, exclusive, later))
+}
+
 // While the system sleeps until its deadline, what was right for a place stays right.
 pub proof fn sleeping_is_safe(
   scheduler: Scheduler,

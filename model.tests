@@ -54,12 +54,15 @@ type Model {
   site: Map<Place, Content> = Map(),
   first_published: Map<Place, Int> = Map(),
   publications: List<Publication> = [],
+  // For each end date that a published place has had, the hour of the last poll that saw it.
+  last_polls: Map<(Place, Int), Int> = Map(),
 }
 
 data Publication { instruction: Instruction, dated: Int? = none, withdrawn: Int? = none }
 
 // Whether this hour counts toward an edition's exclusive period.
 fn Model.counts(self, edition: Place, now: Int) -> Bool {
+  if @last_polls.any((key, polled) => key.0 == edition and key.1 <= now < polled) { return true }
   now >= (@spans.get(edition)?.until else 999) or @publications.any(given => {
     given.instruction.place == edition
       and (given.dated else 999) <= now < (given.withdrawn else 999)
@@ -234,6 +237,10 @@ fn Trial.poll(edit self) -> List<Instruction> {
     if not @issued.any(given => given.0 == instruction) { @note_issued(instruction) }
   }
 
+  for place, _ in @model.first_published {
+    if @model.spans.get(place)?.until is some(end) { @model.last_polls[(place, end)] = @now }
+  }
+
   for place in places { @check_hold(place) }
   instructions
 }
@@ -387,6 +394,32 @@ test "a period that's often interrupted is counted as the model counts it" (seed
   }
 
   trial.catch_up()
+}
+
+test "however the first title's dates change, a sister that has gone up stays up" (seed: u32) {
+  var trial = Trial.new(seed)
+  first = Place { story: "reef", title: "alpha" }
+  sister = Place { story: "reef", title: "beta" }
+  hours = trial.rng.below(last_hour)
+  trial.scheduler.set_exclusive("reef", Exclusive { title: "alpha", period: 1h * hours })
+  trial.model.exclusives["reef"] = ("alpha", hours)
+  for place in [first, sister] { trial.approve(place, revisions[0]) }
+
+  var was_up = false
+  for _ in 0..80 {
+    end = trial.now + trial.rng.below(9) - 4
+    match trial.rng.below(7) {
+      0 => trial.schedule(first, Span { from: none, until: end })
+      1 => trial.schedule(first, Span { from: end, until: none })
+      2 => trial.unschedule(first)
+      3 => trial.approve(first, revisions[0])
+      4 => trial.now += 1 + trial.rng.below(5)
+      else => trial.catch_up()
+    }
+
+    expect trial.model.site.has(sister) or not was_up
+    was_up = trial.model.site.has(sister)
+  }
 }
 
 // Does as a forecast assumes, with polls of the whole Scheduler, and notes what happens.
