@@ -1,7 +1,6 @@
 # Notes
 
 ## Open questions
-- Should a first title's end date go on counting toward its exclusive period once its edition is unscheduled? For now it doesn't, since its dates are gone and a period goes by the dates as they now stand. So a sister that was free only because of the time after that date is held again, and comes down, until the exclusive is changed. A report has no time, so the library can't keep just an end date that has passed, and keeping them all could free a sister by a date that's no longer agreed.
 - Should the sample withdraw a place whose publication it holds for the store after recovery? If the snapshot is older than the place's publication, and what's up there now has a lapsed picture or an old revision, rule 13 gives it a new publication, which rule 14 holds back. For now the old content stays up until the store works, and `Sync` gives the store's error.
 
 ## Rules that always hold
@@ -19,6 +18,7 @@
 12. Unscheduling changes the dates and approval of no other place, apart from an edition's own teasers.
 13. After recovery from any stored snapshot, with every report since, whatever is up and may not be shown is told to come down or be replaced.
 14. The sample never publishes in a place that its last stored snapshot has as down or never instructed.
+15. Once a poll has found an exclusive period over, and while the clock goes forward, no change to the first title's dates or scheduling holds a sister again.
 
 ## Other rules
 ### Exclusive periods
@@ -29,7 +29,8 @@
 - If the clock goes back, and the edition is then told to withdraw, it has had only the time before that poll, even if it had been up for longer. So a poll that's wrongly dated in the past can hold a sister again.
 - Once the edition is confirmed to be back, a later instruction's confirmation can't date that earlier. The exception is a publication that has been withdrawn by the time it's confirmed, as above.
 - A replacement doesn't stop the period. Nor does `Reissue`, or a late copy of an old withdrawal.
-- Once the period has started, all time from the edition's end date counts, going by its dates as they now stand. So putting that date off can hold the sisters again.
+- Once the period has started, all time from the edition's end date counts, going by its dates as they now stand.
+- The time from an end date to the last poll that saw it is kept, and counts whatever becomes of the dates. That's so for any edition, even before it's given the exclusive. A poll keeps nothing for an edition that has no confirmed publication yet, even if one is later confirmed with an earlier date.
 - Sisters are free at the instant that the counted time reaches the period. Taking the first title down after that doesn't hold them again, unless the period is lengthened.
 - While the period runs, a sister's hold and `NextDeadline` give its end. While it's stopped, the hold gives no end.
 - A period that would end more than about 18,000 years after 1970 has no end.
@@ -51,7 +52,7 @@
 - An edition's teasers are unscheduled with it, and don't come back with it.
 - A place that's scheduled again has no approval, and comes last in order. Changing a scheduled place's dates doesn't move it.
 - Rule 6 covers an unscheduled place. If it may be up, it's told to withdraw, which a forecast lists with the reason "not scheduled". Its instructions can still be confirmed, `Reissue` covers it, and its numbers go on if it's scheduled again.
-- A first title that's unscheduled keeps its exclusive, its period's start and the time that it was up. Its period stops at the poll that withdraws it, and it has no end date.
+- A first title that's unscheduled keeps its exclusive, its period's start, the time that it was up and its kept time. Its period stops at the poll that withdraws it, and it has no end date.
 - Recovery gives every place the dates and approval that it had. If it repeats reports that the snapshot already has, a place that they unschedule and schedule again can come later in order than it did.
 
 ### The rest

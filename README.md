@@ -50,7 +50,7 @@ A *place* is a story's edition in one title, or a named teaser for that edition.
 
 1. **Report** with `AddStory`, `SetEmbargo`, `SetExclusive`, `AddRevision`, `SetLicense`, `Schedule` and `Approve`, or `Unschedule`, `RevokeApproval` and `RevokeLicense`. Report a story's embargoes and exclusive before its approvals, since the next poll acts on what it knows. [main.go](hosts/go/main.go) sets up a whole feature.
 2. **`Poll(now)`** for instructions. Each is repeated until it's confirmed or superseded, so carrying one out twice must be harmless.
-3. **`Save`** a snapshot before you act on them. `Restore` carries on from it after a restart. If you can't store it, hold back publications in places that weren't `PossiblyLive` in the last one that you stored. Carry out the rest, or a lapsed picture would stay up.
+3. **`Save`** a snapshot before you act on them, and even if there are none. `Restore` carries on from it after a restart. If you can't store it, hold back publications in places that weren't `PossiblyLive` in the last one that you stored. Carry out the rest, or a lapsed picture would stay up.
 4. **Carry them out** in order, and **`Confirm`** each. A confirmation is what starts or resumes an exclusive period and releases a teaser, so poll again. An instruction is right as of its poll, so just before you publish or replace, check that `Decide` still gives that content. If it doesn't, or the place is no longer scheduled, skip it and poll again.
 5. **Sleep** until `NextDeadline(now)` or the next report.
 
@@ -73,7 +73,7 @@ A poll looks at every place, and nothing is ever forgotten. With 10,000 stories 
 
 You can `Schedule` it again. It then has no approval and comes last in order, and its teasers don't come back. Its instructions' numbers go on from where they were.
 
-**When a first title drops out, change or remove its exclusive too.** It keeps the time that it was up, and if that's less than its period, the sisters wait. Its end date is gone, so the time since then no longer counts, which can take down a sister that's already up.
+**When a first title drops out, change or remove its exclusive too.** It keeps the time that had counted, and if that's less than its period, the sisters wait. If a poll has found its period over, there's no need.
 
 With 10,000 stories in six titles, unscheduling a place takes about 0.6 ms. Scheduling it again takes about 2.5 ms, and so does putting it back in `Recover`.
 
@@ -97,10 +97,18 @@ With 10,000 stories in six titles, a year's forecast takes about 1.5 s, and one 
 ## Exclusive periods
 A period starts when the first title's edition is first confirmed, and counts only the time that it's up. It stops at the poll that tells that edition to withdraw, and goes on from the date of the confirmation that puts it back. Once it has started, all time from the edition's end date counts too, so a title that has finished with a story doesn't hold its sisters for ever. One that's down with no end date holds them until it's back, or you change the exclusive. While a period is stopped, a sister's hold gives no end. [NOTES.md](NOTES.md) has the details.
 
+**Time that had counted by the last poll stays counted** when the first title is unscheduled, scheduled again or given new dates, and snapshots keep it. So once a poll has found a period over, you can tidy that title up or book it a rerun, and its sisters stay up. Any other time goes by the dates as they stand, and dates that are replaced before a poll sees them leave nothing behind. `Decide` and `Forecast` keep no time, so poll before you change the dates. There are three limits:
+
+- **A wrong clock.** What's kept runs from an end date to the last poll that saw it. If that poll was dated in the future, too much is kept, and a sister can go up early. If it was dated in the past, too little is, and a sister can be held again. A poll at the right time corrects both, but only if the end date hasn't been changed yet.
+- **A poll that a crash lost** keeps nothing. If recovery then repeats a change of dates or an unscheduling, only the time up to the snapshot's last poll is kept, so a sister can be held again.
+- **A snapshot from an earlier version** has no kept time. Poll once before you change a finished title's dates or unschedule it. An end date that had already been changed or removed doesn't come back.
+
+In each case, changing or removing the exclusive puts the sisters right.
+
 **Time down that the library can't measure still counts.** Neither `Reissue` nor a late copy of an old withdrawal stops a period, since it can't tell how long the edition was down. Nor does a withdrawal that a crash lost from the snapshot. Lengthen the period if the first title is owed that time.
 
 ## Before you upgrade
-**A version without `Unschedule` can't read this one's snapshots,** even if nothing has been unscheduled. This one reads that version's.
+**No earlier version can read this one's snapshots.** This one reads theirs, but they have no [kept time](#exclusive-periods).
 
 **If you copied publisher.go, copy it again.** An older copy publishes what it should hold for the store, after any `Reissue`. `Recover` is now a method of `Publisher`, and takes a list of single reports. For a plain restart, call its `Restart` in place of `Restore`.
 
@@ -137,8 +145,10 @@ The proofs are about what the library tells you, going by the times, reports and
 
 - Once a period has started, no confirmation moves its start. From when a publication is confirmed until it's withdrawn, confirming a later instruction doesn't move the period's end.
 - A poll takes back none of the time that a first title had before that poll's time. One that's wrongly dated in the past can take back the time since.
-- A first title that was last told to withdraw, and has no end date, uses up none of its period by staying down.
-- `Unschedule` frees no sister early. A sister that's already free stays free, unless you unschedule the first title's edition after its end date.
+- A first title that was last told to withdraw, and has no end date, uses up none of its period by staying down, beyond the time that was kept.
+- A poll keeps just the time from a published place's end date until that poll, and no report or confirmation changes what's kept.
+- Once a poll has found a period over, no sequence of `Schedule`, `Unschedule` and polls holds a sister again, unless the clock goes back before that poll.
+- `Unschedule` frees no sister early. A sister that's already free stays free, unless you unschedule the first title's edition after its end date, and before a poll has found its period over.
 - If `Decide` holds a sister for a period that has started, it gives the period's end while that runs, and no end while it's stopped.
 
 **Forecasts:**

@@ -33,6 +33,9 @@ data Booking {
   approved: Revision? = none,
   history: History,
   is_scheduled: Bool = true,
+  // From each end date that has passed to the last poll that saw it. This counts toward an
+  // exclusive period, even once the dates have changed.
+  kept_time: List<Span> = [],
 } where is_scheduled or (window.from is none and window.until is none and approved is none)
 
 // Why a call was refused. A call that's refused changes nothing.

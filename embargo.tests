@@ -510,11 +510,14 @@ test "a stopped period goes on at the first title's end date, as that now stands
   expect scheduler.decide(beta, hour(12)) == held_until(none)
   expect scheduler.next_deadline(hour(12)) == hour(24)
   expect scheduler.decide(beta, hour(24)) == held_until(hour(62))
-  scheduler.expect_beta_at(62)
+  var put_off = copy scheduler
+  put_off.schedule(alpha, Window { until: hour(30) })
+  put_off.expect_beta_at(68)
 
+  // Once a poll has counted that time, it's too late to put the date off.
+  scheduler.expect_beta_at(62)
   scheduler.schedule(alpha, Window { until: hour(30) })
-  expect scheduler.run(hour(63)) == [(beta, :withdraw)]
-  scheduler.expect_beta_at(68)
+  expect scheduler.run(hour(63)) == []
 }
 
 test "an end date neither starts a period nor counts from before its start" {
@@ -1200,15 +1203,16 @@ test "a sister stays up when a first title that was up for its whole period is u
   expect scheduler.run(hour(61)) == [] and scheduler.is_live(beta)
 }
 
-test "the time after an unscheduled first title's end date no longer counts" {
+test "the time after an unscheduled first title's end date counts only up to the last poll" {
   var scheduler = running_since_hour_0()
   scheduler.schedule(alpha, Window { until: hour(24) })
   expect scheduler.run(hour(24)) == [(alpha, :withdraw)]
-  scheduler.expect_beta_at(48)
+  expect scheduler.run(hour(48) - 1us) == []
+  expect scheduler.decide(beta, hour(50)) is :show(_)
   scheduler.unschedule(alpha)
   expect scheduler.decide(beta, hour(50)) == held_until(none)
   scheduler.set_exclusive("reef", none)
-  expect scheduler.run(hour(50)) == []
+  expect scheduler.run(hour(50)) == [(beta, :publish(text_only("r1")))]
 }
 
 const publish_r1 = Action.publish(text_only("r1"))
@@ -1331,4 +1335,57 @@ test "dates that no poll saw leave nothing behind, even when recovery repeats th
   scheduler.reissue()
   expect scheduler.run(hour(101)) == [(ocean, :withdraw), (travel, :withdraw)]
   expect scheduler.decide(travel, hour(101)) == held_for_ocean(none)
+}
+
+test "a right poll corrects the time that a wrong one kept, if the dates are still the same" {
+  var scheduler = ocean_until_20()
+  expect scheduler.run(hour(20)) == [(ocean, :withdraw)]
+  for now in [8771, 30] { _ = scheduler.run(hour(now)) }
+  scheduler.unschedule(ocean)
+  expect scheduler.decide(travel, hour(9000)) == held_for_ocean(none)
+}
+
+test "a poll that's dated in the past doesn't take back the time kept for an old end date" {
+  var scheduler = ocean_finished()
+  scheduler.unschedule(ocean)
+  expect scheduler.run(hour(each(0, 15, 30))) == [(travel, :withdraw)]
+  expect scheduler.run(hour(1000)) == [(travel, publish_r1)]
+}
+
+test "a poll keeps no time for a period that hasn't started" {
+  var scheduler = ocean_first()
+  scheduler.schedule(ocean, Window { until: hour(20) })
+  slow = scheduler.poll_one(hour(10))
+  expect scheduler.run(hour(20)) == [(ocean, :withdraw)]
+  expect scheduler.run(hour(100)) == []
+  scheduler.unschedule(ocean)
+  scheduler.confirm(slow, hour(10))
+  expect scheduler.decide(travel, hour(1000)) == held_for_ocean(none)
+}
+
+// Saved before time was kept. Ocean has a 48-hour exclusive, and was up from hour 10 until its
+// dates ended at hour 20. Weekend, travel and travel's teaser went up at hour 58, in that order.
+const finished_ocean_hex =
+  "454d4231993f7c488382202c37d8d0817faf6068836c2d552f503b456f6365616e4472656566c0190584af1674"
+    + "a0aecbd5f382b815fa9be01c00d088c31082d85dd8f44272316082abed65f1a2035f219beabffa1c0068c46108"
+    + "c1c817828eb9c4da427231601c0068c461081c00d088c310c0399c1c00d088c310c0c66701836c2d552f503b47"
+    + "7765656b656e644472656566c0190584af1674a0aecbd5f382b815fa9be0e082d85dd8f44272316082abed65f1"
+    + "a1035f219beabffa1c0028739d30c1c817828eb9c4da427231601c0028739d30c0c66701836c2d552f503b4674"
+    + "726176656c4472656566c0190584af1674a0aecbd5f382b815fa9be0e082d85dd8f44272316082abed65f1a103"
+    + "5f219beabffa1c0028739d30c1c817828eb9c4da427231601c0028739d30c0c66701836c2d552f503b46747261"
+    + "76656c4472656566c19ab84566726f6e7484af1674a0aecbd5f382b815fa9be0e082d85dd8f44272316082abed"
+    + "65f1a1035f219beabffa1c0028739d30c1c817828eb9c4da427231601c0028739d30c0c6670162447265656683"
+    + "d44949de37f2826c2dcdde456f6365616e1c00c0ae3b286242723182d85dd8f44272316060"
+
+fn older_snapshot() -> Scheduler {
+  restore(codec.from_hex(finished_ocean_hex) else panic("not hex"))
+}
+
+test "an older snapshot keeps time from its first poll" {
+  var scheduler = older_snapshot()
+  is_polled = each(true, false)
+  if is_polled { expect scheduler.run(hour(1000)) == [] }
+  scheduler.unschedule(ocean)
+  expect scheduler.decide(travel, hour(1000))
+    == if is_polled { :show(text_only("r1")) } else { held_for_ocean(none) }
 }

@@ -100,12 +100,19 @@ pub fn poll_holds_no_sister_again(
 }
 
 // An edition that was last told to withdraw, and has no end date, loses none of its period by
-// staying down.
-pub proof fn time_down_is_not_used_up(first: Booking, withdrawal: Entry, later: Moment) {
+// staying down, beyond the time that was kept for an end date that it used to have.
+pub proof fn time_down_is_not_used_up(
+  first: Booking,
+  withdrawal: Entry,
+  since: Moment,
+  later: Moment,
+) {
   require first.history.entries.last() == withdrawal and withdrawal.action is :withdraw
-  require first.window.until is none and withdrawal.issued_at <= later
-  claim counted_before(first, later.micros())
-    == counted_before(first, withdrawal.issued_at.micros())
+  require first.window.until is none and withdrawal.issued_at <= since <= later
+  require every span in first.kept_time { span.until <= since }
+  claim counted_before(first, later.micros()) == counted_before(first, since.micros())
+
+  gap_adds_nothing(first, since.micros(), later.micros())
 }
 
 // While the first title's edition is up, confirming a later instruction there doesn't move the
@@ -198,12 +205,30 @@ pub fn finished_period_stays_over(
   proved require scheduler.has_waited(sister, exclusive, now) and now <= later
   claim result
 
+  spec first = Place { story: sister.story, title: exclusive.title }
+  spec found = scheduler.bookings.get(first)
   _ = scheduler.poll(now)
+  prove if found is some(before) { is_kept(before, scheduler.bookings[first], now) } by {
+    if found is some(known) {
+      poll_keeps_what_counted(known, scheduler.bookings[first], now)
+    }
+  }
+
   for event in events {
+    invariant if found is some(before) {
+      scheduler.bookings.get(first) is some(after) and is_kept(before, after, now)
+    }
+
     match event {
       :scheduled(place, window) => scheduler.schedule(place, window) catch _ {}
       :unscheduled(place) => scheduler.unschedule(place) catch _ {}
       :polled(at) => if now <= at { _ = scheduler.poll(at) }
+    }
+  }
+
+  prove scheduler.has_waited(sister, exclusive, later) by {
+    if found is some(before) {
+      count_only_grows(before, scheduler.bookings[first], now.micros(), later.micros())
     }
   }
 

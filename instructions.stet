@@ -38,18 +38,16 @@ export fn Scheduler.poll(edit self, now: Moment) -> List<Instruction> {
       and not after.history.is_in_doubt()
   }
 
-  // A poll only adds unconfirmed instructions, and leaves the reports alone.
+  // A poll only adds unconfirmed instructions and keeps time, and leaves the reports alone.
   claim identical(self, Scheduler { ..old self, bookings: @bookings })
   claim every place, before in old @bookings {
-    @bookings.get(place) is some(after) and is_only_instructed(before, after, now)
+    @bookings.get(place) is some(after)
+      and is_only_instructed(before, after, now)
+      and has_kept_time(before, after, now)
   }
 
   // No reader is left with a teaser that leads nowhere.
-  claim every place, booking in @bookings {
-    if place.kind is :teaser(_) and booking.history.target() is not none {
-      @is_up(Place { story: place.story, title: place.title })
-    }
-  }
+  claim @has_no_stray_teaser()
 
   // Teasers come down before anything happens to an edition.
   claim every first, edition in result {
@@ -61,6 +59,8 @@ export fn Scheduler.poll(edit self, now: Moment) -> List<Instruction> {
   }
 
   @issue(@changes(now), now)
+  prove @has_no_stray_teaser()
+  @keep_time(now)
   @pending().sorted_by(urgency)
 }
 
@@ -233,6 +233,7 @@ fn Scheduler.issue(edit self, changes: Map<Place, Content?>, now: Moment) {
 // live.
 spec fn is_told(before: Booking, after: Booking, wanted: Content?, now: Moment) -> Bool {
   is_only_instructed(before, after, now)
+    and after.kept_time == before.kept_time
     and after.history.target() == wanted
     and after.history.is_pending()
     and not after.history.is_in_doubt()

@@ -75,7 +75,8 @@ export fn Scheduler.set_exclusive(edit self, story: Id, exclusive: Exclusive?) f
 }
 
 // Sets or changes the dates between which a place may show its story. A place that was unscheduled
-// has no approval, and comes last in order, like a new one.
+// has no approval, and comes last in order, like a new one. A first title keeps the time that had
+// counted toward its exclusive period by the last poll.
 export fn Scheduler.schedule(edit self, place: Place, window: Window) fails Problem {
   claim succeeds == (old @stories).has(place.story)
   claim if fails { identical(self, old self) }
@@ -89,7 +90,7 @@ export fn Scheduler.schedule(edit self, place: Place, window: Window) fails Prob
 
   if not @stories.has(place.story) { fail :unknown_story(place.story) }
   if @bookings.get(place) is some(former) and not former.is_scheduled {
-    booking = Booking { window, history: copy former.history }
+    booking = Booking { window, history: copy former.history, kept_time: copy former.kept_time }
     @bookings.retain((other, _) => other != place)
     @bookings[place] = booking
   } else {
@@ -98,7 +99,8 @@ export fn Scheduler.schedule(edit self, place: Place, window: Window) fails Prob
 }
 
 // Takes a place off the schedule, with its dates and its approval. An edition's teasers go with it.
-// The next poll withdraws any of them that may be up.
+// The next poll withdraws any of them that may be up. A first title keeps the time that had counted
+// toward its exclusive period by the last poll.
 export fn Scheduler.unschedule(edit self, place: Place) fails Problem {
   claim succeeds == (old self).is_scheduled(place)
   claim if fails { identical(self, old self) }
@@ -120,7 +122,7 @@ export fn Scheduler.unschedule(edit self, place: Place) fails Problem {
   for other, edit booking in @bookings {
     if other.story != place.story or other.title != place.title { continue }
     if place.kind is :edition or other.kind == place.kind {
-      booking = Booking { window: Window {}, history: booking.history, is_scheduled: false }
+      booking = Booking { ..booking, window: Window {}, approved: none, is_scheduled: false }
     }
   }
 }
@@ -212,12 +214,15 @@ spec fn Scheduler.knows_both(self, place: Place, revision: Id) -> Bool {
     and story.revisions.has(revision)
 }
 
-// No report makes the Scheduler forget what it has instructed, or invents a confirmation. Each one
-// claims this for itself, since Go's documentation lists a `claim every method` as not proved, even
-// when it is. test/claims.sh sees that no report leaves it out.
+// No report makes the Scheduler forget what it has instructed or the time that it has kept, or
+// invents a confirmation. Each one claims this for itself, since Go's documentation lists a
+// `claim every method` as not proved, even when it is. test/claims.sh sees that no report leaves it
+// out.
 spec fn keeps_histories(before: Scheduler, after: Scheduler) -> Bool {
   every place, booking in before.bookings {
-    after.bookings.get(place) is some(kept) and kept.history == booking.history
+    after.bookings.get(place) is some(kept)
+      and kept.history == booking.history
+      and kept.kept_time == booking.kept_time
   }
 }
 

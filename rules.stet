@@ -91,8 +91,31 @@ spec fn counted_before(first: Booking, time: Int) -> Int {
 }
 
 spec fn counts(first: Booking, time: Int) -> Bool {
-  is_finished = first.window.until is some(until) and until.micros() <= time
-  has_started(first.history.entries, time) and (is_finished or was_up(first.history.entries, time))
+  has_started(first.history.entries, time)
+    and (was_finished(first, time) or was_up(first.history.entries, time))
+}
+
+// The edition's dates had ended by this time, as they now stand or as a later poll saw them.
+spec fn was_finished(first: Booking, time: Int) -> Bool {
+  (first.window.until is some(until) and until.micros() <= time) or is_in_any(first.kept_time, time)
+}
+
+spec fn is_in_any(spans: [Span], time: Int) -> Bool {
+  any span in spans { span.from.micros() <= time < span.until.micros() }
+}
+
+// Rule 15: a poll keeps just the time from a published place's end date until that poll, and leaves
+// what was kept for any other date.
+spec fn has_kept_time(before: Booking, after: Booking, now: Moment) -> Bool {
+  every span: Span {
+    after.kept_time.has(span)
+      == if before.window.until == span.from
+          and has_started(before.history.entries, end_of_time.micros()) {
+            span.from < now and span.until == now
+          } else {
+            before.kept_time.has(span)
+          }
+  }
 }
 
 spec fn has_started(entries: [Entry], time: Int) -> Bool {
@@ -101,15 +124,22 @@ spec fn has_started(entries: [Entry], time: Int) -> Bool {
   }
 }
 
-// A publication is dated by this time, and no poll had told the edition to withdraw it.
 spec fn was_up(entries: [Entry], time: Int) -> Bool {
-  any number, entry in entries {
-    entry.action is :publish(_)
-      and entry.confirmed_at is some(at)
-      and at.micros() <= time
-      and every later in number..entries.size {
-        entries[later].action is not :withdraw or time < entries[later].issued_at.micros()
-      }
+  any number in 0..entries.size { was_put_up_by(entries, number, time) }
+}
+
+// This publication is dated by this time, and no poll had told the edition to withdraw it.
+spec fn was_put_up_by(entries: [Entry], number: Int, time: Int) -> Bool {
+  0 <= number < entries.size
+    and entries[number].action is :publish(_)
+    and entries[number].confirmed_at is some(at)
+    and at.micros() <= time
+    and is_not_withdrawn(entries, number, time)
+}
+
+spec fn is_not_withdrawn(entries: [Entry], number: Int, time: Int) -> Bool {
+  0 <= number and every later in number..entries.size {
+    entries[later].action is not :withdraw or time < entries[later].issued_at.micros()
   }
 }
 
@@ -117,6 +147,15 @@ spec fn was_up(entries: [Entry], time: Int) -> Bool {
 // shared with the code, and has claims of its own.
 spec fn Scheduler.is_up(self, place: Place) -> Bool {
   @bookings.get(place) is some(booking) and booking.history.is_live()
+}
+
+// Rule 4: every teaser that has been told to show something has its edition up.
+spec fn Scheduler.has_no_stray_teaser(self) -> Bool {
+  every place, booking in @bookings {
+    if place.kind is :teaser(_) and booking.history.target() is not none {
+      @is_up(Place { story: place.story, title: place.title })
+    }
+  }
 }
 
 spec fn is_licensed(rights: Rights, picture: Id, title: Id, now: Moment) -> Bool {
@@ -156,13 +195,16 @@ spec fn Scheduler.may_confirm(self, instruction: Instruction, at: Moment) -> Boo
   entry.action == instruction.action and (entry.issued_at <= at or not @is_awaited(instruction))
 }
 
-// A booking is as it was, apart from at most one new instruction, which is unconfirmed.
+// A booking's reports are as they were, and it has at most one new instruction, which is
+// unconfirmed.
 spec fn is_only_instructed(before: Booking, after: Booking, now: Moment) -> Bool {
-  if after == before { return true }
+  if after != Booking { ..before, history: after.history, kept_time: after.kept_time } {
+    return false
+  }
+
+  if after.history == before.history { return true }
   last = after.history.entries.last() else return false
-  after.window == before.window
-    and after.approved == before.approved
-    and after.history.entries == before.history.entries + [last]
+  after.history.entries == before.history.entries + [last]
     and last.issued_at == now
     and last.confirmed_at is none
 }

@@ -2,43 +2,25 @@
 
 part of embargo
 
-// The time before `time` in which an edition was up, in the order that the code adds it.
-spec fn up_before(entries: [Entry], time: Int) -> Int {
-  claim 0 <= result <= max(0, time - earliest_micros)
-
-  last = entries.last() else return 0
-  rest = entries[..entries.size - 1]
-  if last.action is :withdraw { return up_before(rest, min(time, last.issued_at.micros())) }
-  if last.action is :publish(_) and last.confirmed_at is some(at) and at.micros() < time {
-    return time - at.micros() + up_before(rest, at.micros())
-  }
-
-  up_before(rest, time)
+proof fn nothing_counts_before_the_start(first: Booking, start: Int) {
+  require not has_started(first.history.entries, start - 1)
+  claim counted_before(first, start) == 0
 }
 
-proof fn each_moment_counts_once(entries: [Entry], time: Int) {
-  claim up_before(entries, time + 1)
-    == up_before(entries, time) + if was_up(entries, time) { 1 } else { 0 }
+proof fn gap_adds_nothing(first: Booking, from: Int, until: Int) {
+  require from <= until and every time in from..until { not counts(first, time) }
+  claim counted_before(first, until) == counted_before(first, from)
+  decreases until - from
 
-  if entries.size > 0 { each_moment_counts_once(entries[..entries.size - 1], time) }
+  if from < until { gap_adds_nothing(first, from, until - 1) }
 }
 
-spec fn starts_at(entries: [Entry], start: Moment) -> Bool {
-  has_started(entries, start.micros()) and not has_started(entries, start.micros() - 1)
-}
+proof fn span_adds_its_length(first: Booking, from: Int, until: Int) {
+  require earliest_micros <= from <= until and every time in from..until { counts(first, time) }
+  claim counted_before(first, until) == counted_before(first, from) + until - from
+  decreases until - from
 
-// The spans count until the edition is finished with the story, and all time counts after that.
-proof fn spans_add_up(first: Booking, start: Moment, finish: Moment, time: Int) {
-  require starts_at(first.history.entries, start)
-  require finish == max(first.window.until else end_of_time, start) and time <= end_of_time.micros()
-  claim counted_before(first, time)
-    == up_before(first.history.entries, min(time, finish.micros())) + max(0, time - finish.micros())
-  decreases time - earliest_micros
-
-  if time > earliest_micros {
-    spans_add_up(first, start, finish, time - 1)
-    each_moment_counts_once(first.history.entries, time - 1)
-  }
+  if from < until { span_adds_its_length(first, from, until - 1) }
 }
 
 // The count only grows, so a period that's over stays over.
@@ -50,21 +32,6 @@ proof fn ends_once(first: Booking, period: Duration, end: Moment?) {
   }
 
   claim is_period_end(first, period, end)
-}
-
-proof fn ends_by_spans(first: Booking, period: Duration, start: Moment, finish: Moment, end: Int) {
-  require starts_at(first.history.entries, start)
-    and finish == max(first.window.until else end_of_time, start)
-  require end <= end_of_time.micros()
-
-  spec entries = first.history.entries
-  claim has_had(first, period, end)
-    == (start.micros() <= end
-      and up_before(entries, min(end, finish.micros())) + max(0, end - finish.micros())
-        >= period.micros())
-  claim if end <= start.micros() { up_before(entries, end) == 0 }
-
-  spans_add_up(first, start, finish, end)
 }
 
 // Nothing counts before the start, and no moment counts twice.
@@ -81,8 +48,44 @@ proof fn count_fits_the_calendar(first: Booking, length: Int, time: Int) {
 }
 
 proof fn instructing_keeps_the_past(before: Booking, after: Booking, now: Moment) {
-  require is_only_instructed(before, after, now)
+  require is_only_instructed(before, after, now) and has_kept_time(before, after, now)
   claim has_started(after.history.entries, now.micros())
     == has_started(before.history.entries, now.micros())
   claim counted_before(after, now.micros()) == counted_before(before, now.micros())
+}
+
+// All that `before` had counted by `now` counts in `after`, whatever its dates are.
+spec fn is_kept(before: Booking, after: Booking, now: Moment) -> Bool {
+  (every time: Int {
+    if has_started(before.history.entries, time) { has_started(after.history.entries, time) }
+  })
+    and every time: Int {
+      if time < now.micros() and counts(before, time) {
+        is_in_any(after.kept_time, time) or was_up(after.history.entries, time)
+      }
+    }
+}
+
+proof fn poll_keeps_what_counted(before: Booking, after: Booking, now: Moment) {
+  require is_only_instructed(before, after, now) and has_kept_time(before, after, now)
+  claim is_kept(before, after, now)
+
+  if before.window.until is some(end)
+      and end < now
+      and has_started(before.history.entries, end_of_time.micros()) {
+    prove after.kept_time.has(Span { from: end, until: now })
+  }
+}
+
+proof fn count_only_grows(before: Booking, after: Booking, now: Int, later: Int) {
+  require now <= later and every time: Int {
+    if time < now and counts(before, time) { counts(after, time) }
+  }
+
+  claim counted_before(before, now) <= counted_before(after, later)
+  decreases later - earliest_micros
+
+  if later > earliest_micros {
+    count_only_grows(before, after, min(now, later - 1), later - 1)
+  }
 }

@@ -1,10 +1,10 @@
 #!/bin/sh
 # Checks that each method that edits a Scheduler claims keeps_histories, unless it's one of those
-# that issue or confirm instructions.
+# that issue or confirm instructions, or keep time for a poll.
 
 awk '
   /fn Scheduler\.[a-z_]+\(/ { method = $0 }
-  /edit self/ && method && method !~ /\.(poll|issue|confirm|reissue)\(/ { lacking = 1 }
+  /edit self/ && method && method !~ /\.(poll|issue|keep_time|confirm|reissue)\(/ { lacking = 1 }
   /^  claim keeps_histories\(old self, self\)$/ { lacking = 0 }
   /^[^ \/].*}$|^}$/ {
     if (lacking) { print FILENAME ": no claim of keeps_histories in: " method; failed = 1 }
