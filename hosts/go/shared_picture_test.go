@@ -1,0 +1,108 @@
+package main
+
+import (
+	"fmt"
+	"math/rand/v2"
+	"reflect"
+	"slices"
+	"testing"
+	"time"
+
+	"stet/embargo"
+)
+
+var forEver = embargo.License{Titles: sixTitles}
+
+func licenseFor(titles []string, start, length time.Duration) embargo.License {
+	from, until := launch.Add(start), launch.Add(start+length)
+	return embargo.License{Titles: titles, Window: embargo.Window{From: &from, Until: &until}}
+}
+
+func shuffledTitles(seed int) []string {
+	titles := slices.Clone(sixTitles)
+	rand.New(rand.NewPCG(uint64(seed), 0)).Shuffle(len(titles), reflect.Swapper(titles))
+	return titles
+}
+
+// A licensing is one way to license house.jpg, the picture that the stories share.
+type licensing struct {
+	count   int
+	license func(index int) embargo.License
+}
+
+var (
+	shuffledMonths = licensing{2000, func(index int) embargo.License {
+		return licenseFor(shuffledTitles(index), time.Duration(index)*4*time.Hour, 30*day)
+	}}
+	daysLessASecond = licensing{365, func(index int) embargo.License {
+		return licenseFor(sixTitles, time.Duration(index)*day, day-time.Second)
+	}}
+)
+
+// reportPictured approves a story with these slots in six titles.
+func reportPictured(t *testing.T, s *embargo.Scheduler, story string, slots ...embargo.Slot) {
+	check(t, s.AddStory(story))
+	check(t, s.AddRevision(story, embargo.Revision{ID: "r1", Slots: slots}))
+	for _, title := range sixTitles {
+		check(t, s.Schedule(edition(story, title), embargo.Window{}))
+		check(t, s.Approve(edition(story, title), "r1"))
+	}
+}
+
+// A use reports a story that has house.jpg among its pictures.
+type use func(t *testing.T, s *embargo.Scheduler, story string)
+
+func asUnusedFallback(t *testing.T, s *embargo.Scheduler, story string) {
+	check(t, s.SetLicense(story+".jpg", "own", forEver))
+	reportPictured(t, s, story, embargo.Slot{Pictures: []string{story + ".jpg", "house.jpg"}})
+}
+
+// forecastShared expects a licensing to give the same forecast as one endless license, and nearly as
+// fast. That's the yardstick, so that this holds on a slow machine too.
+func forecastShared(t *testing.T, stories int, report use, house licensing) embargo.Forecast {
+	if testing.Short() {
+		t.Skip("too slow under the race detector")
+	}
+
+	s := newNewsroom(t).Scheduler
+	for index := range stories {
+		report(t, s, fmt.Sprint("story", index))
+	}
+
+	var forecast embargo.Forecast
+	forecastYear := func() {
+		var err error
+		forecast, err = s.Forecast(launch, launch.Add(year), nil, nil)
+		check(t, err)
+	}
+	check(t, s.SetLicense("house.jpg", "0", forEver))
+	yardstick := fastest(1, forecastYear)
+	want := forecast
+
+	for index := range house.count {
+		check(t, s.SetLicense("house.jpg", fmt.Sprint(index), house.license(index)))
+	}
+	took := fastest(1, forecastYear)
+	t.Logf("the year took %v, and %v with one license", took, yardstick)
+	if !reflect.DeepEqual(forecast, want) {
+		t.Error("the forecast isn't the same")
+	}
+	if took > 10*yardstick+time.Second {
+		t.Error("the forecast is too slow")
+	}
+	return forecast
+}
+
+func TestAFallbackThatIsNeverShownDoesNotSlowAForecast(t *testing.T) {
+	for stories, house := range map[int]licensing{2000: shuffledMonths, 10_000: daysLessASecond} {
+		forecast := forecastShared(t, stories, asUnusedFallback, house)
+		if len(forecast.Changes) != 6*stories || len(forecast.Held) != 0 {
+			t.Fatalf("%d changes, and %d places held", len(forecast.Changes), len(forecast.Held))
+		}
+		for _, change := range forecast.Changes {
+			if !change.At.Equal(launch) || describeChange(change) != "publish r1 + "+change.Place.Story+".jpg" {
+				t.Fatalf("got %v", change)
+			}
+		}
+	}
+}
