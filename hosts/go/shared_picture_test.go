@@ -106,3 +106,59 @@ func TestAFallbackThatIsNeverShownDoesNotSlowAForecast(t *testing.T) {
 		}
 	}
 }
+
+func TestLicensesThatChangeNothingDoNotSlowAForecast(t *testing.T) {
+	house := embargo.Slot{Pictures: []string{"house.jpg"}}
+	shown := func(t *testing.T, s *embargo.Scheduler, story string) { reportPictured(t, s, story, house) }
+	notShown := map[string]use{
+		"an unused fallback": asUnusedFallback,
+		"embargoed": func(t *testing.T, s *embargo.Scheduler, story string) {
+			shown(t, s, story)
+			check(t, s.SetEmbargo(story, "court", launch.Add(2*year)))
+		},
+		"waiting for another title": func(t *testing.T, s *embargo.Scheduler, story string) {
+			shown(t, s, story)
+			check(t, s.SetExclusive(story, &embargo.Exclusive{Title: "food", Period: day}))
+		},
+		"finished": func(t *testing.T, s *embargo.Scheduler, story string) {
+			shown(t, s, story)
+			for _, title := range sixTitles {
+				check(t, s.Schedule(edition(story, title), embargo.Window{Until: &launch}))
+			}
+		},
+		"lacking another picture": func(t *testing.T, s *embargo.Scheduler, story string) {
+			reportPictured(t, s, story, embargo.Slot{Pictures: []string{"missing.jpg"}}, house)
+		},
+	}
+
+	unbroken := map[string]licensing{
+		"shuffled months": shuffledMonths,
+		"days split among the titles": {2 * 366, func(index int) embargo.License {
+			return licenseFor(shuffledTitles(index / 2)[index%2*3:][:3], time.Duration(index/2)*day, day)
+		}},
+		"gaps in another title": {1000, func(index int) embargo.License {
+			if index == 999 {
+				return forEver
+			}
+			return licenseFor([]string{"food"}, time.Duration(index)*8*time.Hour, time.Hour)
+		}},
+	}
+	broken := map[string]licensing{
+		"days less a second": daysLessASecond,
+		"random hours and titles": {1000, func(index int) embargo.License {
+			rng := rand.New(rand.NewPCG(uint64(index), 1))
+			return licenseFor(shuffledTitles(index)[:rng.IntN(7)], time.Duration(rng.Int64N(int64(year))), time.Hour)
+		}},
+	}
+
+	try := func(name string, report use, licensings map[string]licensing) {
+		for how, house := range licensings {
+			t.Run(name+"/"+how, func(t *testing.T) { forecastShared(t, 500, report, house) })
+		}
+	}
+	try("shown", shown, unbroken)
+	for name, report := range notShown {
+		try(name, report, unbroken)
+		try(name, report, broken)
+	}
+}
