@@ -92,7 +92,7 @@ Name a story, a title, both or neither. That only leaves the other places out, s
 
 It assumes that no more reports come, that you poll now and at every deadline, and that you confirm each instruction at its poll's time and poll again until none is left. One that's still awaited is taken to be confirmed now, unless that first poll supersedes it. **So a late confirmation or a new report makes a forecast out of date.** Ask again after either.
 
-With 10,000 stories in six titles, a year's forecast takes about 1.5 s, and one story's about 3 ms. Polls, confirmations and reports wait while it runs, so if that's too long, forecast from a `Restore` of your last snapshot.
+With 10,000 stories in six titles, a year's forecast takes about 1.5 s, and one story's about 3 ms. That depends on how many changes there are, and hardly on licenses that change nothing, even for a picture that every story shares. Polls, confirmations and reports wait while it runs, so if that's too long, forecast from a `Restore` of your last snapshot.
 
 ## Exclusive periods
 A period starts when the first title's edition is first confirmed, and counts only the time that it's up. It stops at the poll that tells that edition to withdraw, and goes on from the date of the confirmation that puts it back. Once it has started, all time from the edition's end date counts too, so a title that has finished with a story doesn't hold its sisters for ever. One that's down with no end date holds them until it's back, or you change the exclusive. While a period is stopped, a sister's hold gives no end. [NOTES.md](NOTES.md) has the details.

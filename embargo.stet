@@ -9,6 +9,7 @@ part reports, decisions, periods, instructions, deadlines, forecasts, rules, har
 part proofs/forecasts
 
 import bytes { Bytes }
+import ./coverage { Coverage }
 import ./history { Action, Entry, History }
 import ./pictures { License, Rights, Slot }
 import ./seal { differs_only_at, is_sealed, one_changed_byte_breaks_the_seal, seal, unseal }

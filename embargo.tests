@@ -1389,3 +1389,12 @@ test "an older snapshot keeps time from its first poll" {
   expect scheduler.decide(travel, hour(1000))
     == if is_polled { :show(text_only("r1")) } else { held_for_ocean(none) }
 }
+
+test "a forecast's hold names the picture that's missing at its end, though nothing changes then" {
+  var scheduler = illustrated()
+  slots: List<Slot> = [Slot { pictures: ["staff"] }, Slot { pictures: ["agency"] }]
+  scheduler.add_revision("reef", Revision { id: "spread", slots })
+  scheduler.approve(alpha, "spread")
+  expect scheduler.forecast(hour(15), hour(19)).held == [held(alpha, no_picture)]
+  expect scheduler.forecast(hour(15), hour(20)).held == [held(alpha, :unlicensed(picture: "staff"))]
+}

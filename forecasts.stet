@@ -1,7 +1,7 @@
 // Says what will go up, change and come down, by running copies of the Scheduler ahead of time.
 //
 // Stories share only their licenses, which no poll changes. So each story is run alone, and is
-// polled only at its own deadlines.
+// polled only when something could change what it shows.
 
 part of embargo
 
@@ -52,13 +52,13 @@ export fn Scheduler.forecast(
     positions[place] = positions.size
   }
 
-  var steps = List<Step>(), held = List<Hold>(), joined = Rights {}
+  var steps = List<Step>(), held = List<Hold>(), coverage = Coverage(@rights)
   for id, places in places_by_story {
     if not places.any(place => is_wanted(place.title, title)) { continue }
 
     // The other titles are run too, since a sister's times depend on the first title's.
-    var rehearsal = Rehearsal { scheduler: @excerpt(id, places, edit joined) }
-    rehearsal.run(self, now, end)
+    var rehearsal = Rehearsal { scheduler: @excerpt(id, places) }
+    rehearsal.run(self, edit coverage, now, end)
     held.append(rehearsal.scheduler.holds(end))
     steps.append(rehearsal.steps)
   }
@@ -95,13 +95,10 @@ fn Scheduler.has_ended(self, place: Place, now: Moment) -> Bool {
   @bookings.get(place) is some(booking) and booking.window.has_closed(now)
 }
 
-// A Scheduler with just these places of one story, and what it takes to decide them. Its
-// licenses are joined, or every story would be polled at each renewal of a picture that they share.
-// `joined` keeps them for the next story.
-fn Scheduler.excerpt(self, id: Id, places: [Place], edit joined: Rights) -> Scheduler {
+// A Scheduler with just these places of one story, and no licenses yet.
+fn Scheduler.excerpt(self, id: Id, places: [Place]) -> Scheduler {
   proved require every place in places { place.story == id }
-  proved require is_drawn_from(joined, @rights)
-  claim is_drawn_from(joined, @rights) and result.has_terms_of(self)
+  claim result.has_terms_of(self)
 
   story = @stories.get(id) else panic("only a known story can be scheduled")
   var bookings = Map<Place, Booking>()
@@ -113,40 +110,93 @@ fn Scheduler.excerpt(self, id: Id, places: [Place], edit joined: Rights) -> Sche
     bookings[place] = @bookings.get(place) else panic("only a booked place is forecast")
   }
 
-  var rights = Rights {}
-  pictures = approved_pictures(bookings)
-  for picture in pictures {
-    invariant every done in pictures { _rest.has(done) or rights.licenses.has(done) }
-    invariant is_drawn_from(joined, @rights) and is_drawn_from(rights, @rights)
-
-    if not joined.licenses.has(picture) {
-      joined.licenses[picture] = @rights.joined_licenses(picture)
-    }
-
-    rights.licenses[picture] = joined.licenses[picture]
-  }
-
   var stories = Map<Id, Story>()
   stories[id] = Story { embargoes: story.embargoes, exclusive: story.exclusive }
-  Scheduler { stories, bookings, rights }
+  Scheduler { stories, bookings }
 }
 
-fn approved_pictures(bookings: Map<Place, Booking>) -> Set<Id> {
-  claim every _, booking in bookings {
-    if booking.approved is some(revision) {
-      every slot in revision.slots {
-        every picture in slot.pictures { result.has(picture) }
+// Just the licenses that it takes to decide these places at this time. They have no dates, so they
+// make no deadlines.
+fn Scheduler.rights_at(self, edit coverage: Coverage, now: Moment) -> Rights {
+  claim identical(coverage.rights, old coverage.rights)
+  claim stands_in_for(result, coverage.rights, @bookings, now)
+
+  var rights = Rights {}
+  for place, booking in @bookings {
+    invariant identical(coverage.rights, old coverage.rights)
+    invariant has_only_grants(rights) and allows_no_more(rights, coverage.rights, now)
+    invariant every done, booked in @bookings {
+      _rest.has(done) or has_choices(rights, coverage.rights, booked, done.title, now)
+    }
+
+    revision = booking.approved else continue
+    if booking.window.has_opened(now) and not booking.window.has_closed(now) {
+      grant_choices(edit rights, edit coverage, revision.slots, place.title, now)
+    }
+  }
+
+  rights
+}
+
+// Lets a title show the picture that `coverage` chooses for each slot.
+fn grant_choices(
+  edit rights: Rights,
+  edit coverage: Coverage,
+  slots: [Slot],
+  title: Id,
+  now: Moment,
+) {
+  proved require has_only_grants(rights) and allows_no_more(rights, coverage.rights, now)
+  claim identical(coverage.rights, old coverage.rights) and has_only_grants(rights)
+  claim allows_no_more(old rights, rights, now) and allows_no_more(rights, coverage.rights, now)
+  claim every slot in slots { has_choice(rights, coverage.rights, slot, title, now) }
+
+  for slot in slots {
+    if coverage.choose(slot, title, now) is some(picture) { grant(edit rights, picture, title) }
+  }
+}
+
+fn grant(edit rights: Rights, picture: Id, title: Id) {
+  proved require has_only_grants(rights)
+  claim has_only_grants(rights)
+  claim every other: Id, shown_in: Id, time: Moment {
+    rights.allows(other, shown_in, time)
+      == ((other == picture and shown_in == title) or (old rights).allows(other, shown_in, time))
+  }
+
+  rights.licenses.get_or_insert(picture, Map())[title] = License {
+    titles: [title],
+    window: Window {},
+  }
+}
+
+// Once every place is right for `now`, the next time at which a license could change one. A
+// fallback doesn't matter while a picture before it is licensed, nor a slot while something else
+// holds its place.
+fn Scheduler.next_picture_change(self, edit coverage: Coverage, now: Moment) -> Moment? {
+  claim identical(coverage.rights, old coverage.rights)
+  claim if result is some(time) { now < time }
+
+  var soonest: Moment? = none
+  for place, booking in @bookings {
+    revision = booking.approved else continue
+    var missing: Id? = none
+    if not booking.history.is_live() {
+      :hold(:unlicensed(picture)) = @decision(place, booking, now) else continue
+      missing = picture
+    }
+
+    for slot in revision.slots {
+      if not is_wanted(slot.pictures[0], missing) { continue }
+      for picture in slot.pictures {
+        run = coverage.next_run(picture, place.title, now) else continue
+        soonest = sooner(soonest, next_edge(run, now))
+        if run.has_opened(now) { break }
       }
     }
   }
 
-  var pictures = Set<Id>()
-  for _, booking in bookings {
-    revision = booking.approved else continue
-    for slot in revision.slots { pictures.extend(slot.pictures) }
-  }
-
-  pictures
+  soonest
 }
 
 // A copy of one story, and the changes that it has been taken through.
@@ -155,25 +205,58 @@ data Rehearsal { scheduler: Scheduler, steps: List<Step> = [] }
 // A change, and where it comes among those at its time. `round` counts the polls at that time.
 data Step { change: Change, round: Int, urgency: Int }
 
-// `original` is the real Scheduler. The copy lacks the licenses for its older revisions' pictures.
-fn Rehearsal.run(edit self, original: Scheduler, now: Moment, end: Moment) {
+// `original` is the real Scheduler.
+fn Rehearsal.run(
+  edit self,
+  original: Scheduler,
+  edit coverage: Coverage,
+  now: Moment,
+  end: Moment,
+) {
   proved require @scheduler.has_terms_of(original) and @steps.is_empty()
+  proved require identical(coverage.rights, original.rights)
+  claim identical(coverage.rights, original.rights)
   claim every step in @steps {
     now <= step.change.at <= end and original.is_sound(step.change)
   }
 
   var time = now
   while time <= end {
+    invariant now <= time
+    invariant every step in @steps {
+      now <= step.change.at <= end and original.is_sound(step.change)
+    }
+
+    @scheduler.rights = @scheduler.rights_at(edit coverage, time)
     var round = 0
-    while @play_round(original, time, round) { round += 1 }
-    time = @scheduler.next_deadline(time) else break
+    while @play_round(original, edit coverage, time, round) {
+      invariant every step in @steps {
+        now <= step.change.at <= end and original.is_sound(step.change)
+      }
+
+      round += 1
+    }
+
+    picture_change = @scheduler.next_picture_change(edit coverage, time)
+    time = sooner(@scheduler.next_deadline(time), picture_change) else break
   }
+
+  // The reason for a hold can change with no poll.
+  @scheduler.rights = @scheduler.rights_at(edit coverage, end)
 }
 
 // Polls, and confirms every instruction. Returns false if there were none.
-fn Rehearsal.play_round(edit self, original: Scheduler, now: Moment, round: Int) -> Bool {
-  proved require @scheduler.has_terms_of(original)
-  claim @scheduler.has_terms_of(original)
+fn Rehearsal.play_round(
+  edit self,
+  original: Scheduler,
+  edit coverage: Coverage,
+  now: Moment,
+  round: Int,
+) -> Bool {
+  proved require @scheduler.has_terms_of(original) and identical(coverage.rights, original.rights)
+  proved require stands_in_for(@scheduler.rights, original.rights, @scheduler.bookings, now)
+  claim stands_in_for(@scheduler.rights, original.rights, @scheduler.bookings, now)
+  claim @scheduler.has_terms_of(original) and identical(coverage.rights, original.rights)
   claim every step in @steps {
     (old @steps).has(step) or (step.change.at == now and original.is_sound(step.change))
   }
@@ -183,7 +266,8 @@ fn Rehearsal.play_round(edit self, original: Scheduler, now: Moment, round: Int)
   spec before = @scheduler
   instructions = @scheduler.poll(now)
   for given in instructions {
-    invariant @scheduler.has_terms_of(original)
+    invariant @scheduler.has_terms_of(original) and identical(coverage.rights, original.rights)
+    invariant stands_in_for(@scheduler.rights, original.rights, @scheduler.bookings, now)
     invariant every step in @steps {
       (old @steps).has(step) or (step.change.at == now and original.is_sound(step.change))
     }
@@ -194,7 +278,7 @@ fn Rehearsal.play_round(edit self, original: Scheduler, now: Moment, round: Int)
       place: given.place,
       action: given.action,
       reason: reasons.get(given.place),
-      lapsed: lapsed_pictures(booking.history.entries, original.rights, given.place.title, now),
+      lapsed: lapsed_pictures(booking.history.entries, edit coverage, given.place.title, now),
     }
 
     proof same_terms_allow_the_same(before, original, change)
@@ -218,7 +302,9 @@ fn Scheduler.reasons(self, now: Moment) -> Map<Place, Reason> {
 
 // The unlicensed pictures that a place may be showing. Any instruction since the last confirmed one
 // may have been carried out.
-fn lapsed_pictures(entries: [Entry], rights: Rights, title: Id, now: Moment) -> List<Id> {
+fn lapsed_pictures(entries: [Entry], edit coverage: Coverage, title: Id, now: Moment) -> List<Id> {
+  spec rights = old coverage.rights
+  claim identical(coverage.rights, rights)
   claim every picture: Id {
     result.has(picture)
       == (may_be_showing(entries, picture) and not is_licensed(rights, picture, title, now))
@@ -234,7 +320,7 @@ fn lapsed_pictures(entries: [Entry], rights: Rights, title: Id, now: Moment) -> 
       lapsed.has(other) == (shown[..at].has(other) and not is_licensed(rights, other, title, now))
     }
 
-    if not rights.allows(picture, title, now) { lapsed.push_unique(picture) }
+    if not coverage.allows(picture, title, now) { lapsed.push_unique(picture) }
   }
 
   lapsed

@@ -205,12 +205,15 @@ fn Trial.report(edit self) {
       @scheduler.revoke_license(picture, contract)
     }
     9 => @unschedule(place)
-    else => {
-      covered: List<Id> = if @rng.below(3) == 0 { [place.title] } else { titles }
-      @scheduler.set_license(picture, contract, License { titles: covered, window: span.window() })
-      @model.licenses[(picture, contract)] = (covered, span)
-    }
+    else => @license(picture, contract, place.title, span)
   }
+}
+
+// The license is for every title, or now and then for just this one.
+fn Trial.license(edit self, picture: Id, contract: Id, title: Id, span: Span) {
+  covered: List<Id> = if @rng.below(3) == 0 { [title] } else { titles }
+  @scheduler.set_license(picture, contract, License { titles: covered, window: span.window() })
+  @model.licenses[(picture, contract)] = (covered, span)
 }
 
 // Polls, and expects the site to be right if just these instructions are carried out.
@@ -506,4 +509,24 @@ test "a forecast is what then happens, however it's narrowed" (seed: u32) {
     trial.check_forecast(trial.now + hours)
     for _ in 0..10 { trial.step() }
   }
+}
+
+test "a forecast misses no change among many short licenses" (seed: u32) {
+  var trial = Trial.new(seed)
+  for place in places {
+    revision = pick(edit trial.rng, revisions)
+    trial.approve(place, revision)
+  }
+
+  for contract in 0..16 {
+    picture = pick(edit trial.rng, picture_ids)
+    title = pick(edit trial.rng, titles)
+    from = trial.rng.below(last_hour)
+    span = Span { from, until: from + trial.rng.below(5) }
+    trial.license(picture, "short {contract}", title, span)
+  }
+
+  for _ in 0..6 { trial.step() }
+  hours = trial.rng.below(last_hour)
+  trial.check_forecast(trial.now + hours)
 }

@@ -36,53 +36,3 @@ pub fn Rights.choose(self, slot: Slot, title: Id, now: Moment) -> Id? {
 pub fn Rights.blocks(self, slot: Slot, title: Id, now: Moment) -> Bool {
   not slot.is_optional and not slot.pictures.any(picture => @allows(picture, title, now))
 }
-
-// Returns a picture's licenses, with each run of renewals for the same titles joined into one. They
-// allow just the same, and have fewer starts and ends.
-pub fn Rights.joined_licenses(self, picture: Id) -> Map<Id, License> {
-  claim every title: Id, time: Moment {
-    is_covered(result, title, time)
-      == (@licenses.get(picture) is some(all) and is_covered(all, title, time))
-  }
-
-  var joined = Map<Id, License>(), latest: Id? = none
-  licenses = @licenses.get(picture) else return joined
-  sorted = licenses.entry_list().sorted_by(entry => renewal_order(entry.value))
-  for at, entry in sorted {
-    invariant every known, _ in joined {
-      any done in sorted[..at] { done.key == known }
-    }
-
-    invariant every title: Id, time: Moment {
-      is_covered(joined, title, time) == any done in sorted[..at] { done.value.covers(title, time) }
-    }
-
-    if latest is some(run) and joined.get(run)?.joined_with(entry.value) is some(both) {
-      joined[run] = both
-    } else {
-      joined[entry.key] = entry.value
-      latest = entry.key
-    }
-  }
-
-  joined
-}
-
-fn renewal_order(license: License) -> (List<Id>, Bool, Moment) {
-  (license.titles, license.window.from is not none, license.window.from else Moment.epoch())
-}
-
-fn License.joined_with(self, other: License) -> License? {
-  claim if result is some(both) {
-    every title: Id, time: Moment {
-      both.covers(title, time) == (@covers(title, time) or other.covers(title, time))
-    }
-  }
-
-  if @titles != other.titles { return none }
-  License { titles: @titles, window: try @window.union(other.window) }
-}
-
-pub spec fn is_covered(licenses: Map<Id, License>, title: Id, time: Moment) -> Bool {
-  any _, license in licenses { license.covers(title, time) }
-}

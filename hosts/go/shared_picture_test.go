@@ -132,7 +132,7 @@ func TestLicensesThatChangeNothingDoNotSlowAForecast(t *testing.T) {
 	}
 
 	unbroken := map[string]licensing{
-		"shuffled months": shuffledMonths,
+		"shuffled months": {6 * 365, shuffledMonths.license},
 		"days split among the titles": {2 * 366, func(index int) embargo.License {
 			return licenseFor(shuffledTitles(index / 2)[index%2*3:][:3], time.Duration(index/2)*day, day)
 		}},
