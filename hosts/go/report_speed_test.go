@@ -65,3 +65,52 @@ func TestATitleDropsOutOfThirtyThousandStoriesAndComesBack(t *testing.T) {
 	reportEach(limit, func(place embargo.Place) error { return s.Approve(place, "r1") })
 	expectEach(2, "publish r1")
 }
+
+func TestNoReportSlowsDownAsStoriesAreAdded(t *testing.T) {
+	if testing.Short() {
+		t.Skip("too slow under the race detector")
+	}
+
+	const timed = 2000
+	few, many := newNewsroom(t).Scheduler, newNewsroom(t).Scheduler
+	for s, stories := range map[*embargo.Scheduler]int{few: timed, many: 30_000} {
+		for index := range stories {
+			check(t, reportFeature(s, fmt.Sprint("story", index), sixTitles))
+		}
+	}
+
+	for kind := range everyKindOfReport("") {
+		timeIn := func(s *embargo.Scheduler) time.Duration {
+			return fastest(1, func() {
+				for index := range timed {
+					check(t, everyKindOfReport(fmt.Sprint("story", index))[kind](s))
+				}
+			})
+		}
+		if small, large := timeIn(few), timeIn(many); large > 5*small+time.Second {
+			t.Errorf("report %d took %v among few stories, and %v among many", kind, small, large)
+		}
+	}
+}
+
+// everyKindOfReport gives reports that a feature accepts in this order.
+func everyKindOfReport(story string) []Report {
+	first, itsTeaser := edition(story, "ocean"), teaser(story, "ocean")
+	return []Report{
+		unschedule(itsTeaser),
+		schedule(itsTeaser, embargo.Window{}),
+		unschedule(first),
+		schedule(first, embargo.Window{}),
+		schedule(first, embargo.Window{Until: &launch}),
+		schedule(edition(story, "food"), embargo.Window{}),
+		schedule(teaser(story, "food"), embargo.Window{}),
+		approve(first, "r7"),
+		func(s *embargo.Scheduler) error { return s.RevokeApproval(first, "r7") },
+		func(s *embargo.Scheduler) error { return s.AddStory(story + " sequel") },
+		func(s *embargo.Scheduler) error { return s.AddRevision(story, embargo.Revision{ID: "r8"}) },
+		func(s *embargo.Scheduler) error { return s.SetEmbargo(story, "court", launch) },
+		func(s *embargo.Scheduler) error { return s.SetExclusive(story, nil) },
+		func(s *embargo.Scheduler) error { return s.SetLicense("house.jpg", story, forEver) },
+		func(s *embargo.Scheduler) error { return s.RevokeLicense("house.jpg", story) },
+	}
+}
