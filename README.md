@@ -75,7 +75,7 @@ You can `Schedule` it again. It then has no approval and comes last in order, an
 
 **When a first title drops out, change or remove its exclusive too.** It keeps the time that had counted, and if that's less than its period, the sisters wait. If a poll has found its period over, there's no need.
 
-With 10,000 stories in six titles, unscheduling a place takes about 0.6 ms. Scheduling it again takes about 2.5 ms, and so does putting it back in `Recover`.
+Dropping a title from 30,000 stories takes about 0.1 s, and so does scheduling it again.
 
 ## Forecasts
 `Forecast` says what will go up, change and come down from now to an end, with both included. It changes nothing.

@@ -21,10 +21,38 @@ pub type Scheduler {
   stories: Map<Id, Story> = Map(),
   bookings: Map<Place, Booking> = Map(),
   rights: Rights = Rights {},
+  // Each story's teasers, so that an edition's can be found without a search of every booking.
+  teasers: Map<Id, Set<Place>> = Map(),
+  next_position: Int = 0,
+}
+  claim every place, _ in @bookings { @stories.has(place.story) }
+  claim every place, _ in @bookings {
+    place.kind is :edition or @teasers.get(place.story)?.has(place) == true
+  }
+  claim every story, listed in @teasers {
+    every place in listed { place.story == story and @bookings.has(place) }
+  }
+
+Scheduler is Bytes {
+  is_saved = true
+  version = 2
+
+  fn upgrade(take old: SchedulerV1) -> Scheduler {
+    var scheduler = Scheduler { stories: take old.stories, rights: take old.rights }
+    for place, booking in old.bookings { scheduler.book_last(place, booking) }
+    scheduler
+  }
+}
+
+// What earlier snapshots hold. Their bookings have no positions, and are saved in order.
+type SchedulerV1 {
+  stories: Map<Id, Story> = Map(),
+  bookings: Map<Place, Booking> = Map(),
+  rights: Rights = Rights {},
 }
   claim every place, _ in @bookings { @stories.has(place.story) }
 
-Scheduler is Bytes { is_saved = true }
+SchedulerV1 is Bytes
 
 // What has been agreed, approved and instructed for one place. It's kept when the place is
 // unscheduled, since that may still have to come down, and an exclusive is counted from its
@@ -37,6 +65,8 @@ data Booking {
   // From each end date that has passed to the last poll that saw it. This counts toward an
   // exclusive period, even once the dates have changed.
   kept_time: List<Span> = [],
+  // Places are listed by this, which is the order that they were scheduled in.
+  position: Int = 0,
 } where is_scheduled or (window.from is none and window.until is none and approved is none)
 
 // Why a call was refused. A call that's refused changes nothing.

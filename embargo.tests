@@ -1398,3 +1398,13 @@ test "a forecast's hold names the picture that's missing at its end, though noth
   expect scheduler.forecast(hour(15), hour(19)).held == [held(alpha, no_picture)]
   expect scheduler.forecast(hour(15), hour(20)).held == [held(alpha, :unlicensed(picture: "staff"))]
 }
+
+test "an older snapshot's places keep their order, and its teasers go with their editions" {
+  var scheduler = older_snapshot()
+  if each(false, true) { scheduler = restore(scheduler.save()) }
+  expect scheduler.possibly_live() == [weekend, travel, travel_teaser]
+  for place in [weekend, travel] { scheduler.unschedule(place) }
+  scheduler.schedule(weekend, Window {})
+  expect scheduler.run(hour(60))
+    == [(travel_teaser, :withdraw), (travel, :withdraw), (weekend, :withdraw)]
+}

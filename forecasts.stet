@@ -45,11 +45,10 @@ export fn Scheduler.forecast(
 
   if story is some(id) and not @stories.has(id) { fail :unknown_story(id) }
 
-  var places_by_story = Map<Id, List<Place>>(), positions = Map<Place, Int>()
+  var places_by_story = Map<Id, List<Place>>()
   for place, _ in @bookings {
     if not is_wanted(place.story, story) { continue }
     places_by_story.get_or_insert(place.story, []).push(place)
-    positions[place] = positions.size
   }
 
   var steps = List<Step>(), held = List<Hold>(), coverage = Coverage(@rights)
@@ -67,16 +66,10 @@ export fn Scheduler.forecast(
   held.retain(hold => is_wanted(hold.place.title, title))
 
   // One poll of all the stories would list them by urgency, and then as they were scheduled.
-  steps.sort_by(step => {
-    (step.change.at, step.round, step.urgency, position_of(step.change.place, positions))
-  })
-
-  held.sort_by(hold => position_of(hold.place, positions))
+  steps.sort_by_int(step => @position_of(step.change.place))
+  steps.sort_by(step => (step.change.at, step.round, step.urgency))
+  held.sort_by_int(hold => @position_of(hold.place))
   Forecast { changes: steps.map(step => step.change), held }
-}
-
-fn position_of(place: Place, positions: Map<Place, Int>) -> Int {
-  positions.get(place) else panic("only a booked place is forecast")
 }
 
 fn is_wanted(id: Id, only: Id?) -> Bool { only is none or only == id }
@@ -101,18 +94,18 @@ fn Scheduler.excerpt(self, id: Id, places: [Place]) -> Scheduler {
   claim result.has_terms_of(self)
 
   story = @stories.get(id) else panic("only a known story can be scheduled")
-  var bookings = Map<Place, Booking>()
+  var excerpt = Scheduler {}
+  excerpt.stories[id] = Story { embargoes: story.embargoes, exclusive: story.exclusive }
   for place in places {
-    invariant every copied, booking in bookings {
-      copied.story == id and @bookings.get(copied) == booking
+    invariant excerpt.has_terms_of(self)
+    invariant every copied, booking in excerpt.bookings {
+      @bookings.get(copied) is some(real) and has_same_past(real, booking)
     }
 
-    bookings[place] = @bookings.get(place) else panic("only a booked place is forecast")
+    excerpt.book_last(place, @bookings.get(place) else panic("only a booked place is forecast"))
   }
 
-  var stories = Map<Id, Story>()
-  stories[id] = Story { embargoes: story.embargoes, exclusive: story.exclusive }
-  Scheduler { stories, bookings }
+  excerpt
 }
 
 // Just the licenses that it takes to decide these places at this time. They have no dates, so they

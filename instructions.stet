@@ -173,7 +173,12 @@ export fn Scheduler.possibly_live(self) -> List<Place> {
     if booking.history.may_be_live() { places.push(place) }
   }
 
+  places.sort_by_int(place => @position_of(place))
   places
+}
+
+fn Scheduler.position_of(self, place: Place) -> Int {
+  @bookings.get(place)?.position else panic("only a booked place is listed")
 }
 
 // The places that need a new instruction, each with what it should show.
@@ -255,6 +260,7 @@ fn Scheduler.pending(self) -> List<Instruction> {
     pending.push(Instruction { place, number, action: booking.history.entries[number].action })
   }
 
+  pending.sort_by_int(given => @position_of(given.place))
   pending
 }
 

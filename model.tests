@@ -47,6 +47,8 @@ fn hour(count: Int) -> Moment { Moment.epoch() + 1h * count }
 type Model {
   // The scheduled places, in order.
   spans: Map<Place, Span> = Map(),
+  // The same, with the unscheduled ones where they were.
+  order: List<Place> = [],
   approvals: Map<Place, Revision> = Map(),
   embargoes: Map<(Id, Id), Int> = Map(),
   exclusives: Map<Id, (Id, Int)> = Map(),
@@ -78,6 +80,10 @@ fn Model.period_end(self, edition: Place, hours: Int) -> Int? {
   }
 
   none
+}
+
+fn Model.is_in_order(self, listed: [Place]) -> Bool {
+  @order.filter(place => listed.has(place)) == listed
 }
 
 fn Model.is_licensed(self, picture: Id, title: Id, now: Int) -> Bool {
@@ -143,6 +149,10 @@ fn Trial.any_span(edit self) -> Span {
 
 fn Trial.schedule(edit self, place: Place, span: Span = Span { from: none, until: none }) {
   @scheduler.schedule(place, span.window())
+  if not @model.spans.has(place) {
+    @model.order = @model.order.filter(at => at != place) + [place]
+  }
+
   @model.spans[place] = span
 }
 
@@ -236,6 +246,12 @@ fn Trial.poll(edit self) -> List<Instruction> {
       expect instructions[at + 1..].all(later => edition_of(later.place) != instruction.place)
     }
 
+    for later in instructions[at + 1..] {
+      if later.place.kind == instruction.place.kind and later.action == instruction.action {
+        expect @model.is_in_order([instruction.place, later.place])
+      }
+    }
+
     @backlog.push(instruction)
     if not @issued.any(given => given.0 == instruction) { @note_issued(instruction) }
   }
@@ -244,6 +260,7 @@ fn Trial.poll(edit self) -> List<Instruction> {
     if @model.spans.get(place)?.until is some(end) { @model.last_polls[(place, end)] = @now }
   }
 
+  expect @model.is_in_order(@scheduler.possibly_live())
   for place in places { @check_hold(place) }
   instructions
 }

@@ -82,20 +82,32 @@ export fn Scheduler.schedule(edit self, place: Place, window: Window) fails Prob
   claim if fails { identical(self, old self) }
   claim if succeeds {
     before = (old @bookings).get(place) else Booking { window, approved: none, history: History() }
-    @bookings[place] == Booking { ..before, window, is_scheduled: true }
+    position = if (old self).is_scheduled(place) { before.position } else { old @next_position }
+    @bookings[place] == Booking { ..before, window, is_scheduled: true, position }
   }
 
   claim keeps_histories(old self, self)
   claim changes_only_booking(old self, self, place)
 
   if not @stories.has(place.story) { fail :unknown_story(place.story) }
-  if @bookings.get(place) is some(former) and not former.is_scheduled {
-    booking = Booking { window, history: copy former.history, kept_time: copy former.kept_time }
-    @bookings.retain((other, _) => other != place)
-    @bookings[place] = booking
-  } else {
-    @bookings.get_or_insert(place, Booking { window, history: History() }).window = window
+  if edit @bookings.get(place) is some(booking) and booking.is_scheduled {
+    booking.window = window
+    return
   }
+
+  former = @bookings.get(place) else Booking { window, history: History() }
+  @book_last(place, Booking { ..former, window, is_scheduled: true })
+}
+
+// Records a place's booking, and puts it after all the others.
+fn Scheduler.book_last(edit self, place: Place, take booking: Booking) {
+  proved require @stories.has(place.story)
+  proved require if @bookings.get(place) is some(former) { has_same_past(former, booking) }
+  claim keeps_histories(old self, self)
+
+  if place.kind is :teaser(_) { @teasers.get_or_insert(place.story, Set()).add(place) }
+  @bookings[place] = Booking { ..booking, position: @next_position }
+  @next_position += 1
 }
 
 // Takes a place off the schedule, with its dates and its approval. An edition's teasers go with it.
@@ -106,11 +118,7 @@ export fn Scheduler.unschedule(edit self, place: Place) fails Problem {
   claim if fails { identical(self, old self) }
   claim every other, after in @bookings {
     (old @bookings).get(other) is some(before)
-      and if succeeds and goes_with(other, place) {
-        not after.is_scheduled and after.window == Window {} and after.approved is none
-      } else {
-        after == before
-      }
+      and after == if succeeds and goes_with(other, place) { without_terms(before) } else { before }
   }
 
   claim keeps_histories(old self, self)
@@ -119,11 +127,20 @@ export fn Scheduler.unschedule(edit self, place: Place) fails Problem {
   if not @stories.has(place.story) { fail :unknown_story(place.story) }
   if @bookings.get(place)?.is_scheduled != true { fail :not_scheduled(place) }
 
-  for other, edit booking in @bookings {
-    if other.story != place.story or other.title != place.title { continue }
-    if place.kind is :edition or other.kind == place.kind {
-      booking = Booking { ..booking, window: Window {}, approved: none, is_scheduled: false }
+  var leaving: List<Place> = [place]
+  if place.kind is :edition and @teasers.get(place.story) is some(teasers) {
+    leaving.append(teasers.keys().filter(teaser => teaser.title == place.title))
+  }
+
+  prove every other, _ in @bookings { leaving.has(other) == goes_with(other, place) }
+  for at, other in leaving {
+    invariant every booked, after in @bookings {
+      (old @bookings).get(booked) is some(before)
+        and after == if leaving[..at].has(booked) { without_terms(before) } else { before }
     }
+
+    edit booking = @bookings.get(other) else panic("only a booked teaser is listed")
+    booking = Booking { ..booking, window: Window {}, approved: none, is_scheduled: false }
   }
 }
 
@@ -203,6 +220,10 @@ spec fn Scheduler.is_scheduled(self, place: Place) -> Bool {
   @bookings.get(place) is some(booking) and booking.is_scheduled
 }
 
+spec fn without_terms(booking: Booking) -> Booking {
+  Booking { ..booking, window: Window {}, approved: none, is_scheduled: false }
+}
+
 // `other` is this place, or a teaser whose edition is this place.
 spec fn goes_with(other: Place, place: Place) -> Bool {
   other == place or Place { ..other, kind: :edition } == place
@@ -220,10 +241,12 @@ spec fn Scheduler.knows_both(self, place: Place, revision: Id) -> Bool {
 // out.
 spec fn keeps_histories(before: Scheduler, after: Scheduler) -> Bool {
   every place, booking in before.bookings {
-    after.bookings.get(place) is some(kept)
-      and kept.history == booking.history
-      and kept.kept_time == booking.kept_time
+    after.bookings.get(place) is some(kept) and has_same_past(booking, kept)
   }
+}
+
+spec fn has_same_past(before: Booking, after: Booking) -> Bool {
+  after.history == before.history and after.kept_time == before.kept_time
 }
 
 // No other key is added, dropped or given another value.
