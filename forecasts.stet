@@ -53,6 +53,9 @@ export fn Scheduler.forecast(
 
   var steps = List<Step>(), held = List<Hold>(), coverage = Coverage(@rights)
   for id, places in places_by_story {
+    // The prover can find this by itself, but only by a long search that sometimes gives up.
+    invariant every step in steps { now <= step.change.at <= end and @is_sound(step.change) }
+
     if not places.any(place => is_wanted(place.title, title)) { continue }
 
     // The other titles are run too, since a sister's times depend on the first title's.
@@ -64,12 +67,19 @@ export fn Scheduler.forecast(
 
   steps.retain(step => is_wanted(step.change.place.title, title))
   held.retain(hold => is_wanted(hold.place.title, title))
+  held.sort_by_int(hold => @position_of(hold.place))
+  Forecast { changes: @in_poll_order(steps), held }
+}
 
-  // One poll of all the stories would list them by urgency, and then as they were scheduled.
+// One poll of all the stories would list their changes by urgency, and then as they were scheduled.
+fn Scheduler.in_poll_order(self, take steps: List<Step>) -> List<Change> {
+  claim every change in result {
+    any step in old steps { step.change == change }
+  }
+
   steps.sort_by_int(step => @position_of(step.change.place))
   steps.sort_by(step => (step.change.at, step.round, step.urgency))
-  held.sort_by_int(hold => @position_of(hold.place))
-  Forecast { changes: steps.map(step => step.change), held }
+  steps.map(step => step.change)
 }
 
 fn is_wanted(id: Id, only: Id?) -> Bool { only is none or only == id }
