@@ -61,7 +61,6 @@ fn joined(windows: [Window]) -> List<Window> {
   sorted = windows.sorted_by(window => (window.from is not none, window.from else Moment.epoch()))
   var runs = List<Window>()
   for at, window in sorted {
-    invariant are_apart(runs)
     invariant every run in runs {
       any done in sorted[..at] { run.from == done.from }
     }

@@ -111,8 +111,6 @@ pub proof fn time_down_is_not_used_up(
   require first.window.until is none and withdrawal.issued_at <= since <= later
   require every span in first.kept_time { span.until <= since }
   claim counted_before(first, later.micros()) == counted_before(first, since.micros())
-
-  gap_adds_nothing(first, since.micros(), later.micros())
 }
 
 // While the first title's edition is up, confirming a later instruction there doesn't move the

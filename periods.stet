@@ -15,7 +15,6 @@ fn Booking.period_end(self, period: Duration) -> Moment? {
   claim is_period_end(self, period, result) by { ends_once(self, period, result) }
 
   start = try @history.first_published()
-  proof nothing_counts_before_the_start(self, start.micros())
   if period == 0s { return start }
 
   var spans = @counted_spans()
@@ -32,7 +31,6 @@ fn Booking.period_end(self, period: Duration) -> Moment? {
     proof gap_adds_nothing(self, reached.micros(), from.micros())
     if left <= span.until - from {
       proof span_adds_its_length(self, from.micros(), from.micros() + left.micros())
-      proof span_adds_its_length(self, from.micros(), from.micros() + left.micros() - 1)
       return from + left
     }
 
@@ -41,7 +39,6 @@ fn Booking.period_end(self, period: Duration) -> Moment? {
     reached = span.until
   }
 
-  proof gap_adds_nothing(self, reached.micros(), end_of_time.micros())
   none
 }
 

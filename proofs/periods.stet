@@ -2,11 +2,6 @@
 
 part of embargo
 
-proof fn nothing_counts_before_the_start(first: Booking, start: Int) {
-  require not has_started(first.history.entries, start - 1)
-  claim counted_before(first, start) == 0
-}
-
 proof fn gap_adds_nothing(first: Booking, from: Int, until: Int) {
   require from <= until and every time in from..until { not counts(first, time) }
   claim counted_before(first, until) == counted_before(first, from)
