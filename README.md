@@ -92,7 +92,7 @@ Name a story, a title, both or neither. That only leaves the other places out, s
 
 It assumes that no more reports come, that you poll now and at every deadline, and that you confirm each instruction at its poll's time and poll again until none is left. One that's still awaited is taken to be confirmed now, unless that first poll supersedes it. **So a late confirmation or a new report makes a forecast out of date.** Ask again after either.
 
-With 10,000 stories in six titles, a year's forecast takes about 1.5 s, and one story's about 3 ms. That depends on how many changes there are, and hardly on licenses that change nothing, even for a picture that every story shares. Polls, confirmations and reports wait while it runs, so if that's too long, forecast from a `Restore` of your last snapshot.
+With 10,000 stories in six titles, a year's forecast takes 1.5 to 3 s, and one story's about 3 ms. That depends on how many changes there are, and hardly on licenses that change nothing, even for a picture that every story shares. Polls, confirmations and reports wait while it runs, so if that's too long, forecast from a `Restore` of your last snapshot.
 
 ## Exclusive periods
 A period starts when the first title's edition is first confirmed, and counts only the time that it's up. It stops at the poll that tells that edition to withdraw, and goes on from the date of the confirmation that puts it back. Once it has started, all time from the edition's end date counts too, so a title that has finished with a story doesn't hold its sisters for ever. One that's down with no end date holds them until it's back, or you change the exclusive. While a period is stopped, a sister's hold gives no end. [NOTES.md](NOTES.md) has the details.
@@ -133,7 +133,7 @@ The proofs are about what the library tells you, going by the times, reports and
 - A report is accepted unless it refers to an unknown story, revision or license, or would change a revision. Only `Schedule` accepts a place that isn't scheduled.
 - An accepted report is recorded. It changes no instruction, confirmation or other report, apart from what `Unschedule` removes. A refused one changes nothing.
 - `Unschedule` removes the dates and approval of its place and of an edition's own teasers, and of no other place.
-- An unscheduled place is told to withdraw if it may be up. It's told nothing else until it's approved again, and it can't be approved while it's unscheduled. That a poll never puts it back on the schedule is only tested.
+- An unscheduled place is told to withdraw if it may be up. It's told nothing else until it's approved again, and it can't be approved while it's unscheduled. No poll puts it back on the schedule.
 
 **Confirmations:**
 
@@ -145,7 +145,7 @@ The proofs are about what the library tells you, going by the times, reports and
 
 - Once a period has started, no confirmation moves its start. From when a publication is confirmed until it's withdrawn, confirming a later instruction doesn't move the period's end.
 - A poll takes back none of the time that a first title had before that poll's time. One that's wrongly dated in the past can take back the time since.
-- A first title that was last told to withdraw, and has no end date, uses up none of its period by staying down, beyond the time that was kept.
+- A first title that was last told to withdraw, and has no end date, uses up none of its period by staying down after the last of its kept time.
 - A poll keeps just the time from a published place's end date until that poll, and no report or confirmation changes what's kept.
 - Once a poll has found a period over, no sequence of `Schedule`, `Unschedule` and polls holds a sister again, unless the clock goes back before that poll.
 - `Unschedule` frees no sister early. A sister that's already free stays free, unless you unschedule the first title's edition after its end date, and before a poll has found its period over.
@@ -170,11 +170,12 @@ The proofs are about what the library tells you, going by the times, reports and
 ## What's only tested or checked
 - Tested against a plain model: that a whole site ends up right when it carries out instructions late, out of order or more than once, when its clock goes back, when places are unscheduled and scheduled again, and after `Reissue`, with exclusive periods that stop and go on many times.
 - Tested from that model's random states: that a forecast's changes, reasons, lapsed pictures and held places are just what polling the whole Scheduler then gives, however it's narrowed.
-- Tested with random reports, delays, outages and crashes: that the caller in hosts/go puts up only what's allowed at that moment, and never in a place that its last stored snapshot has as down or never instructed. It leaves nothing wrong up once the site is working, even while the store is down.
-- Tested with random reports: that after `Recover`, from any snapshot and any earlier report, each place is decided as it was, apart from what lost confirmations change. From any snapshot, the next `Sync` leaves nothing wrong up if the site and the store work.
+- Tested with random reports, delays, outages and crashes: that the caller in hosts/go puts up only what's allowed at that moment, and never in a place that its last stored snapshot has as down or never instructed. If it recovers from its newest snapshot, it leaves nothing wrong up once the site is working, even while the store is down.
+- Tested with random reports: that after `Recover`, from any snapshot and any earlier report, each place is decided as it was, if no confirmation was lost. From any snapshot, the next `Sync` leaves nothing wrong up if the site and the store work.
+- Timed from Go: that a shared picture's licenses don't slow a forecast that they don't change, and that no kind of report slows down much with 30,000 stories.
 - Tested by examples: which error a refusal gives, which reason is given for a hold, the rest of a poll's order, that a place that's scheduled again comes last, that an awaited instruction keeps its number unless the clock has gone back, that older snapshots with a checksum are still read, the generated Go, and concurrent callers.
 - Checked by the compiler: that `Forecast` can't change the Scheduler.
 - Checked on every call: that ids aren't empty, dates are in order, periods aren't negative and slots have a picture. A bad one gives `ErrInvalidArgument`.
 - Checked on every `Restore`: a 32-bit checksum, which makes wider damage very unlikely to pass. It doesn't stop a forgery, or tell that a snapshot is out of date.
 
-The library can't see your site or check your clock, so it can't put right a late copy of an instruction that you carry out and never confirm. A lapsed picture stays up until you poll and act, so report a license as ending early if you need a margin. The sample finishes one poll's instructions before it polls again, and can't stop one that it has already handed to the site. A teaser whose withdrawal fails stays up without its story until a retry works.
+The library can't see your site or check your clock, so it can't put right a late copy of an instruction that you carry out and never confirm. A lapsed picture stays up until you poll and act, so report a license as ending early if you need a margin. The sample finishes one poll's instructions before it polls again, and can't stop one that it has already handed to the site. If it recovers from a snapshot that's older than a place's publication, it can withdraw that place at once, but can't give it a new picture or revision until the store works. A teaser whose withdrawal fails stays up without its story until a retry works.

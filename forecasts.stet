@@ -119,7 +119,7 @@ fn Scheduler.excerpt(self, id: Id, places: [Place]) -> Scheduler {
 }
 
 // Just the licenses that it takes to decide these places at this time. They have no dates, so they
-// make no deadlines.
+// make no deadlines. A place that's outside its own dates needs none.
 fn Scheduler.rights_at(self, edit coverage: Coverage, now: Moment) -> Rights {
   claim identical(coverage.rights, old coverage.rights)
   claim stands_in_for(result, coverage.rights, @bookings, now)
