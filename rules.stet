@@ -104,7 +104,7 @@ spec fn is_in_any(spans: [Span], time: Int) -> Bool {
   any span in spans { span.from.micros() <= time < span.until.micros() }
 }
 
-// Rule 15: a poll keeps just the time from a published place's end date until that poll, and leaves
+// Rule 3: a poll keeps just the time from a published place's end date until that poll, and leaves
 // what was kept for any other date.
 spec fn has_kept_time(before: Booking, after: Booking, now: Moment) -> Bool {
   every span: Span {
