@@ -1,13 +1,16 @@
 import codec
 
-const alpha = Place { story: "reef", title: "alpha" }
-const beta = Place { story: "reef", title: "beta" }
-const alpha_teaser = Place { ..alpha, kind: :teaser(name: "front") }
-const beta_teaser = Place { ..beta, kind: :teaser(name: "front") }
+const ocean = Place { story: "reef", title: "ocean" }
+const travel = Place { story: "reef", title: "travel" }
+const weekend = Place { story: "reef", title: "weekend" }
+const ocean_teaser = Place { ..ocean, kind: :teaser(name: "front") }
+const travel_teaser = Place { ..travel, kind: :teaser(name: "front") }
 
 fn hour(count: Int) -> Moment { Moment.epoch() + 1h * count }
 
 fn text_only(revision: Id) -> Content { Content { revision, pictures: [] } }
+
+const publish_r1 = Action.publish(text_only("r1"))
 
 // A story with two revisions, of which r1 is approved for each place.
 fn approved_in(places: [Place]) -> Scheduler {
@@ -23,110 +26,129 @@ fn approved_in(places: [Place]) -> Scheduler {
   scheduler
 }
 
-test "an approval is for one revision in one title" {
-  var scheduler = approved_in([alpha])
-  scheduler.schedule(beta, Window {})
-  scheduler.add_revision("reef", Revision { id: "r3" })
-  expect scheduler.decide(alpha, hour(0)) == :show(text_only("r1"))
-  expect scheduler.decide(beta, hour(0)) == :hold(:not_approved)
-}
-
-test "revoking an approval leaves a later one, and brings back no earlier one" {
-  var scheduler = approved_in([alpha])
-  scheduler.approve(alpha, "r2")
-  scheduler.revoke_approval(alpha, "r1")
-  expect scheduler.decide(alpha, hour(0)) == :show(text_only("r2"))
-  scheduler.approve(alpha, "r1")
-  scheduler.revoke_approval(alpha, "r1")
-  expect scheduler.decide(alpha, hour(0)) == :hold(:not_approved)
-}
-
-test "a story waits for the last of its embargoes" {
-  var scheduler = approved_in([alpha])
-  scheduler.set_embargo("reef", "journal", hour(9))
-  scheduler.set_embargo("reef", "court", hour(5))
-  scheduler.add_story("reef")
-  expect scheduler.decide(alpha, hour(9) - 1us) == :hold(:embargoed)
-  expect scheduler.decide(alpha, hour(9)) is :show(_)
-
-  scheduler.set_embargo("reef", "journal", hour(1))
-  expect scheduler.decide(alpha, hour(4)) == :hold(:embargoed)
-  expect scheduler.decide(alpha, hour(5)) is :show(_)
-}
-
-test "an edition runs between its agreed dates" {
-  var scheduler = approved_in([alpha])
-  scheduler.schedule(alpha, Window { from: hour(2), until: hour(4) })
-  expect scheduler.decide(alpha, hour(2) - 1us) == :hold(:window_not_open)
-  expect scheduler.decide(alpha, each(hour(2), hour(4) - 1us)) is :show(_)
-  expect scheduler.decide(alpha, hour(4)) == :hold(:window_closed)
-}
-
-test "a report about something unknown is refused" {
-  var scheduler = approved_in([alpha])
-  expect scheduler.set_embargo("reed", "journal", hour(1)) fails :unknown_story("reed")
-  expect scheduler.add_revision("reed", Revision { id: "r1" }) fails :unknown_story("reed")
-  expect scheduler.schedule(Place { ..alpha, story: "reed" }, Window {}) fails :unknown_story(
-    "reed"
-  )
-  expect scheduler.approve(alpha, "r9") fails :unknown_revision("r9")
-  expect scheduler.revoke_approval(alpha, "r9") fails :unknown_revision("r9")
-  expect scheduler.approve(beta, "r1") fails :not_scheduled(_)
-  expect scheduler.revoke_approval(beta, "r1") fails :not_scheduled(_)
-  expect scheduler.approve(Place { ..alpha, story: "reed" }, "r1") fails :unknown_story("reed")
-  expect scheduler.set_exclusive("reed", none) fails :unknown_story("reed")
-  expect scheduler.decide(beta, hour(0)) fails :not_scheduled(_)
-  expect scheduler == approved_in([alpha])
-}
-
-// Alpha's approved revision has one slot. Its picture is licensed until hour 10, and its fallback
-// until hour 20.
-fn illustrated(is_optional: Bool = false) -> Scheduler {
-  var scheduler = approved_in([alpha])
-  slot = Slot { pictures: ["agency", "staff"], is_optional }
-  scheduler.add_revision("reef", Revision { id: "art", slots: [slot] })
-  scheduler.approve(alpha, "art")
-  scheduler.set_license("agency", "deal", alpha_license(0, 10))
-  scheduler.set_license("staff", "deal", alpha_license(0, 20))
+// The same story, embargoed until hour 10.
+fn embargoed_in(places: [Place]) -> Scheduler {
+  var scheduler = approved_in(places)
+  scheduler.set_embargo("reef", "journal", hour(10))
   scheduler
 }
 
-fn alpha_license(from: Int, until: Int) -> License {
-  License { titles: ["alpha"], window: Window { from: hour(from), until: hour(until) } }
+// Gives ocean the story to itself for a period.
+fn Scheduler.ocean_first(take self, period: Duration) -> Scheduler {
+  @set_exclusive("reef", Exclusive { title: "ocean", period })
+  self
+}
+
+test "an approval is for one revision in one title" {
+  var scheduler = approved_in([ocean])
+  scheduler.schedule(travel, Window {})
+  scheduler.add_revision("reef", Revision { id: "r3" })
+  expect scheduler.decide(ocean, hour(0)) == :show(text_only("r1"))
+  expect scheduler.decide(travel, hour(0)) == :hold(:not_approved)
+}
+
+test "revoking an approval leaves a later one, and brings back no earlier one" {
+  var scheduler = approved_in([ocean])
+  scheduler.approve(ocean, "r2")
+  scheduler.revoke_approval(ocean, "r1")
+  expect scheduler.decide(ocean, hour(0)) == :show(text_only("r2"))
+  scheduler.approve(ocean, "r1")
+  scheduler.revoke_approval(ocean, "r1")
+  expect scheduler.decide(ocean, hour(0)) == :hold(:not_approved)
+}
+
+test "a story waits for the last of its embargoes" {
+  var scheduler = approved_in([ocean])
+  scheduler.set_embargo("reef", "journal", hour(9))
+  scheduler.set_embargo("reef", "court", hour(5))
+  scheduler.add_story("reef")
+  expect scheduler.decide(ocean, hour(9) - 1us) == :hold(:embargoed)
+  expect scheduler.decide(ocean, hour(9)) is :show(_)
+
+  scheduler.set_embargo("reef", "journal", hour(1))
+  expect scheduler.decide(ocean, hour(4)) == :hold(:embargoed)
+  expect scheduler.decide(ocean, hour(5)) is :show(_)
+}
+
+test "an edition runs between its agreed dates" {
+  var scheduler = approved_in([ocean])
+  scheduler.schedule(ocean, Window { from: hour(2), until: hour(4) })
+  expect scheduler.decide(ocean, hour(2) - 1us) == :hold(:window_not_open)
+  expect scheduler.decide(ocean, each(hour(2), hour(4) - 1us)) is :show(_)
+  expect scheduler.decide(ocean, hour(4)) == :hold(:window_closed)
+}
+
+test "a report about something unknown is refused" {
+  var scheduler = approved_in([ocean])
+  expect scheduler.set_embargo("reed", "journal", hour(1)) fails :unknown_story("reed")
+  expect scheduler.add_revision("reed", Revision { id: "r1" }) fails :unknown_story("reed")
+  expect scheduler.schedule(Place { ..ocean, story: "reed" }, Window {}) fails :unknown_story(
+    "reed"
+  )
+  expect scheduler.approve(ocean, "r9") fails :unknown_revision("r9")
+  expect scheduler.revoke_approval(ocean, "r9") fails :unknown_revision("r9")
+  expect scheduler.approve(travel, "r1") fails :not_scheduled(_)
+  expect scheduler.revoke_approval(travel, "r1") fails :not_scheduled(_)
+  expect scheduler.approve(Place { ..ocean, story: "reed" }, "r1") fails :unknown_story("reed")
+  expect scheduler.set_exclusive("reed", none) fails :unknown_story("reed")
+  expect scheduler.decide(travel, hour(0)) fails :not_scheduled(_)
+  expect scheduler == approved_in([ocean])
+}
+
+// Ocean's approved revision has one slot. Its picture is licensed until hour 10, and its fallback
+// until hour 20.
+fn illustrated(is_optional: Bool = false) -> Scheduler {
+  var scheduler = approved_in([ocean])
+  slot = Slot { pictures: ["agency", "staff"], is_optional }
+  scheduler.add_revision("reef", Revision { id: "art", slots: [slot] })
+  scheduler.approve(ocean, "art")
+  scheduler.set_license("agency", "deal", ocean_license(0, 10))
+  scheduler.set_license("staff", "deal", ocean_license(0, 20))
+  scheduler
+}
+
+// The same, with a revision that needs both pictures approved instead.
+fn with_spread() -> Scheduler {
+  var scheduler = illustrated()
+  slots: List<Slot> = [Slot { pictures: ["staff"] }, Slot { pictures: ["agency"] }]
+  scheduler.add_revision("reef", Revision { id: "spread", slots })
+  scheduler.approve(ocean, "spread")
+  scheduler
+}
+
+fn ocean_license(from: Int, until: Int) -> License {
+  License { titles: ["ocean"], window: Window { from: hour(from), until: hour(until) } }
 }
 
 fn pictured(picture: Id?) -> Content { Content { revision: "art", pictures: [picture] } }
 
 test "a lapsed picture gives way to its fallback, and then holds the edition" {
   scheduler = illustrated()
-  expect scheduler.decide(alpha, hour(10) - 1us) == :show(pictured("agency"))
-  expect scheduler.decide(alpha, hour(10)) == :show(pictured("staff"))
-  expect scheduler.decide(alpha, hour(each(-1, 20))) == :hold(:unlicensed(picture: "agency"))
+  expect scheduler.decide(ocean, hour(10) - 1us) == :show(pictured("agency"))
+  expect scheduler.decide(ocean, hour(10)) == :show(pictured("staff"))
+  expect scheduler.decide(ocean, hour(each(-1, 20))) == :hold(:unlicensed(picture: "agency"))
 }
 
 test "an optional picture is dropped, and the edition stays" {
-  expect illustrated(is_optional: true).decide(alpha, hour(20)) == :show(pictured(none))
+  expect illustrated(is_optional: true).decide(ocean, hour(20)) == :show(pictured(none))
 }
 
 test "a hold names the picture that stops the edition" {
-  var scheduler = illustrated()
-  slots: List<Slot> = [Slot { pictures: ["staff"] }, Slot { pictures: ["agency"] }]
-  scheduler.add_revision("reef", Revision { id: "spread", slots })
-  scheduler.approve(alpha, "spread")
-  expect scheduler.decide(alpha, hour(10)) == :hold(:unlicensed(picture: "agency"))
+  scheduler = with_spread()
+  expect scheduler.decide(ocean, hour(10)) == :hold(:unlicensed(picture: "agency"))
 }
 
 test "a license covers only the titles that it names" {
   var scheduler = illustrated()
-  scheduler.schedule(beta, Window {})
-  scheduler.approve(beta, "art")
-  expect scheduler.decide(beta, hour(1)) is :hold(:unlicensed(_))
+  scheduler.schedule(travel, Window {})
+  scheduler.approve(travel, "art")
+  expect scheduler.decide(travel, hour(1)) is :hold(:unlicensed(_))
 }
 
 test "a renewal that starts as a license ends leaves no gap" {
   var scheduler = illustrated()
-  scheduler.set_license("agency", "renewal", alpha_license(10, 30))
-  expect scheduler.decide(alpha, hour(each(9, 10, 29))) == :show(pictured("agency"))
+  scheduler.set_license("agency", "renewal", ocean_license(10, 30))
+  expect scheduler.decide(ocean, hour(each(9, 10, 29))) == :show(pictured("agency"))
 }
 
 test "revoking a license affects only its own picture" {
@@ -134,7 +156,7 @@ test "revoking a license affects only its own picture" {
   for _ in 0..2 { scheduler.revoke_license("agency", "deal") }
   expect scheduler.revoke_license("staff", "dael") fails :unknown_license("dael")
   expect scheduler.revoke_license("stuff", "deal") fails :unknown_license("deal")
-  expect scheduler.decide(alpha, hour(1)) == :show(pictured("staff"))
+  expect scheduler.decide(ocean, hour(1)) == :show(pictured("staff"))
 }
 
 test "a revision can be reported again, but not changed" {
@@ -159,61 +181,61 @@ fn Scheduler.poll_one(edit self, now: Moment) -> Instruction {
 
 test "an edition is published, replaced, withdrawn and published again as its rights change" {
   var scheduler = illustrated()
-  expect scheduler.run(hour(0)) == [(alpha, :publish(pictured("agency")))]
+  expect scheduler.run(hour(0)) == [(ocean, :publish(pictured("agency")))]
   expect scheduler.run(hour(9)) == []
-  expect scheduler.run(hour(10)) == [(alpha, :replace(pictured("staff")))]
-  expect scheduler.run(hour(20)) == [(alpha, :withdraw)]
+  expect scheduler.run(hour(10)) == [(ocean, :replace(pictured("staff")))]
+  expect scheduler.run(hour(20)) == [(ocean, :withdraw)]
   expect scheduler.run(hour(21)) == []
-  scheduler.set_license("agency", "renewal", alpha_license(22, 30))
-  expect scheduler.run(hour(22)) == [(alpha, :publish(pictured("agency")))]
+  scheduler.set_license("agency", "renewal", ocean_license(22, 30))
+  expect scheduler.run(hour(22)) == [(ocean, :publish(pictured("agency")))]
 }
 
 test "an instruction is repeated until it's confirmed" {
-  var scheduler = approved_in([alpha])
+  var scheduler = approved_in([ocean])
   publish = scheduler.poll_one(hour(0))
-  expect scheduler.poll(hour(1)) == [publish] and not scheduler.is_live(alpha)
+  expect scheduler.poll(hour(1)) == [publish] and not scheduler.is_live(ocean)
   scheduler.confirm(publish, hour(1))
-  expect scheduler.poll(hour(2)) == [] and scheduler.is_live(alpha)
+  expect scheduler.poll(hour(2)) == [] and scheduler.is_live(ocean)
 }
 
 test "an unconfirmed publication is withdrawn too, since it may have happened" {
-  var scheduler = approved_in([alpha])
+  var scheduler = approved_in([ocean])
   _ = scheduler.poll(hour(0))
   scheduler.set_embargo("reef", "court", hour(5))
-  expect scheduler.poll(hour(1)) == [Instruction { place: alpha, number: 1, action: :withdraw }]
+  expect scheduler.poll(hour(1)) == [Instruction { place: ocean, number: 1, action: :withdraw }]
 }
 
 test "a place is possibly live from its publication's issue until it's known to be down" {
-  var scheduler = approved_in([alpha])
+  var scheduler = approved_in([ocean])
   expect scheduler.possibly_live() == []
   slow = scheduler.poll_one(hour(0))
-  expect scheduler.possibly_live() == [alpha]
-  scheduler.revoke_approval(alpha, "r1")
+  expect scheduler.possibly_live() == [ocean]
+  scheduler.revoke_approval(ocean, "r1")
   withdraw = scheduler.poll_one(hour(1))
-  expect scheduler.possibly_live() == [alpha]
+  expect scheduler.possibly_live() == [ocean]
   scheduler.confirm(withdraw, hour(1))
   expect scheduler.possibly_live() == []
   scheduler.confirm(slow, hour(2))
-  expect scheduler.possibly_live() == [alpha]
+  expect scheduler.possibly_live() == [ocean]
 }
 
 test "only what's confirmed to be live is replaced" {
-  var scheduler = approved_in([alpha])
+  var scheduler = approved_in([ocean])
   _ = scheduler.poll(hour(0))
-  scheduler.approve(alpha, "r2")
-  expect scheduler.run(hour(1)) == [(alpha, :publish(text_only("r2")))]
-  scheduler.approve(alpha, "r1")
-  expect scheduler.run(hour(2)) == [(alpha, :replace(text_only("r1")))]
+  scheduler.approve(ocean, "r2")
+  expect scheduler.run(hour(1)) == [(ocean, :publish(text_only("r2")))]
+  scheduler.approve(ocean, "r1")
+  expect scheduler.run(hour(2)) == [(ocean, :replace(text_only("r1")))]
 }
 
 test "a publication that's confirmed after its withdrawal is withdrawn again, once each time" {
-  var scheduler = approved_in([alpha])
+  var scheduler = approved_in([ocean])
   slow = scheduler.poll_one(hour(0))
-  scheduler.revoke_approval(alpha, "r1")
-  expect scheduler.run(hour(1)) == [(alpha, :withdraw)]
+  scheduler.revoke_approval(ocean, "r1")
+  expect scheduler.run(hour(1)) == [(ocean, :withdraw)]
   for now in [2, 3] {
     scheduler.confirm(slow, hour(now))
-    expect scheduler.run(hour(now)) == [(alpha, :withdraw)]
+    expect scheduler.run(hour(now)) == [(ocean, :withdraw)]
     expect scheduler.run(hour(now)) == []
   }
 }
@@ -221,26 +243,26 @@ test "a publication that's confirmed after its withdrawal is withdrawn again, on
 test "a second copy of a publication is undone, if it's carried out after the withdrawal" {
   // With no gap, not even its time tells the second confirmation from a repeat of the first.
   gap = each(0, 1)
-  var scheduler = approved_in([alpha])
+  var scheduler = approved_in([ocean])
   first = scheduler.poll_one(hour(0))
   second = scheduler.poll_one(hour(0))
   scheduler.confirm(first, hour(0))
-  scheduler.revoke_approval(alpha, "r1")
-  expect scheduler.run(hour(gap)) == [(alpha, :withdraw)]
+  scheduler.revoke_approval(ocean, "r1")
+  expect scheduler.run(hour(gap)) == [(ocean, :withdraw)]
   scheduler.confirm(second, hour(2 * gap))
-  expect scheduler.run(hour(2 * gap)) == [(alpha, :withdraw)]
+  expect scheduler.run(hour(2 * gap)) == [(ocean, :withdraw)]
   expect scheduler.run(hour(2 * gap)) == []
 }
 
 test "a second copy of a withdrawal is undone, and the teaser waits for that" {
-  var scheduler = approved_in([alpha, alpha_teaser])
+  var scheduler = approved_in([ocean, ocean_teaser])
   _ = scheduler.run(hour(0))
   scheduler.set_embargo("reef", "court", hour(2))
   second = scheduler.poll_one(hour(1))
   for now in [1, 2, 2] { _ = scheduler.run(hour(now)) }
   scheduler.confirm(second, hour(3))
-  expect scheduler.run(hour(3)) == [(alpha_teaser, :withdraw), (alpha, :publish(text_only("r1")))]
-  expect scheduler.run(hour(3)) == [(alpha_teaser, :publish(text_only("r1")))]
+  expect scheduler.run(hour(3)) == [(ocean_teaser, :withdraw), (ocean, publish_r1)]
+  expect scheduler.run(hour(3)) == [(ocean_teaser, publish_r1)]
 }
 
 test "a second copy that brings back a lapsed picture is undone" {
@@ -248,201 +270,188 @@ test "a second copy that brings back a lapsed picture is undone" {
   second = scheduler.poll_one(hour(0))
   for now in [0, 10] { _ = scheduler.run(hour(now)) }
   scheduler.confirm(second, hour(11))
-  expect scheduler.run(hour(11)) == [(alpha, :replace(pictured("staff")))]
+  expect scheduler.run(hour(11)) == [(ocean, :replace(pictured("staff")))]
 }
 
 test "a withdrawal that's confirmed late is followed by a new publication" {
-  var scheduler = approved_in([alpha])
+  var scheduler = approved_in([ocean])
   _ = scheduler.run(hour(0))
   scheduler.set_embargo("reef", "court", hour(2))
   slow = scheduler.poll_one(hour(1))
   _ = scheduler.run(hour(2))
   scheduler.confirm(slow, hour(3))
-  expect not scheduler.is_live(alpha)
-  expect scheduler.run(hour(3)) == [(alpha, :publish(text_only("r1")))]
+  expect not scheduler.is_live(ocean)
+  expect scheduler.run(hour(3)) == [(ocean, publish_r1)]
 }
 
 test "a late replacement doesn't make up for a late withdrawal" {
-  var scheduler = approved_in([alpha])
+  var scheduler = approved_in([ocean])
   _ = scheduler.run(hour(0))
-  scheduler.approve(alpha, "r2")
+  scheduler.approve(ocean, "r2")
   replacement = scheduler.poll_one(hour(1))
-  scheduler.revoke_approval(alpha, "r2")
+  scheduler.revoke_approval(ocean, "r2")
   withdrawal = scheduler.poll_one(hour(2))
-  scheduler.approve(alpha, "r1")
+  scheduler.approve(ocean, "r1")
   _ = scheduler.run(hour(3))
 
   for late in [withdrawal, replacement] { scheduler.confirm(late, hour(4)) }
-  expect not scheduler.is_live(alpha)
-  expect scheduler.run(hour(4)) == [(alpha, :publish(text_only("r1")))]
+  expect not scheduler.is_live(ocean)
+  expect scheduler.run(hour(4)) == [(ocean, publish_r1)]
 }
 
 test "a confirmation that can't be true is refused" {
-  var scheduler = approved_in([alpha])
+  var scheduler = approved_in([ocean])
   publish = scheduler.poll_one(hour(1))
   other_revision = Instruction { ..publish, action: :publish(text_only("r2")) }
   expect scheduler.confirm(other_revision, hour(1)) fails :unknown_instruction
   expect scheduler.confirm(Instruction { ..publish, number: 1 }, hour(1)) fails :unknown_instruction
-  expect scheduler.confirm(Instruction { ..publish, place: beta }, hour(1)) fails :not_scheduled(_)
+  expect scheduler.confirm(Instruction { ..publish, place: travel }, hour(1)) fails :not_scheduled(
+    _
+  )
   expect scheduler.confirm(publish, hour(1) - 1us) fails :confirmed_too_early(_)
   expect scheduler.poll(hour(1)) == [publish]
 }
 
 test "a story that went up by a wrong clock comes down when the clock is put right" {
-  var scheduler = approved_in([alpha])
+  var scheduler = approved_in([ocean])
   scheduler.set_embargo("reef", "journal", hour(5))
   _ = scheduler.run(hour(1_000_000))
-  expect scheduler.run(hour(1)) == [(alpha, :withdraw)]
+  expect scheduler.run(hour(1)) == [(ocean, :withdraw)]
 }
 
 test "an instruction that was issued by a wrong clock is renewed, so that it can be confirmed" {
-  var scheduler = approved_in([alpha])
+  var scheduler = approved_in([ocean])
   _ = scheduler.poll(hour(1_000_000))
-  expect scheduler.run(hour(1)) == [(alpha, :publish(text_only("r1")))]
+  expect scheduler.run(hour(1)) == [(ocean, publish_r1)]
 }
 
 test "a superseded publication is undone even if the clock went back before it was confirmed" {
-  var scheduler = approved_in([alpha])
+  var scheduler = approved_in([ocean])
   slow = scheduler.poll_one(hour(5))
-  scheduler.revoke_approval(alpha, "r1")
-  expect scheduler.run(hour(3)) == [(alpha, :withdraw)]
+  scheduler.revoke_approval(ocean, "r1")
+  expect scheduler.run(hour(3)) == [(ocean, :withdraw)]
   scheduler.confirm(slow, hour(4))
-  expect scheduler.run(hour(4)) == [(alpha, :withdraw)]
+  expect scheduler.run(hour(4)) == [(ocean, :withdraw)]
 }
 
 test "withdrawals come before publications" {
-  var scheduler = approved_in([alpha, beta])
-  scheduler.schedule(alpha, Window { from: hour(1) })
-  scheduler.schedule(beta, Window { until: hour(1) })
+  var scheduler = approved_in([ocean, travel])
+  scheduler.schedule(ocean, Window { from: hour(1) })
+  scheduler.schedule(travel, Window { until: hour(1) })
   _ = scheduler.run(hour(0))
-  expect scheduler.run(hour(1)) == [(beta, :withdraw), (alpha, :publish(text_only("r1")))]
+  expect scheduler.run(hour(1)) == [(travel, :withdraw), (ocean, publish_r1)]
 }
 
 test "replacements come before publications" {
-  var scheduler = approved_in([alpha, beta])
-  scheduler.schedule(alpha, Window { from: hour(1) })
+  var scheduler = approved_in([ocean, travel])
+  scheduler.schedule(ocean, Window { from: hour(1) })
   _ = scheduler.run(hour(0))
-  scheduler.approve(beta, "r2")
-  expect scheduler.run(hour(1))
-    == [(beta, :replace(text_only("r2"))), (alpha, :publish(text_only("r1")))]
-}
-
-// Alpha has the story to itself for a day.
-fn alpha_first(places: [Place]) -> Scheduler {
-  var scheduler = approved_in(places)
-  scheduler.set_exclusive("reef", Exclusive { title: "alpha", period: 24h })
-  scheduler
+  scheduler.approve(travel, "r2")
+  expect scheduler.run(hour(1)) == [(travel, :replace(text_only("r2"))), (ocean, publish_r1)]
 }
 
 test "an exclusive period starts when publication is confirmed, not when it's instructed" {
-  var scheduler = alpha_first([beta, alpha])
+  var scheduler = approved_in([travel, ocean]).ocean_first(24h)
   publish = scheduler.poll_one(hour(0))
   expect scheduler.poll(hour(100)) == [publish]
-  expect scheduler.decide(beta, hour(100)) == :hold(:exclusive(title: "alpha", until: none))
+  expect scheduler.decide(travel, hour(100)) == :hold(:exclusive(title: "ocean", until: none))
 
   scheduler.confirm(publish, hour(100))
   scheduler.confirm(publish, hour(each(0, 110)))
-  expect scheduler.decide(beta, hour(110)) == :hold(:exclusive(title: "alpha", until: hour(124)))
+  expect scheduler.decide(travel, hour(110)) == :hold(:exclusive(title: "ocean", until: hour(124)))
   expect scheduler.run(hour(124) - 1us) == []
-  expect scheduler.run(hour(124)) == [(beta, :publish(text_only("r1")))]
+  expect scheduler.run(hour(124)) == [(travel, publish_r1)]
 }
 
 test "an exclusive period stops while its edition is down, and doesn't restart" {
-  var scheduler = alpha_first([alpha, beta])
+  var scheduler = approved_in([ocean, travel]).ocean_first(24h)
   _ = scheduler.run(hour(0))
-  scheduler.revoke_approval(alpha, "r1")
-  expect scheduler.run(hour(1)) == [(alpha, :withdraw)]
-  scheduler.approve(alpha, "r2")
-  expect scheduler.run(hour(23)) == [(alpha, :publish(text_only("r2")))]
+  scheduler.revoke_approval(ocean, "r1")
+  expect scheduler.run(hour(1)) == [(ocean, :withdraw)]
+  scheduler.approve(ocean, "r2")
+  expect scheduler.run(hour(23)) == [(ocean, :publish(text_only("r2")))]
   expect scheduler.run(hour(46) - 1us) == []
-  expect scheduler.run(hour(46)) == [(beta, :publish(text_only("r1")))]
+  expect scheduler.run(hour(46)) == [(travel, publish_r1)]
 }
 
 // A correction gives a replacement, and reissuing gives a second publication.
-fn Scheduler.instruct_alpha_again(edit self, now: Int) {
+fn Scheduler.instruct_ocean_again(edit self, now: Int) {
   if each(true, false) {
-    @approve(alpha, "r2")
-    expect @run(hour(now)) == [(alpha, :replace(text_only("r2")))]
+    @approve(ocean, "r2")
+    expect @run(hour(now)) == [(ocean, :replace(text_only("r2")))]
   } else {
     @reissue()
-    expect @run(hour(now)) == [(beta, :withdraw), (alpha, :publish(text_only("r1")))]
+    expect @run(hour(now)) == [(travel, :withdraw), (ocean, publish_r1)]
   }
 }
 
 test "a later instruction doesn't shorten an exclusive period, though the clock has gone back" {
-  var scheduler = alpha_first([alpha, beta])
+  var scheduler = approved_in([ocean, travel]).ocean_first(24h)
   _ = scheduler.run(hour(100))
 
-  scheduler.instruct_alpha_again(each(0, 99))
+  scheduler.instruct_ocean_again(each(0, 99))
   expect scheduler.run(hour(124) - 1us) == []
-  expect scheduler.run(hour(124)) == [(beta, :publish(text_only("r1")))]
+  expect scheduler.run(hour(124)) == [(travel, publish_r1)]
 }
 
 test "a confirmed withdrawal doesn't start an exclusive period" {
-  var scheduler = alpha_first([alpha, beta])
+  var scheduler = approved_in([ocean, travel]).ocean_first(24h)
   _ = scheduler.poll(hour(0))
-  scheduler.revoke_approval(alpha, "r1")
-  expect scheduler.run(hour(1)) == [(alpha, :withdraw)]
+  scheduler.revoke_approval(ocean, "r1")
+  expect scheduler.run(hour(1)) == [(ocean, :withdraw)]
   expect scheduler.run(hour(100)) == []
 }
 
 test "sisters wait for a first title that never publishes, until its exclusive is removed" {
-  var scheduler = alpha_first([beta])
+  var scheduler = approved_in([travel]).ocean_first(24h)
   expect scheduler.run(hour(100)) == []
   scheduler.set_exclusive("reef", none)
-  expect scheduler.run(hour(100)) == [(beta, :publish(text_only("r1")))]
+  expect scheduler.run(hour(100)) == [(travel, publish_r1)]
 }
 
 test "lengthening an exclusive period takes a sister down again" {
-  var scheduler = alpha_first([alpha, beta])
+  var scheduler = approved_in([ocean, travel]).ocean_first(24h)
   for now in [0, 24] { _ = scheduler.run(hour(now)) }
-  scheduler.set_exclusive("reef", Exclusive { title: "alpha", period: 48h })
-  expect scheduler.run(hour(25)) == [(beta, :withdraw)]
-  expect scheduler.run(hour(48)) == [(beta, :publish(text_only("r1")))]
-}
-
-// Alpha has the story to itself for 48 hours, and beta is its sister.
-fn two_day_exclusive() -> Scheduler {
-  var scheduler = approved_in([alpha, beta])
-  scheduler.set_exclusive("reef", Exclusive { title: "alpha", period: 48h })
-  scheduler
+  scheduler.set_exclusive("reef", Exclusive { title: "ocean", period: 48h })
+  expect scheduler.run(hour(25)) == [(travel, :withdraw)]
+  expect scheduler.run(hour(48)) == [(travel, publish_r1)]
 }
 
 fn running_since_hour_0() -> Scheduler {
-  var scheduler = two_day_exclusive()
-  expect scheduler.run(hour(0)) == [(alpha, :publish(text_only("r1")))]
+  var scheduler = approved_in([ocean, travel]).ocean_first(48h)
+  expect scheduler.run(hour(0)) == [(ocean, publish_r1)]
   scheduler
 }
 
-fn held_until(end: Moment?) -> Decision { :hold(:exclusive(title: "alpha", until: end)) }
+fn held_until(end: Moment?) -> Decision { :hold(:exclusive(title: "ocean", until: end)) }
 
-fn Scheduler.take_alpha_down(edit self, now: Int) {
-  @revoke_approval(alpha, "r1")
-  expect @run(hour(now)) == [(alpha, :withdraw)]
+fn Scheduler.take_ocean_down(edit self, now: Int) {
+  @revoke_approval(ocean, "r1")
+  expect @run(hour(now)) == [(ocean, :withdraw)]
 }
 
-fn Scheduler.put_alpha_back(edit self, now: Int) {
-  @approve(alpha, "r1")
-  expect @run(hour(now)) == [(alpha, :publish(text_only("r1")))]
+fn Scheduler.put_ocean_back(edit self, now: Int) {
+  @approve(ocean, "r1")
+  expect @run(hour(now)) == [(ocean, publish_r1)]
 }
 
-fn Scheduler.expect_beta_at(edit self, end: Int) {
+fn Scheduler.expect_travel_at(edit self, end: Int) {
   just_before = hour(end) - 1us
   expect @run(just_before) == []
-  expect @decide(beta, just_before) == held_until(hour(end))
+  expect @decide(travel, just_before) == held_until(hour(end))
   expect @next_deadline(just_before) == hour(end)
-  expect @run(hour(end)) == [(beta, :publish(text_only("r1")))]
+  expect @run(hour(end)) == [(travel, publish_r1)]
 }
 
 test "a late embargo doesn't use up an exclusive period" {
   var scheduler = running_since_hour_0()
   scheduler.set_embargo("reef", "court", hour(72))
-  expect scheduler.run(hour(1)) == [(alpha, :withdraw)]
+  expect scheduler.run(hour(1)) == [(ocean, :withdraw)]
   expect scheduler.next_deadline(hour(1)) == hour(72)
-  expect scheduler.run(hour(72)) == [(alpha, :publish(text_only("r1")))]
-  expect scheduler.decide(beta, hour(72)) == held_until(hour(119))
+  expect scheduler.run(hour(72)) == [(ocean, publish_r1)]
+  expect scheduler.decide(travel, hour(72)) == held_until(hour(119))
   expect scheduler.next_deadline(hour(72)) == hour(119)
-  scheduler.expect_beta_at(119)
+  scheduler.expect_travel_at(119)
 }
 
 test "a period stops at a withdrawal's poll, and goes on from a publication's confirmation" {
@@ -451,218 +460,218 @@ test "a period stops at a withdrawal's poll, and goes on from a publication's co
   scheduler.confirm(scheduler.poll_one(hour(1)), hour(5))
   publish = scheduler.poll_one(hour(72))
   expect scheduler.poll(hour(73)) == [publish]
-  expect scheduler.decide(beta, hour(73)) == held_until(none)
+  expect scheduler.decide(travel, hour(73)) == held_until(none)
   scheduler.confirm(publish, hour(75))
 
   // A system whose clock is behind the confirmation's still wakes in time.
-  expect scheduler.decide(beta, hour(73)) == held_until(none)
+  expect scheduler.decide(travel, hour(73)) == held_until(none)
   expect scheduler.next_deadline(hour(73)) == hour(122)
-  scheduler.expect_beta_at(122)
+  scheduler.expect_travel_at(122)
 }
 
 test "a period can stop many times, and neither a replacement nor a restart changes it" {
   var scheduler = running_since_hour_0()
-  scheduler.approve(alpha, "r2")
+  scheduler.approve(ocean, "r2")
   replacement = scheduler.poll_one(hour(5))
   expect replacement.action == :replace(text_only("r2"))
   scheduler.confirm(replacement, hour(8))
-  scheduler.revoke_approval(alpha, "r2")
-  expect scheduler.run(hour(10)) == [(alpha, :withdraw)]
-  scheduler.put_alpha_back(20)
-  scheduler.take_alpha_down(30)
+  scheduler.revoke_approval(ocean, "r2")
+  expect scheduler.run(hour(10)) == [(ocean, :withdraw)]
+  scheduler.put_ocean_back(20)
+  scheduler.take_ocean_down(30)
   if each(false, true) { scheduler = restore(scheduler.save()) }
   expect scheduler.run(hour(32)) == []
-  scheduler.put_alpha_back(35)
-  scheduler.expect_beta_at(63)
+  scheduler.put_ocean_back(35)
+  scheduler.expect_travel_at(63)
 }
 
 test "a sister that's free stays free when the first title comes down, until it's lengthened" {
   var scheduler = running_since_hour_0()
-  scheduler.expect_beta_at(48)
-  scheduler.take_alpha_down(50)
-  scheduler.set_exclusive("reef", Exclusive { title: "alpha", period: 60h })
-  expect scheduler.run(hour(55)) == [(beta, :withdraw)]
-  expect scheduler.decide(beta, hour(55)) == held_until(none)
+  scheduler.expect_travel_at(48)
+  scheduler.take_ocean_down(50)
+  scheduler.set_exclusive("reef", Exclusive { title: "ocean", period: 60h })
+  expect scheduler.run(hour(55)) == [(travel, :withdraw)]
+  expect scheduler.decide(travel, hour(55)) == held_until(none)
   expect scheduler.next_deadline(hour(55)) is none
-  scheduler.put_alpha_back(70)
-  scheduler.expect_beta_at(80)
+  scheduler.put_ocean_back(70)
+  scheduler.expect_travel_at(80)
 }
 
 test "a withdrawal at the instant that a period ends doesn't hold the sister" {
   var scheduler = running_since_hour_0()
-  scheduler.revoke_approval(alpha, "r1")
-  expect scheduler.run(hour(48)) == [(alpha, :withdraw), (beta, :publish(text_only("r1")))]
+  scheduler.revoke_approval(ocean, "r1")
+  expect scheduler.run(hour(48)) == [(ocean, :withdraw), (travel, publish_r1)]
   expect scheduler.run(hour(49)) == []
 }
 
 test "all time from the first title's end date counts, and only once" {
   var scheduler = running_since_hour_0()
-  scheduler.schedule(alpha, Window { until: hour(24) })
-  expect scheduler.decide(beta, hour(1)) == held_until(hour(48))
-  expect scheduler.run(hour(each(24, 30))) == [(alpha, :withdraw)]
-  scheduler.expect_beta_at(48)
+  scheduler.schedule(ocean, Window { until: hour(24) })
+  expect scheduler.decide(travel, hour(1)) == held_until(hour(48))
+  expect scheduler.run(hour(each(24, 30))) == [(ocean, :withdraw)]
+  scheduler.expect_travel_at(48)
 }
 
 test "a stopped period goes on at the first title's end date, as that now stands" {
   var scheduler = running_since_hour_0()
-  scheduler.schedule(alpha, Window { until: hour(24) })
-  scheduler.take_alpha_down(10)
-  expect scheduler.decide(beta, hour(12)) == held_until(none)
+  scheduler.schedule(ocean, Window { until: hour(24) })
+  scheduler.take_ocean_down(10)
+  expect scheduler.decide(travel, hour(12)) == held_until(none)
   expect scheduler.next_deadline(hour(12)) == hour(24)
-  expect scheduler.decide(beta, hour(24)) == held_until(hour(62))
+  expect scheduler.decide(travel, hour(24)) == held_until(hour(62))
   var put_off = copy scheduler
-  put_off.schedule(alpha, Window { until: hour(30) })
-  put_off.expect_beta_at(68)
+  put_off.schedule(ocean, Window { until: hour(30) })
+  put_off.expect_travel_at(68)
 
   // Once a poll has counted that time, it's too late to put the date off.
-  scheduler.expect_beta_at(62)
-  scheduler.schedule(alpha, Window { until: hour(30) })
+  scheduler.expect_travel_at(62)
+  scheduler.schedule(ocean, Window { until: hour(30) })
   expect scheduler.run(hour(63)) == []
 }
 
 test "an end date neither starts a period nor counts from before its start" {
-  var scheduler = two_day_exclusive()
+  var scheduler = approved_in([ocean, travel]).ocean_first(48h)
   slow = scheduler.poll_one(hour(0))
-  scheduler.schedule(alpha, Window { until: hour(1) })
-  expect scheduler.run(hour(100)) == [(alpha, :withdraw)]
-  expect scheduler.decide(beta, hour(100)) == held_until(none)
+  scheduler.schedule(ocean, Window { until: hour(1) })
+  expect scheduler.run(hour(100)) == [(ocean, :withdraw)]
+  expect scheduler.decide(travel, hour(100)) == held_until(none)
   scheduler.confirm(slow, hour(101))
-  expect scheduler.run(hour(101)) == [(alpha, :withdraw)]
-  scheduler.expect_beta_at(149)
+  expect scheduler.run(hour(101)) == [(ocean, :withdraw)]
+  scheduler.expect_travel_at(149)
 }
 
 test "a publication that's confirmed after it was withdrawn counts until that withdrawal's poll" {
   (dated, end) = each((1, 57), (2, 58), (3, 58))
-  var scheduler = two_day_exclusive()
+  var scheduler = approved_in([ocean, travel]).ocean_first(48h)
   slow = scheduler.poll_one(hour(0))
-  scheduler.take_alpha_down(2)
+  scheduler.take_ocean_down(2)
   scheduler.confirm(slow, hour(dated))
-  expect scheduler.run(hour(3)) == [(alpha, :withdraw)]
-  scheduler.put_alpha_back(10)
-  scheduler.expect_beta_at(end)
+  expect scheduler.run(hour(3)) == [(ocean, :withdraw)]
+  scheduler.put_ocean_back(10)
+  scheduler.expect_travel_at(end)
 }
 
 test "two publications that overlap count once, from the earlier date" {
   var scheduler = running_since_hour_0()
-  scheduler.take_alpha_down(1)
-  scheduler.approve(alpha, "r2")
+  scheduler.take_ocean_down(1)
+  scheduler.approve(ocean, "r2")
   slow = scheduler.poll_one(hour(10))
-  scheduler.put_alpha_back(15)
+  scheduler.put_ocean_back(15)
   scheduler.confirm(slow, hour(11))
-  expect scheduler.run(hour(16)) == [(alpha, :replace(text_only("r1")))]
-  scheduler.expect_beta_at(58)
+  expect scheduler.run(hour(16)) == [(ocean, :replace(text_only("r1")))]
+  scheduler.expect_travel_at(58)
 }
 
 test "reissuing doesn't stop a period" {
   var scheduler = running_since_hour_0()
   scheduler.reissue()
   instructions = scheduler.poll(hour(10))
-  expect instructions.map(given => given.place) == [beta, alpha]
-  expect scheduler.decide(beta, hour(11)) == held_until(hour(48))
+  expect instructions.map(given => given.place) == [travel, ocean]
+  expect scheduler.decide(travel, hour(11)) == held_until(hour(48))
   for given in instructions { scheduler.confirm(given, hour(12)) }
-  scheduler.expect_beta_at(48)
+  scheduler.expect_travel_at(48)
 }
 
 test "a late copy of an old withdrawal doesn't stop a period, and nor does a teaser's" {
   var scheduler = running_since_hour_0()
-  scheduler.revoke_approval(alpha, "r1")
+  scheduler.revoke_approval(ocean, "r1")
   slow = scheduler.poll_one(hour(1))
-  scheduler.put_alpha_back(2)
-  scheduler.schedule(alpha_teaser, Window {})
-  scheduler.approve(alpha_teaser, "r1")
+  scheduler.put_ocean_back(2)
+  scheduler.schedule(ocean_teaser, Window {})
+  scheduler.approve(ocean_teaser, "r1")
   _ = scheduler.run(hour(2))
 
   scheduler.confirm(slow, hour(5))
-  expect scheduler.run(hour(9)) == [(alpha_teaser, :withdraw), (alpha, :publish(text_only("r1")))]
+  expect scheduler.run(hour(9)) == [(ocean_teaser, :withdraw), (ocean, publish_r1)]
   _ = scheduler.run(hour(9))
-  scheduler.expect_beta_at(49)
+  scheduler.expect_travel_at(49)
 }
 
 test "a period of no length ends as it starts, even if its edition was withdrawn" {
-  var scheduler = two_day_exclusive()
-  scheduler.set_exclusive("reef", Exclusive { title: "alpha", period: 0s })
+  var scheduler = approved_in([ocean, travel]).ocean_first(48h)
+  scheduler.set_exclusive("reef", Exclusive { title: "ocean", period: 0s })
   slow = scheduler.poll_one(hour(0))
-  scheduler.take_alpha_down(2)
+  scheduler.take_ocean_down(2)
   scheduler.confirm(slow, hour(3))
-  expect scheduler.decide(beta, hour(3) - 1us) is :hold(_)
-  expect scheduler.decide(beta, hour(3)) is :show(_)
+  expect scheduler.decide(travel, hour(3) - 1us) is :hold(_)
+  expect scheduler.decide(travel, hour(3)) is :show(_)
 }
 
 test "a later instruction doesn't backdate an edition's return, though the clock has gone back" {
   var scheduler = running_since_hour_0()
-  scheduler.take_alpha_down(1)
-  scheduler.approve(alpha, "r1")
+  scheduler.take_ocean_down(1)
+  scheduler.approve(ocean, "r1")
   scheduler.confirm(scheduler.poll_one(hour(20)), hour(72))
 
-  scheduler.instruct_alpha_again(each(0, 2, 71))
-  scheduler.expect_beta_at(119)
+  scheduler.instruct_ocean_again(each(0, 2, 71))
+  scheduler.expect_travel_at(119)
 }
 
 test "a withdrawal that was issued by a wrong clock stops a period once it's renewed" {
   var scheduler = running_since_hour_0()
-  scheduler.revoke_approval(alpha, "r1")
+  scheduler.revoke_approval(ocean, "r1")
   _ = scheduler.poll(hour(1_000_000))
   _ = scheduler.run(hour(5))
   expect scheduler.run(hour(100)) == []
-  scheduler.put_alpha_back(100)
-  scheduler.expect_beta_at(143)
+  scheduler.put_ocean_back(100)
+  scheduler.expect_travel_at(143)
 }
 
 test "a period that would outlast the calendar doesn't end at its last moment" {
-  var scheduler = two_day_exclusive()
+  var scheduler = approved_in([ocean, travel]).ocean_first(48h)
   _ = scheduler.run(end_of_time - 1h)
-  expect scheduler.decide(beta, end_of_time) == held_until(none)
+  expect scheduler.decide(travel, end_of_time) == held_until(none)
 }
 
 test "when several reasons hold a place, each is given in its turn" {
   var scheduler = illustrated()
   scheduler.set_embargo("reef", "court", hour(2))
-  scheduler.set_exclusive("reef", Exclusive { title: "alpha", period: 24h })
-  scheduler.schedule(beta_teaser, Window { until: hour(1) })
-  expect scheduler.decide(beta_teaser, hour(1)) == :hold(:window_closed)
-  scheduler.schedule(beta_teaser, Window { from: hour(3) })
-  expect scheduler.decide(beta_teaser, hour(1)) == :hold(:embargoed)
-  expect scheduler.decide(beta_teaser, hour(2)) == :hold(:window_not_open)
-  expect scheduler.decide(beta_teaser, hour(3)) == :hold(:exclusive(title: "alpha", until: none))
+  scheduler.set_exclusive("reef", Exclusive { title: "ocean", period: 24h })
+  scheduler.schedule(travel_teaser, Window { until: hour(1) })
+  expect scheduler.decide(travel_teaser, hour(1)) == :hold(:window_closed)
+  scheduler.schedule(travel_teaser, Window { from: hour(3) })
+  expect scheduler.decide(travel_teaser, hour(1)) == :hold(:embargoed)
+  expect scheduler.decide(travel_teaser, hour(2)) == :hold(:window_not_open)
+  expect scheduler.decide(travel_teaser, hour(3)) == :hold(:exclusive(title: "ocean", until: none))
   scheduler.set_exclusive("reef", none)
-  expect scheduler.decide(beta_teaser, hour(3)) == :hold(:not_approved)
-  scheduler.approve(beta_teaser, "art")
-  expect scheduler.decide(beta_teaser, hour(3)) == :hold(:unlicensed(picture: "agency"))
-  scheduler.approve(beta_teaser, "r1")
-  expect scheduler.decide(beta_teaser, hour(3)) == :hold(:story_not_live)
+  expect scheduler.decide(travel_teaser, hour(3)) == :hold(:not_approved)
+  scheduler.approve(travel_teaser, "art")
+  expect scheduler.decide(travel_teaser, hour(3)) == :hold(:unlicensed(picture: "agency"))
+  scheduler.approve(travel_teaser, "r1")
+  expect scheduler.decide(travel_teaser, hour(3)) == :hold(:story_not_live)
 }
 
 test "a teaser goes up once its edition is confirmed, and comes down before it" {
-  var scheduler = approved_in([alpha, alpha_teaser])
-  scheduler.schedule(alpha, Window { until: hour(5) })
-  scheduler.approve(alpha_teaser, "r2")
+  var scheduler = approved_in([ocean, ocean_teaser])
+  scheduler.schedule(ocean, Window { until: hour(5) })
+  scheduler.approve(ocean_teaser, "r2")
   publish = scheduler.poll_one(hour(0))
-  expect scheduler.decide(alpha_teaser, hour(1)) == :hold(:story_not_live)
+  expect scheduler.decide(ocean_teaser, hour(1)) == :hold(:story_not_live)
   scheduler.confirm(publish, hour(1))
-  expect scheduler.run(hour(1)) == [(alpha_teaser, :publish(text_only("r2")))]
-  expect scheduler.run(hour(5)) == [(alpha_teaser, :withdraw), (alpha, :withdraw)]
+  expect scheduler.run(hour(1)) == [(ocean_teaser, :publish(text_only("r2")))]
+  expect scheduler.run(hour(5)) == [(ocean_teaser, :withdraw), (ocean, :withdraw)]
 }
 
 test "a teaser stays up while its edition's picture is being replaced" {
   var scheduler = illustrated()
-  scheduler.schedule(alpha_teaser, Window {})
-  scheduler.approve(alpha_teaser, "r2")
+  scheduler.schedule(ocean_teaser, Window {})
+  scheduler.approve(ocean_teaser, "r2")
   for now in [0, 1] { _ = scheduler.run(hour(now)) }
   for now in [10, 11] { expect scheduler.poll_one(hour(now)).action is :replace(_) }
-  expect scheduler.is_live(alpha_teaser)
+  expect scheduler.is_live(ocean_teaser)
 }
 
 test "a teaser's own pictures need licenses" {
   var scheduler = illustrated()
-  scheduler.approve(alpha, "r1")
-  scheduler.schedule(alpha_teaser, Window {})
-  scheduler.approve(alpha_teaser, "art")
+  scheduler.approve(ocean, "r1")
+  scheduler.schedule(ocean_teaser, Window {})
+  scheduler.approve(ocean_teaser, "art")
   for now in [0, 1] { _ = scheduler.run(hour(now)) }
-  expect scheduler.run(hour(20)) == [(alpha_teaser, :withdraw)]
+  expect scheduler.run(hour(20)) == [(ocean_teaser, :withdraw)]
 }
 
 test "a story that's live in one title isn't teased in another" {
-  var scheduler = approved_in([alpha, beta_teaser])
+  var scheduler = approved_in([ocean, travel_teaser])
   _ = scheduler.run(hour(0))
   expect scheduler.run(hour(1)) == []
 }
@@ -670,8 +679,8 @@ test "a story that's live in one title isn't teased in another" {
 test "each kind of deadline is given in its turn" {
   var scheduler = illustrated()
   scheduler.set_embargo("reef", "journal", hour(2))
-  scheduler.set_exclusive("reef", Exclusive { title: "alpha", period: 12h })
-  scheduler.schedule(beta, Window { from: hour(7), until: hour(30) })
+  scheduler.set_exclusive("reef", Exclusive { title: "ocean", period: 12h })
+  scheduler.schedule(travel, Window { from: hour(7), until: hour(30) })
   _ = scheduler.run(hour(3))
 
   var deadlines = List<Moment>(), now = hour(-1)
@@ -684,25 +693,25 @@ test "each kind of deadline is given in its turn" {
 }
 
 test "a restored scheduler remembers its exclusive periods and unconfirmed instructions" {
-  var scheduler = alpha_first([alpha, alpha_teaser, beta])
+  var scheduler = approved_in([ocean, ocean_teaser, travel]).ocean_first(24h)
   _ = scheduler.run(hour(0))
   tease = scheduler.poll_one(hour(1))
 
   var restored = restore(scheduler.save())
   expect restored.poll(hour(23)) == [tease]
   restored.confirm(tease, hour(23))
-  expect restored.run(hour(24)) == [(beta, :publish(text_only("r1")))]
+  expect restored.run(hour(24)) == [(travel, publish_r1)]
 }
 
 test "reissuing instructs each place afresh, and doesn't move an exclusive period" {
-  var scheduler = alpha_first([alpha, alpha_teaser, beta])
+  var scheduler = approved_in([ocean, ocean_teaser, travel]).ocean_first(24h)
   for _ in 0..2 { _ = scheduler.run(hour(0)) }
   scheduler.reissue()
   expect scheduler.run(hour(5))
-    == [(alpha_teaser, :withdraw), (beta, :withdraw), (alpha, :publish(text_only("r1")))]
-  expect scheduler.run(hour(5)) == [(alpha_teaser, :publish(text_only("r1")))]
+    == [(ocean_teaser, :withdraw), (travel, :withdraw), (ocean, publish_r1)]
+  expect scheduler.run(hour(5)) == [(ocean_teaser, publish_r1)]
   expect scheduler.run(hour(24) - 1us) == []
-  expect scheduler.run(hour(24)) == [(beta, :publish(text_only("r1")))]
+  expect scheduler.run(hour(24)) == [(travel, publish_r1)]
 }
 
 test "a late copy of an instruction that a crash lost is refused, and reissuing undoes it" {
@@ -717,7 +726,7 @@ test "a late copy of an instruction that a crash lost is refused, and reissuing 
   recovered.confirm(withdrawal, hour(20))
   expect recovered.confirm(lost, hour(21)) fails :unknown_instruction
   recovered.reissue()
-  expect recovered.run(hour(21)) == [(alpha, :withdraw)]
+  expect recovered.run(hour(21)) == [(ocean, :withdraw)]
 }
 
 test "a snapshot that's cut short is refused" {
@@ -726,8 +735,7 @@ test "a snapshot that's cut short is refused" {
 }
 
 test "a snapshot with any one byte changed, dropped or added is refused" {
-  var scheduler = illustrated()
-  scheduler.set_exclusive("reef", Exclusive { title: "alpha", period: 24h })
+  var scheduler = illustrated().ocean_first(24h)
   _ = scheduler.run(hour(0))
   scheduler.set_embargo("reef", "court", hour(5))
   snapshot = scheduler.save()
@@ -748,6 +756,10 @@ test "a snapshot with a right checksum and unreadable contents is refused" {
   expect restore(seal("not a scheduler")) fails :unreadable_snapshot
 }
 
+// These are the titles in the two oldest snapshots.
+const alpha = Place { story: "reef", title: "alpha" }
+const beta = Place { story: "reef", title: "beta" }
+
 // Saved by the first release: alpha is live, and has since been embargoed until hour 5.
 const first_release_hex = "8382202c37d8d0817faf6062836c2d552f503b45616c7068614472656566c0190583af"
   + "1674a0aecb82b815fa9be0e082d85dd8f44272316082abed65f1a1035f219beabffa00"
@@ -759,11 +771,11 @@ test "a snapshot that's already stored is restored if it has a checksum, and not
   expect restore(snapshot[8..]) fails :unreadable_snapshot
   var restored = restore(snapshot)
   expect restored.run(hour(1)) == [(alpha, :withdraw)]
-  expect restored.run(hour(5)) == [(alpha, :publish(text_only("r1")))]
+  expect restored.run(hour(5)) == [(alpha, publish_r1)]
 }
 
 test "a snapshot with no checksum is refused, whatever it holds" {
-  scheduler = each(Scheduler.new(), illustrated(), alpha_first([alpha, beta]))
+  scheduler = each(Scheduler.new(), illustrated(), approved_in([ocean, travel]).ocean_first(24h))
   snapshot = scheduler.save()
   expect snapshot[8..] == bytes.encode(scheduler)
   expect restore(snapshot[8..]) fails :unreadable_snapshot
@@ -781,26 +793,26 @@ const calendar_period_hex =
     + "da427231601c0060d71d14c0c66762447265656683d44949de37f2826c2dcdde45616c7068611c00"
     + "60d71d146442723182d85dd8f44272316042723282d85dd8f44272326060"
 
-test "an older snapshot's period is counted by the new rule, which can take a sister down" {
+test "an older snapshot's period counts only its time up, which can take a sister down" {
   var restored = restore(codec.from_hex(calendar_period_hex) else panic("not hex"))
   expect restored.run(hour(25)) == [(beta, :withdraw)]
-  restored.expect_beta_at(43)
+
+  just_before = hour(43) - 1us
+  expect restored.run(just_before) == []
+  expect restored.decide(beta, just_before) == :hold(:exclusive(title: "alpha", until: hour(43)))
+  expect restored.next_deadline(just_before) == hour(43)
+  expect restored.run(hour(43)) == [(beta, publish_r1)]
 }
 
-const ocean = Place { story: "reef", title: "ocean" }
-const ocean_teaser = Place { ..ocean, kind: :teaser(name: "front") }
-const travel = Place { story: "reef", title: "travel" }
 const no_picture = Reason.unlicensed(picture: "agency")
 
 // A story that's embargoed until hour 10, and that ocean has to itself for 48 hours. Its picture is
 // licensed until hour 100, and the fallback until hour 200.
 fn feature() -> Scheduler {
-  var scheduler = approved_in([ocean, ocean_teaser, travel])
+  var scheduler = embargoed_in([ocean, ocean_teaser, travel]).ocean_first(48h)
   slot = Slot { pictures: ["agency", "freelance"] }
   scheduler.add_revision("reef", Revision { id: "art", slots: [slot] })
   for place in [ocean, travel] { scheduler.approve(place, "art") }
-  scheduler.set_embargo("reef", "journal", hour(10))
-  scheduler.set_exclusive("reef", Exclusive { title: "ocean", period: 48h })
   scheduler.license("agency", Window { until: hour(100) })
   scheduler.license("freelance", Window { until: hour(200) })
   scheduler
@@ -815,7 +827,7 @@ fn published(at: Int, place: Place, picture: Id) -> Change {
 }
 
 fn teased(at: Int) -> Change {
-  Change { at: hour(at), place: ocean_teaser, action: :publish(text_only("r1")) }
+  Change { at: hour(at), place: ocean_teaser, action: publish_r1 }
 }
 
 fn replaced(at: Int, place: Place, picture: Id) -> Change {
@@ -924,18 +936,18 @@ test "a withdrawal's reason is from before the poll that stops the period" {
 }
 
 test "several stories' changes are in the order that the polls would give them" {
-  dune = Place { story: "dune", title: "alpha" }
-  var scheduler = approved_in([alpha_teaser, alpha])
+  dune = Place { story: "dune", title: "ocean" }
+  var scheduler = approved_in([ocean_teaser, ocean])
   scheduler.add_story("dune")
   scheduler.add_revision("dune", Revision { id: "r1" })
-  for place in [dune, beta] {
+  for place in [dune, travel] {
     scheduler.schedule(place, Window { until: hour(5) })
     scheduler.approve(place, "r1")
   }
 
-  scheduler.schedule(alpha_teaser, Window { until: hour(5) })
+  scheduler.schedule(ocean_teaser, Window { until: hour(5) })
   expect scheduler.forecast(hour(0), hour(5)).changes.map(change => change.place)
-    == [alpha, dune, beta, alpha_teaser, alpha_teaser, dune, beta]
+    == [ocean, dune, travel, ocean_teaser, ocean_teaser, dune, travel]
 }
 
 test "a withdrawal takes off the confirmed picture, and one that may have replaced it" {
@@ -960,15 +972,13 @@ test "a publication after a reissue takes off a lapsed picture" {
 }
 
 test "with nothing confirmed, every instruction's lapsed pictures are listed, once each" {
-  var scheduler = illustrated()
-  slots: List<Slot> = [Slot { pictures: ["staff"] }, Slot { pictures: ["agency"] }]
-  scheduler.add_revision("reef", Revision { id: "spread", slots })
+  var scheduler = with_spread()
   for revision in ["spread", "art"] {
-    scheduler.approve(alpha, revision)
+    scheduler.approve(ocean, revision)
     _ = scheduler.poll(hour(0))
   }
 
-  scheduler.approve(alpha, "r1")
+  scheduler.approve(ocean, "r1")
   expect scheduler.forecast(hour(20), hour(20)).changes[0].lapsed == ["staff", "agency"]
 
   // The approved revision has no pictures, but an earlier one's license still counts.
@@ -984,13 +994,13 @@ test "a picture has lapsed in a title, whatever other titles may do with it" {
   ]
 }
 
-test "held places are in the order that they were first scheduled, even after a restore" {
-  dune = Place { story: "dune", title: "alpha" }
-  var scheduler = approved_in([beta_teaser])
+test "held places are in the order that they were scheduled, even after a restore" {
+  dune = Place { story: "dune", title: "ocean" }
+  var scheduler = approved_in([travel_teaser])
   scheduler.add_story("dune")
-  for place in [dune, alpha, beta_teaser] { scheduler.schedule(place, Window {}) }
+  for place in [dune, ocean, travel_teaser] { scheduler.schedule(place, Window {}) }
   expect each(scheduler, restore(scheduler.save())).forecast(hour(0), hour(1)).held
-    == [held(beta_teaser, :story_not_live), held(dune, :not_approved), held(alpha, :not_approved)]
+    == [held(travel_teaser, :story_not_live), held(dune, :not_approved), held(ocean, :not_approved)]
 }
 
 test "a teaser isn't held once its own dates or its edition's have ended, whatever else holds it" {
@@ -1038,24 +1048,16 @@ test "a forecast runs through renewals, in whatever order they came, and stops a
   ]
 }
 
-const travel_teaser = Place { ..travel, kind: :teaser(name: "front") }
-const weekend = Place { story: "reef", title: "weekend" }
-
-// A story that's embargoed until hour 10, and approved in four places.
-fn syndicated() -> Scheduler {
-  var scheduler = approved_in([ocean, travel, travel_teaser, weekend])
-  scheduler.set_embargo("reef", "journal", hour(10))
-  scheduler
-}
+const four_places: List<Place> = [ocean, travel, travel_teaser, weekend]
 
 // Just these places go up as the embargo lifts, and nothing is held.
 fn launch_of(places: [Place]) -> Forecast {
-  changes = places.map(place => Change { at: hour(10), place, action: :publish(text_only("r1")) })
+  changes = places.map(place => Change { at: hour(10), place, action: publish_r1 })
   Forecast { changes, held: [] }
 }
 
 test "an unscheduled place is no longer held, and calls that name it are refused" {
-  var scheduler = syndicated()
+  var scheduler = embargoed_in(four_places)
   scheduler.revoke_approval(weekend, "r1")
   expect scheduler.forecast(hour(0), hour(100)).held == [held(weekend, :not_approved)]
   scheduler.unschedule(weekend)
@@ -1070,7 +1072,7 @@ test "an unscheduled place is no longer held, and calls that name it are refused
 }
 
 test "an edition's teasers are unscheduled with it, and that lasts through a snapshot" {
-  var scheduler = syndicated()
+  var scheduler = embargoed_in(four_places)
   scheduler.unschedule(travel)
   scheduler = restore(scheduler.save())
   expect scheduler.decide(travel_teaser, hour(10)) fails :not_scheduled(_)
@@ -1078,13 +1080,13 @@ test "an edition's teasers are unscheduled with it, and that lasts through a sna
     == [held(ocean, :embargoed), held(weekend, :embargoed)]
 
   expect scheduler.poll(hour(10)) == [
-    Instruction { place: ocean, number: 0, action: :publish(text_only("r1")) },
-    Instruction { place: weekend, number: 0, action: :publish(text_only("r1")) },
+    Instruction { place: ocean, number: 0, action: publish_r1 },
+    Instruction { place: weekend, number: 0, action: publish_r1 },
   ]
 }
 
 test "unscheduling a teaser leaves its edition" {
-  var scheduler = syndicated()
+  var scheduler = embargoed_in(four_places)
   scheduler.unschedule(travel_teaser)
   expect scheduler.forecast(hour(0), hour(100)) == launch_of([ocean, travel, weekend])
 }
@@ -1104,7 +1106,7 @@ test "a teaser goes alone, and an edition takes every one of its own" {
 }
 
 test "an unscheduled place's dates aren't deadlines" {
-  var scheduler = syndicated()
+  var scheduler = embargoed_in(four_places)
   scheduler.schedule(weekend, Window { from: hour(5), until: hour(20) })
   expect scheduler.next_deadline(hour(0)) == hour(5)
   scheduler.unschedule(weekend)
@@ -1113,18 +1115,17 @@ test "an unscheduled place's dates aren't deadlines" {
 }
 
 test "unscheduling one sister leaves the other to wait out the exclusive" {
-  var scheduler = syndicated()
-  scheduler.set_exclusive("reef", Exclusive { title: "ocean", period: 48h })
-  expect scheduler.run(hour(10)) == [(ocean, :publish(text_only("r1")))]
+  var scheduler = embargoed_in(four_places).ocean_first(48h)
+  expect scheduler.run(hour(10)) == [(ocean, publish_r1)]
   scheduler.unschedule(travel)
   expect scheduler.run(hour(57)) == []
-  expect scheduler.run(hour(58)) == [(weekend, :publish(text_only("r1")))]
+  expect scheduler.run(hour(58)) == [(weekend, publish_r1)]
 }
 
 test "unscheduling refuses an unknown story, and an edition that has only a teaser" {
   food = Place { story: "reef", title: "food" }
   food_teaser = Place { ..food, kind: :teaser(name: "front") }
-  var scheduler = syndicated()
+  var scheduler = embargoed_in(four_places)
   expect scheduler.unschedule(Place { ..ocean, story: "reed" }) fails :unknown_story("reed")
 
   if each(false, true) {
@@ -1138,7 +1139,7 @@ test "unscheduling refuses an unknown story, and an edition that has only a teas
 }
 
 test "an unscheduled edition and its teaser are told to come down until they confirm" {
-  var scheduler = syndicated()
+  var scheduler = embargoed_in(four_places)
   for _ in 0..2 { _ = scheduler.run(hour(10)) }
   scheduler.unschedule(travel)
   if each(false, true) { scheduler = restore(scheduler.save()) }
@@ -1155,16 +1156,16 @@ test "an unscheduled edition and its teaser are told to come down until they con
 }
 
 test "an unscheduled place's awaited publication is withdrawn, and again if it may have landed" {
-  var scheduler = approved_in([alpha])
+  var scheduler = approved_in([ocean])
   slow = scheduler.poll_one(hour(0))
-  scheduler.unschedule(alpha)
-  expect scheduler.run(hour(1)) == [(alpha, :withdraw)]
+  scheduler.unschedule(ocean)
+  expect scheduler.run(hour(1)) == [(ocean, :withdraw)]
   if each(true, false) { scheduler.confirm(slow, hour(2)) } else { scheduler.reissue() }
-  expect scheduler.run(hour(2)) == [(alpha, :withdraw)]
+  expect scheduler.run(hour(2)) == [(ocean, :withdraw)]
 }
 
 test "a place that's scheduled again has no approval or teasers, and comes last" {
-  var scheduler = syndicated()
+  var scheduler = embargoed_in(four_places)
   scheduler.unschedule(travel)
   scheduler.schedule(travel, Window {})
   if each(false, true) { scheduler = restore(scheduler.save()) }
@@ -1174,64 +1175,49 @@ test "a place that's scheduled again has no approval or teasers, and comes last"
 }
 
 test "a live place that's scheduled again before a poll comes down, and its numbers go on" {
-  var scheduler = approved_in([alpha])
+  var scheduler = approved_in([ocean])
   _ = scheduler.run(hour(0))
-  scheduler.unschedule(alpha)
-  scheduler.schedule(alpha, Window {})
-  expect scheduler.poll(hour(1)) == [Instruction { place: alpha, number: 1, action: :withdraw }]
+  scheduler.unschedule(ocean)
+  scheduler.schedule(ocean, Window {})
+  expect scheduler.poll(hour(1)) == [Instruction { place: ocean, number: 1, action: :withdraw }]
 }
 
 test "unscheduling the first title stops its period, which goes on if it comes back" {
   var scheduler = running_since_hour_0()
-  scheduler.schedule(alpha, each(Window {}, Window { until: hour(24) }))
-  scheduler.unschedule(alpha)
-  expect scheduler.run(hour(10)) == [(alpha, :withdraw)]
+  scheduler.schedule(ocean, each(Window {}, Window { until: hour(24) }))
+  scheduler.unschedule(ocean)
+  expect scheduler.run(hour(10)) == [(ocean, :withdraw)]
   expect scheduler.next_deadline(hour(10)) is none
-  expect scheduler.decide(beta, hour(100)) == held_until(none)
-  scheduler.schedule(alpha, Window {})
-  scheduler.put_alpha_back(100)
-  scheduler.expect_beta_at(138)
+  expect scheduler.decide(travel, hour(100)) == held_until(none)
+  scheduler.schedule(ocean, Window {})
+  scheduler.put_ocean_back(100)
+  scheduler.expect_travel_at(138)
 }
 
 test "a sister stays up when a first title that was up for its whole period is unscheduled" {
   var scheduler = running_since_hour_0()
-  scheduler.expect_beta_at(48)
-  scheduler.unschedule(alpha)
-  expect scheduler.run(hour(50)) == [(alpha, :withdraw)]
-  scheduler.schedule(alpha, Window {})
-  scheduler.put_alpha_back(60)
-  expect scheduler.run(hour(61)) == [] and scheduler.is_live(beta)
+  scheduler.expect_travel_at(48)
+  scheduler.unschedule(ocean)
+  expect scheduler.run(hour(50)) == [(ocean, :withdraw)]
+  scheduler.schedule(ocean, Window {})
+  scheduler.put_ocean_back(60)
+  expect scheduler.run(hour(61)) == [] and scheduler.is_live(travel)
 }
 
 test "the time after an unscheduled first title's end date counts only up to the last poll" {
   var scheduler = running_since_hour_0()
-  scheduler.schedule(alpha, Window { until: hour(24) })
-  expect scheduler.run(hour(24)) == [(alpha, :withdraw)]
+  scheduler.schedule(ocean, Window { until: hour(24) })
+  expect scheduler.run(hour(24)) == [(ocean, :withdraw)]
   expect scheduler.run(hour(48) - 1us) == []
-  expect scheduler.decide(beta, hour(50)) is :show(_)
-  scheduler.unschedule(alpha)
-  expect scheduler.decide(beta, hour(50)) == held_until(none)
+  expect scheduler.decide(travel, hour(50)) is :show(_)
+  scheduler.unschedule(ocean)
+  expect scheduler.decide(travel, hour(50)) == held_until(none)
   scheduler.set_exclusive("reef", none)
-  expect scheduler.run(hour(50)) == [(beta, :publish(text_only("r1")))]
-}
-
-const publish_r1 = Action.publish(text_only("r1"))
-
-// A story that's embargoed until hour 10, and approved in ocean and travel.
-fn two_titles() -> Scheduler {
-  var scheduler = approved_in([ocean, travel])
-  scheduler.set_embargo("reef", "journal", hour(10))
-  scheduler
-}
-
-fn ocean_first() -> Scheduler {
-  var scheduler = two_titles()
-  scheduler.set_exclusive("reef", Exclusive { title: "ocean", period: 48h })
-  scheduler
+  expect scheduler.run(hour(50)) == [(travel, publish_r1)]
 }
 
 test "recovery withdraws what went up after its snapshot, even if that's now unscheduled" {
-  var crashed = two_titles()
+  var crashed = embargoed_in([ocean, travel])
   var recovered = restore(crashed.save())
   crashed.schedule(weekend, Window {})
   crashed.approve(weekend, "r1")
@@ -1250,7 +1236,7 @@ test "recovery withdraws what went up after its snapshot, even if that's now uns
 }
 
 test "a confirmation that recovery lost stays lost, so the sister waits again" {
-  var scheduler = ocean_first()
+  var scheduler = embargoed_in([ocean, travel]).ocean_first(48h)
   snapshot = scheduler.save()
   expect scheduler.run(hour(10)) == [(ocean, publish_r1)]
   expect scheduler.run(hour(58)) == [(travel, publish_r1)]
@@ -1262,11 +1248,9 @@ test "a confirmation that recovery lost stays lost, so the sister waits again" {
   expect scheduler.run(hour(108)) == [(travel, publish_r1)]
 }
 
-fn held_for_ocean(end: Moment?) -> Decision { :hold(:exclusive(title: "ocean", until: end)) }
-
 // Ocean's dates end at hour 20, and it has gone up at hour 10.
 fn ocean_until_20() -> Scheduler {
-  var scheduler = ocean_first()
+  var scheduler = embargoed_in([ocean, travel]).ocean_first(48h)
   scheduler.schedule(ocean, Window { until: hour(20) })
   expect scheduler.run(hour(10)) == [(ocean, publish_r1)]
   scheduler
@@ -1304,7 +1288,7 @@ test "a first title that's unscheduled partway keeps what had counted by the las
   expect scheduler.run(hour(15)) == [(ocean, :withdraw)]
   expect scheduler.run(hour(30)) == []
   scheduler.unschedule(ocean)
-  expect scheduler.decide(travel, hour(99)) == held_for_ocean(none)
+  expect scheduler.decide(travel, hour(99)) == held_until(none)
   if each(false, true) { expect scheduler.run(hour(99)) == [] }
 
   scheduler.schedule(ocean, Window {})
@@ -1316,7 +1300,7 @@ test "a first title that's unscheduled partway keeps what had counted by the las
 }
 
 test "dates that no poll saw leave nothing behind, even when recovery repeats them" {
-  var scheduler = ocean_first()
+  var scheduler = embargoed_in([ocean, travel]).ocean_first(48h)
   windows = [Window { until: hour(20) }, Window {}]
   for window in windows { scheduler.schedule(ocean, window) }
   expect scheduler.run(hour(10)) == [(ocean, publish_r1)]
@@ -1334,7 +1318,7 @@ test "dates that no poll saw leave nothing behind, even when recovery repeats th
   scheduler.revoke_approval(ocean, "r1")
   scheduler.reissue()
   expect scheduler.run(hour(101)) == [(ocean, :withdraw), (travel, :withdraw)]
-  expect scheduler.decide(travel, hour(101)) == held_for_ocean(none)
+  expect scheduler.decide(travel, hour(101)) == held_until(none)
 }
 
 test "a right poll corrects the time that a wrong one kept, if the dates are still the same" {
@@ -1342,7 +1326,7 @@ test "a right poll corrects the time that a wrong one kept, if the dates are sti
   expect scheduler.run(hour(20)) == [(ocean, :withdraw)]
   for now in [8771, 30] { _ = scheduler.run(hour(now)) }
   scheduler.unschedule(ocean)
-  expect scheduler.decide(travel, hour(9000)) == held_for_ocean(none)
+  expect scheduler.decide(travel, hour(9000)) == held_until(none)
 }
 
 test "a poll that's dated in the past doesn't take back the time kept for an old end date" {
@@ -1353,14 +1337,14 @@ test "a poll that's dated in the past doesn't take back the time kept for an old
 }
 
 test "a poll keeps no time for a period that hasn't started" {
-  var scheduler = ocean_first()
+  var scheduler = embargoed_in([ocean, travel]).ocean_first(48h)
   scheduler.schedule(ocean, Window { until: hour(20) })
   slow = scheduler.poll_one(hour(10))
   expect scheduler.run(hour(20)) == [(ocean, :withdraw)]
   expect scheduler.run(hour(100)) == []
   scheduler.unschedule(ocean)
   scheduler.confirm(slow, hour(10))
-  expect scheduler.decide(travel, hour(1000)) == held_for_ocean(none)
+  expect scheduler.decide(travel, hour(1000)) == held_until(none)
 }
 
 // Saved before time was kept. Ocean has a 48-hour exclusive, and was up from hour 10 until its
@@ -1387,16 +1371,13 @@ test "an older snapshot keeps time from its first poll" {
   if is_polled { expect scheduler.run(hour(1000)) == [] }
   scheduler.unschedule(ocean)
   expect scheduler.decide(travel, hour(1000))
-    == if is_polled { :show(text_only("r1")) } else { held_for_ocean(none) }
+    == if is_polled { :show(text_only("r1")) } else { held_until(none) }
 }
 
 test "a forecast's hold names the picture that's missing at its end, though nothing changes then" {
-  var scheduler = illustrated()
-  slots: List<Slot> = [Slot { pictures: ["staff"] }, Slot { pictures: ["agency"] }]
-  scheduler.add_revision("reef", Revision { id: "spread", slots })
-  scheduler.approve(alpha, "spread")
-  expect scheduler.forecast(hour(15), hour(19)).held == [held(alpha, no_picture)]
-  expect scheduler.forecast(hour(15), hour(20)).held == [held(alpha, :unlicensed(picture: "staff"))]
+  scheduler = with_spread()
+  expect scheduler.forecast(hour(15), hour(19)).held == [held(ocean, no_picture)]
+  expect scheduler.forecast(hour(15), hour(20)).held == [held(ocean, :unlicensed(picture: "staff"))]
 }
 
 test "an older snapshot's places keep their order, and its teasers go with their editions" {
