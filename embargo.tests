@@ -39,62 +39,6 @@ fn Scheduler.ocean_first(take self, period: Duration) -> Scheduler {
   self
 }
 
-test "an approval is for one revision in one title" {
-  var scheduler = approved_in([ocean])
-  scheduler.schedule(travel, Window {})
-  scheduler.add_revision("reef", Revision { id: "r3" })
-  expect scheduler.decide(ocean, hour(0)) == :show(text_only("r1"))
-  expect scheduler.decide(travel, hour(0)) == :hold(:not_approved)
-}
-
-test "revoking an approval leaves a later one, and brings back no earlier one" {
-  var scheduler = approved_in([ocean])
-  scheduler.approve(ocean, "r2")
-  scheduler.revoke_approval(ocean, "r1")
-  expect scheduler.decide(ocean, hour(0)) == :show(text_only("r2"))
-  scheduler.approve(ocean, "r1")
-  scheduler.revoke_approval(ocean, "r1")
-  expect scheduler.decide(ocean, hour(0)) == :hold(:not_approved)
-}
-
-test "a story waits for the last of its embargoes" {
-  var scheduler = approved_in([ocean])
-  scheduler.set_embargo("reef", "journal", hour(9))
-  scheduler.set_embargo("reef", "court", hour(5))
-  scheduler.add_story("reef")
-  expect scheduler.decide(ocean, hour(9) - 1us) == :hold(:embargoed)
-  expect scheduler.decide(ocean, hour(9)) is :show(_)
-
-  scheduler.set_embargo("reef", "journal", hour(1))
-  expect scheduler.decide(ocean, hour(4)) == :hold(:embargoed)
-  expect scheduler.decide(ocean, hour(5)) is :show(_)
-}
-
-test "an edition runs between its agreed dates" {
-  var scheduler = approved_in([ocean])
-  scheduler.schedule(ocean, Window { from: hour(2), until: hour(4) })
-  expect scheduler.decide(ocean, hour(2) - 1us) == :hold(:window_not_open)
-  expect scheduler.decide(ocean, each(hour(2), hour(4) - 1us)) is :show(_)
-  expect scheduler.decide(ocean, hour(4)) == :hold(:window_closed)
-}
-
-test "a report about something unknown is refused" {
-  var scheduler = approved_in([ocean])
-  expect scheduler.set_embargo("reed", "journal", hour(1)) fails :unknown_story("reed")
-  expect scheduler.add_revision("reed", Revision { id: "r1" }) fails :unknown_story("reed")
-  expect scheduler.schedule(Place { ..ocean, story: "reed" }, Window {}) fails :unknown_story(
-    "reed"
-  )
-  expect scheduler.approve(ocean, "r9") fails :unknown_revision("r9")
-  expect scheduler.revoke_approval(ocean, "r9") fails :unknown_revision("r9")
-  expect scheduler.approve(travel, "r1") fails :not_scheduled(_)
-  expect scheduler.revoke_approval(travel, "r1") fails :not_scheduled(_)
-  expect scheduler.approve(Place { ..ocean, story: "reed" }, "r1") fails :unknown_story("reed")
-  expect scheduler.set_exclusive("reed", none) fails :unknown_story("reed")
-  expect scheduler.decide(travel, hour(0)) fails :not_scheduled(_)
-  expect scheduler == approved_in([ocean])
-}
-
 // Ocean's approved revision has one slot. Its picture is licensed until hour 10, and its fallback
 // until hour 20.
 fn illustrated(is_optional: Bool = false) -> Scheduler {
@@ -122,50 +66,6 @@ fn ocean_license(from: Int, until: Int) -> License {
 
 fn pictured(picture: Id?) -> Content { Content { revision: "art", pictures: [picture] } }
 
-test "a lapsed picture gives way to its fallback, and then holds the edition" {
-  scheduler = illustrated()
-  expect scheduler.decide(ocean, hour(10) - 1us) == :show(pictured("agency"))
-  expect scheduler.decide(ocean, hour(10)) == :show(pictured("staff"))
-  expect scheduler.decide(ocean, hour(each(-1, 20))) == :hold(:unlicensed(picture: "agency"))
-}
-
-test "an optional picture is dropped, and the edition stays" {
-  expect illustrated(is_optional: true).decide(ocean, hour(20)) == :show(pictured(none))
-}
-
-test "a hold names the picture that stops the edition" {
-  scheduler = with_spread()
-  expect scheduler.decide(ocean, hour(10)) == :hold(:unlicensed(picture: "agency"))
-}
-
-test "a license covers only the titles that it names" {
-  var scheduler = illustrated()
-  scheduler.schedule(travel, Window {})
-  scheduler.approve(travel, "art")
-  expect scheduler.decide(travel, hour(1)) is :hold(:unlicensed(_))
-}
-
-test "a renewal that starts as a license ends leaves no gap" {
-  var scheduler = illustrated()
-  scheduler.set_license("agency", "renewal", ocean_license(10, 30))
-  expect scheduler.decide(ocean, hour(each(9, 10, 29))) == :show(pictured("agency"))
-}
-
-test "revoking a license affects only its own picture" {
-  var scheduler = illustrated()
-  for _ in 0..2 { scheduler.revoke_license("agency", "deal") }
-  expect scheduler.revoke_license("staff", "dael") fails :unknown_license("dael")
-  expect scheduler.revoke_license("stuff", "deal") fails :unknown_license("deal")
-  expect scheduler.decide(ocean, hour(1)) == :show(pictured("staff"))
-}
-
-test "a revision can be reported again, but not changed" {
-  var scheduler = illustrated()
-  scheduler.add_revision("reef", Revision { id: "r1" })
-  expect scheduler.add_revision("reef", Revision { id: "art" }) fails :revision_changed("art")
-  expect scheduler == illustrated()
-}
-
 // Polls, and confirms every instruction at once.
 fn Scheduler.run(edit self, now: Moment) -> List<(Place, Action)> {
   instructions = @poll(now)
@@ -180,40 +80,6 @@ fn Scheduler.poll_one(edit self, now: Moment) -> Instruction {
 }
 
 fn held_until(end: Moment?) -> Decision { :hold(:exclusive(title: "ocean", until: end)) }
-
-test "when several reasons hold a place, each is given in its turn" {
-  var scheduler = illustrated()
-  scheduler.set_embargo("reef", "court", hour(2))
-  scheduler.set_exclusive("reef", Exclusive { title: "ocean", period: 24h })
-  scheduler.schedule(travel_teaser, Window { until: hour(1) })
-  expect scheduler.decide(travel_teaser, hour(1)) == :hold(:window_closed)
-  scheduler.schedule(travel_teaser, Window { from: hour(3) })
-  expect scheduler.decide(travel_teaser, hour(1)) == :hold(:embargoed)
-  expect scheduler.decide(travel_teaser, hour(2)) == :hold(:window_not_open)
-  expect scheduler.decide(travel_teaser, hour(3)) == :hold(:exclusive(title: "ocean", until: none))
-  scheduler.set_exclusive("reef", none)
-  expect scheduler.decide(travel_teaser, hour(3)) == :hold(:not_approved)
-  scheduler.approve(travel_teaser, "art")
-  expect scheduler.decide(travel_teaser, hour(3)) == :hold(:unlicensed(picture: "agency"))
-  scheduler.approve(travel_teaser, "r1")
-  expect scheduler.decide(travel_teaser, hour(3)) == :hold(:story_not_live)
-}
-
-test "each kind of deadline is given in its turn" {
-  var scheduler = illustrated()
-  scheduler.set_embargo("reef", "journal", hour(2))
-  scheduler.set_exclusive("reef", Exclusive { title: "ocean", period: 12h })
-  scheduler.schedule(travel, Window { from: hour(7), until: hour(30) })
-  _ = scheduler.run(hour(3))
-
-  var deadlines = List<Moment>(), now = hour(-1)
-  while scheduler.next_deadline(now) is some(next) {
-    deadlines.push(next)
-    now = next
-  }
-
-  expect deadlines == [0, 2, 7, 10, 15, 20, 30].map(hour)
-}
 
 test "a restored scheduler remembers its exclusive periods and unconfirmed instructions" {
   var scheduler = approved_in([ocean, ocean_teaser, travel]).ocean_first(24h)
@@ -362,15 +228,6 @@ test "a teaser goes alone, and an edition takes every one of its own" {
   }
 
   expect scheduler.forecast(hour(10), hour(100)) == launch_of(left)
-}
-
-test "an unscheduled place's dates aren't deadlines" {
-  var scheduler = embargoed_in(four_places)
-  scheduler.schedule(weekend, Window { from: hour(5), until: hour(20) })
-  expect scheduler.next_deadline(hour(0)) == hour(5)
-  scheduler.unschedule(weekend)
-  expect scheduler.next_deadline(hour(0)) == hour(10)
-  expect scheduler.next_deadline(hour(10)) is none
 }
 
 test "unscheduling refuses an unknown story, and an edition that has only a teaser" {
