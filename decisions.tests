@@ -97,3 +97,14 @@ test "revoking a license affects only its own picture" {
   expect scheduler.revoke_license("stuff", "deal") fails :unknown_license("deal")
   expect scheduler.decide(ocean, hour(1)) == :show(pictured("staff"))
 }
+
+test "a license under a mistyped id is a second one, and doesn't shorten the first" {
+  var scheduler = embargoed_in([ocean, travel])
+  scheduler.add_revision("reef", Revision { id: "art", slots: [Slot { pictures: ["a.jpg"] }] })
+  scheduler.approve(ocean, "art")
+  scheduler.set_license("a.jpg", "contract-1", ocean_license(0, 168))
+  expect scheduler.run(hour(10)) == [(ocean, :publish(pictured("a.jpg"))), (travel, publish_r1)]
+  scheduler.set_license("a.jpg", "Contract-1", ocean_license(0, 24))
+  expect scheduler.run(hour(24)) == []
+  expect scheduler.run(hour(168)) == [(ocean, :withdraw)]
+}

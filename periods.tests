@@ -110,6 +110,24 @@ test "a sister that's free stays free when the first title comes down, until it'
   scheduler.expect_travel_at(80)
 }
 
+test "a late exclusive counts from the first title's publication, even if the sister stays up" {
+  var scheduler = embargoed_in([ocean, travel])
+  expect scheduler.run(hour(10)) == [(ocean, publish_r1), (travel, publish_r1)]
+  scheduler.set_exclusive("reef", Exclusive { title: "ocean", period: 48h })
+  expect scheduler.poll(hour(57)) == [Instruction { place: travel, number: 1, action: :withdraw }]
+  expect scheduler.poll(hour(58)) == [Instruction { place: travel, number: 2, action: publish_r1 }]
+}
+
+test "an exclusive that's given to another title counts from that title's publication" {
+  var scheduler = embargoed_in([ocean, travel]).ocean_first(48h)
+  expect scheduler.run(hour(10)) == [(ocean, publish_r1)]
+  expect scheduler.run(hour(58)) == [(travel, publish_r1)]
+  scheduler.set_exclusive("reef", Exclusive { title: "travel", period: 24h })
+  expect scheduler.run(hour(60)) == [(ocean, :withdraw)]
+  expect scheduler.decide(ocean, hour(60)) == :hold(:exclusive(title: "travel", until: hour(82)))
+  expect scheduler.run(hour(82)) == [(ocean, publish_r1)]
+}
+
 // Stopping and going on.
 
 test "an exclusive period stops while its edition is down, and doesn't restart" {
@@ -368,6 +386,20 @@ test "a first title that's unscheduled partway keeps what had counted by the las
   expect scheduler.run(hour(133)) == [(travel, publish_r1)]
 }
 
+test "time is kept for an edition before it's given the exclusive" {
+  var scheduler = embargoed_in([ocean, travel])
+  scheduler.schedule(ocean, Window { until: hour(20) })
+  for now in [10, 20, 40] { _ = scheduler.run(hour(now)) }
+  scheduler.unschedule(ocean)
+
+  var had_enough = scheduler.ocean_first(30h)
+  expect had_enough.run(hour(41)) == []
+
+  var an_hour_short = scheduler.ocean_first(31h)
+  expect an_hour_short.run(hour(41)) == [(travel, :withdraw)]
+  expect an_hour_short.decide(travel, hour(41)) == held_until(none)
+}
+
 test "a right poll corrects the time that a wrong one kept, if the dates are still the same" {
   var scheduler = ocean_until_20()
   expect scheduler.run(hour(20)) == [(ocean, :withdraw)]
@@ -428,6 +460,22 @@ test "a confirmation that recovery lost stays lost, so the sister waits again" {
   expect scheduler.run(hour(60)) == [(travel, :withdraw), (ocean, publish_r1)]
   expect scheduler.run(hour(108) - 1us) == []
   expect scheduler.run(hour(108)) == [(travel, publish_r1)]
+}
+
+test "time that was kept after the snapshot stays lost, until the exclusive is removed" {
+  var scheduler = ocean_until_20()
+  expect scheduler.run(hour(20)) == [(ocean, :withdraw)]
+  snapshot = scheduler.save()
+  expect scheduler.run(hour(58)) == [(travel, publish_r1)]
+  scheduler.unschedule(ocean)
+
+  scheduler = restore(snapshot)
+  scheduler.unschedule(ocean)
+  scheduler.reissue()
+  expect scheduler.run(hour(60)) == [(ocean, :withdraw), (travel, :withdraw)]
+  expect scheduler.decide(travel, hour(60)) == held_until(none)
+  scheduler.set_exclusive("reef", none)
+  expect scheduler.run(hour(61)) == [(travel, publish_r1)]
 }
 
 test "dates that no poll saw leave nothing behind, even when recovery repeats them" {
