@@ -33,9 +33,7 @@ export fn Scheduler.decide(self, place: Place, now: Moment) -> Decision fails Pr
   claim if succeeds { @is_right(place, result.content(), now) }
   claim if succeeds and result is :hold(reason) { @is_right_hold(place.story, reason, now) }
 
-  booking = @bookings.get(place) else fail :not_scheduled(place)
-  if not booking.is_scheduled { fail :not_scheduled(place) }
-  @decision(place, booking, now)
+  @decision(place, @scheduled_booking(place), now)
 }
 
 fn Scheduler.decision(self, place: Place, booking: Booking, now: Moment) -> Decision {

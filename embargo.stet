@@ -5,7 +5,7 @@
 // A panic would cost the caller its Scheduler, and all that it had reported.
 must only panic explicitly
 
-part reports, decisions, periods, instructions, deadlines, forecasts, snapshots
+part reports, bookings, decisions, periods, instructions, deadlines, forecasts, snapshots
 part rules, harms, proofs/periods, proofs/forecasts
 
 import bytes { Bytes }
@@ -19,10 +19,12 @@ import ./terms { Content, Id, Place, Window }
 // Everything that has been reported. Several goroutines may call one Scheduler at once.
 pub type Scheduler {
   stories: Map<Id, Story> = Map(),
+  // This map's own order means nothing. To list places, sort them by `position_of`.
   bookings: Map<Place, Booking> = Map(),
   rights: Rights = Rights {},
   // Each story's teasers, so that an edition's can be found without a search of every booking.
   teasers: Map<Id, Set<Place>> = Map(),
+  // The position that the next place to be scheduled will get.
   next_position: Int = 0,
 }
   claim every place, _ in @bookings { @stories.has(place.story) }
@@ -32,21 +34,6 @@ pub type Scheduler {
   claim every story, listed in @teasers {
     every place in listed { place.story == story and @bookings.has(place) }
   }
-
-// What has been agreed, approved and instructed for one place. It's kept when the place is
-// unscheduled, since that may still have to come down, and an exclusive is counted from its
-// history.
-data Booking {
-  window: Window,
-  approved: Revision? = none,
-  history: History,
-  is_scheduled: Bool = true,
-  // From each end date that has passed to the last poll that saw it. This counts toward an
-  // exclusive period, even once the dates have changed.
-  kept_time: List<Span> = [],
-  // Places are listed by this, which is the order that they were scheduled in.
-  position: Int = 0,
-} where is_scheduled or (window.from is none and window.until is none and approved is none)
 
 // Why a call was refused. A call that's refused changes nothing.
 pub type Problem =

@@ -113,6 +113,7 @@ export fn Scheduler.confirm(edit self, instruction: Instruction, at: Moment) fai
     }
   }
 
+  // This isn't `scheduled_booking`, since an unscheduled place's withdrawal has to be confirmed.
   edit booking = @bookings.get(instruction.place) else fail :not_scheduled(instruction.place)
   entry = booking.history.entries.get(instruction.number) else fail :unknown_instruction
   if entry.action != instruction.action { fail :unknown_instruction }
@@ -175,10 +176,6 @@ export fn Scheduler.possibly_live(self) -> List<Place> {
 
   places.sort_by_int(place => @position_of(place))
   places
-}
-
-fn Scheduler.position_of(self, place: Place) -> Int {
-  @bookings.get(place)?.position else panic("only a booked place is listed")
 }
 
 // The places that need a new instruction, each with what it should show.

@@ -1,4 +1,5 @@
-// What the publisher's system tells the Scheduler.
+// What the publisher's system tells the Scheduler. Scheduling and unscheduling are in
+// bookings.stet.
 
 part of embargo
 
@@ -74,76 +75,6 @@ export fn Scheduler.set_exclusive(edit self, story: Id, exclusive: Exclusive?) f
   known.exclusive = exclusive
 }
 
-// Sets or changes the dates between which a place may show its story. A place that was unscheduled
-// has no approval, and comes last in order, like a new one. A first title keeps the time that had
-// counted toward its exclusive period by the last poll.
-export fn Scheduler.schedule(edit self, place: Place, window: Window) fails Problem {
-  claim succeeds == (old @stories).has(place.story)
-  claim if fails { identical(self, old self) }
-  claim if succeeds {
-    before = (old @bookings).get(place) else Booking { window, approved: none, history: History() }
-    position = if (old self).is_scheduled(place) { before.position } else { old @next_position }
-    @bookings[place] == Booking { ..before, window, is_scheduled: true, position }
-  }
-
-  claim keeps_histories(old self, self)
-  claim changes_only_booking(old self, self, place)
-
-  if not @stories.has(place.story) { fail :unknown_story(place.story) }
-  if edit @bookings.get(place) is some(booking) and booking.is_scheduled {
-    booking.window = window
-    return
-  }
-
-  former = @bookings.get(place) else Booking { window, history: History() }
-  @book_last(place, Booking { ..former, window, is_scheduled: true })
-}
-
-// Records a place's booking, and puts it after all the others.
-fn Scheduler.book_last(edit self, place: Place, take booking: Booking) {
-  proved require @stories.has(place.story)
-  proved require if @bookings.get(place) is some(former) { has_same_past(former, booking) }
-  claim keeps_histories(old self, self)
-
-  if place.kind is :teaser(_) { @teasers.get_or_insert(place.story, Set()).add(place) }
-  @bookings[place] = Booking { ..booking, position: @next_position }
-  @next_position += 1
-}
-
-// Takes a place off the schedule, with its dates and its approval. An edition's teasers go with it.
-// The next poll withdraws any of them that may be up. A first title keeps the time that had counted
-// toward its exclusive period by the last poll.
-export fn Scheduler.unschedule(edit self, place: Place) fails Problem {
-  claim succeeds == (old self).is_scheduled(place)
-  claim if fails { identical(self, old self) }
-  claim every other, after in @bookings {
-    (old @bookings).get(other) is some(before)
-      and after == if succeeds and goes_with(other, place) { without_terms(before) } else { before }
-  }
-
-  claim keeps_histories(old self, self)
-  claim identical(self, Scheduler { ..old self, bookings: @bookings })
-
-  if not @stories.has(place.story) { fail :unknown_story(place.story) }
-  if @bookings.get(place)?.is_scheduled != true { fail :not_scheduled(place) }
-
-  var leaving: List<Place> = [place]
-  if place.kind is :edition and @teasers.get(place.story) is some(teasers) {
-    leaving.append(teasers.keys().filter(teaser => teaser.title == place.title))
-  }
-
-  prove every other, _ in @bookings { leaving.has(other) == goes_with(other, place) }
-  for at, other in leaving {
-    invariant every booked, after in @bookings {
-      (old @bookings).get(booked) is some(before)
-        and after == if leaving[..at].has(booked) { without_terms(before) } else { before }
-    }
-
-    edit booking = @bookings.get(other) else panic("only a booked teaser is listed")
-    booking = Booking { ..booking, window: Window {}, approved: none, is_scheduled: false }
-  }
-}
-
 // Approves a revision for one place, instead of any that was approved there before.
 export fn Scheduler.approve(edit self, place: Place, revision: Id) fails Problem {
   claim succeeds == (old self).knows_both(place, revision)
@@ -157,8 +88,7 @@ export fn Scheduler.approve(edit self, place: Place, revision: Id) fails Problem
   claim changes_only_booking(old self, self, place)
 
   approved = @revision(place.story, revision)
-  edit booking = @bookings.get(place) else fail :not_scheduled(place)
-  if not booking.is_scheduled { fail :not_scheduled(place) }
+  edit booking = @scheduled_booking(place)
   booking.approved = approved
 }
 
@@ -177,8 +107,7 @@ export fn Scheduler.revoke_approval(edit self, place: Place, revision: Id) fails
   claim changes_only_booking(old self, self, place)
 
   revoked = @revision(place.story, revision)
-  edit booking = @bookings.get(place) else fail :not_scheduled(place)
-  if not booking.is_scheduled { fail :not_scheduled(place) }
+  edit booking = @scheduled_booking(place)
   if booking.approved == revoked { booking.approved = none }
 }
 
@@ -214,19 +143,6 @@ fn Scheduler.revision(self, story: Id, revision: Id) -> Revision fails Problem {
 spec fn Scheduler.may_add(self, story: Id, revision: Revision) -> Bool {
   known = @stories.get(story) else return false
   not known.revisions.has(revision.id) or known.revisions.get(revision.id) == revision
-}
-
-spec fn Scheduler.is_scheduled(self, place: Place) -> Bool {
-  @bookings.get(place) is some(booking) and booking.is_scheduled
-}
-
-spec fn without_terms(booking: Booking) -> Booking {
-  Booking { ..booking, window: Window {}, approved: none, is_scheduled: false }
-}
-
-// `other` is this place, or a teaser whose edition is this place.
-spec fn goes_with(other: Place, place: Place) -> Bool {
-  other == place or Place { ..other, kind: :edition } == place
 }
 
 spec fn Scheduler.knows_both(self, place: Place, revision: Id) -> Bool {
