@@ -34,7 +34,7 @@ export fn Scheduler.schedule(edit self, place: Place, window: Window) fails Prob
     @bookings[place] == Booking { ..before, window, is_scheduled: true, position }
   }
 
-  claim keeps_histories(old self, self)
+  claim keeps_histories_and_kept_time(old self, self)
   claim changes_only_booking(old self, self, place)
 
   if not @stories.has(place.story) { fail :unknown_story(place.story) }
@@ -58,7 +58,7 @@ export fn Scheduler.unschedule(edit self, place: Place) fails Problem {
       and after == if succeeds and goes_with(other, place) { without_terms(before) } else { before }
   }
 
-  claim keeps_histories(old self, self)
+  claim keeps_histories_and_kept_time(old self, self)
   claim identical(self, Scheduler { ..old self, bookings: @bookings })
 
   if not @stories.has(place.story) { fail :unknown_story(place.story) }
@@ -92,7 +92,7 @@ fn Scheduler.scheduled_booking(self, place: Place) -> edit Booking fails Problem
 fn Scheduler.book_last(edit self, place: Place, take booking: Booking) {
   proved require @stories.has(place.story)
   proved require if @bookings.get(place) is some(former) { has_same_past(former, booking) }
-  claim keeps_histories(old self, self)
+  claim keeps_histories_and_kept_time(old self, self)
 
   if place.kind is :teaser(_) { @teasers.get_or_insert(place.story, Set()).add(place) }
   @bookings[place] = Booking { ..booking, position: @next_position }

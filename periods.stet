@@ -3,6 +3,7 @@
 
 part of embargo
 
+// The latest Moment that Stet has, about 18,000 years after 1970. A span with no end runs to it.
 const end_of_time = Moment.epoch() + 1us * (1 << 59)
 
 // This includes `from` and excludes `until`, so it's empty unless they're in that order.

@@ -13,7 +13,7 @@ export fn Scheduler.add_story(edit self, story: Id) {
     @stories[story] == Story {}
   }
 
-  claim keeps_histories(old self, self)
+  claim keeps_histories_and_kept_time(old self, self)
   claim changes_only_story(old self, self, story)
 
   if not @stories.has(story) { @stories[story] = Story {} }
@@ -25,7 +25,7 @@ export fn Scheduler.add_revision(edit self, story: Id, revision: Revision) fails
   claim succeeds == (old self).may_add(story, revision)
   claim if fails { identical(self, old self) }
   claim if succeeds { @stories[story].revisions.get(revision.id) == revision }
-  claim keeps_histories(old self, self)
+  claim keeps_histories_and_kept_time(old self, self)
   claim changes_only_story(old self, self, story)
   claim if (old @stories).get(story) is some(before) {
     after = @stories[story]
@@ -47,7 +47,7 @@ export fn Scheduler.set_embargo(edit self, story: Id, embargo: Id, until: Moment
   claim succeeds == (old @stories).has(story)
   claim if fails { identical(self, old self) }
   claim if succeeds { @stories[story].embargoes.get(embargo) == until }
-  claim keeps_histories(old self, self)
+  claim keeps_histories_and_kept_time(old self, self)
   claim changes_only_story(old self, self, story)
   claim if (old @stories).get(story) is some(before) {
     after = @stories[story]
@@ -68,7 +68,7 @@ export fn Scheduler.set_exclusive(edit self, story: Id, exclusive: Exclusive?) f
     identical(@stories[story], Story { ..(old @stories)[story], exclusive })
   }
 
-  claim keeps_histories(old self, self)
+  claim keeps_histories_and_kept_time(old self, self)
   claim changes_only_story(old self, self, story)
 
   edit known = @stories.get(story) else fail :unknown_story(story)
@@ -84,7 +84,7 @@ export fn Scheduler.approve(edit self, place: Place, revision: Id) fails Problem
     @bookings[place] == Booking { ..(old @bookings)[place], approved: named }
   }
 
-  claim keeps_histories(old self, self)
+  claim keeps_histories_and_kept_time(old self, self)
   claim changes_only_booking(old self, self, place)
 
   approved = @revision(place.story, revision)
@@ -103,7 +103,7 @@ export fn Scheduler.revoke_approval(edit self, place: Place, revision: Id) fails
     @bookings[place] == if was_approved { Booking { ..before, approved: none } } else { before }
   }
 
-  claim keeps_histories(old self, self)
+  claim keeps_histories_and_kept_time(old self, self)
   claim changes_only_booking(old self, self, place)
 
   revoked = @revision(place.story, revision)
@@ -114,7 +114,7 @@ export fn Scheduler.revoke_approval(edit self, place: Place, revision: Id) fails
 // Records one of a picture's licenses, or changes its terms. Any valid one lets the picture run.
 export fn Scheduler.set_license(edit self, picture: Id, id: Id, license: License) {
   claim @rights.licenses[picture][id] == license
-  claim keeps_histories(old self, self)
+  claim keeps_histories_and_kept_time(old self, self)
   claim changes_only_license(old self, self, picture, id)
 
   @rights.licenses.get_or_insert(picture, Map())[id] = license
@@ -126,7 +126,7 @@ export fn Scheduler.revoke_license(edit self, picture: Id, id: Id) fails Problem
   claim succeeds == (old self).licenses_of(picture).has(id)
   claim if fails { identical(self, old self) }
   claim if succeeds { @rights.licenses[picture][id].titles.is_empty() }
-  claim keeps_histories(old self, self)
+  claim keeps_histories_and_kept_time(old self, self)
   claim changes_only_license(old self, self, picture, id)
 
   edit licenses = @rights.licenses.get(picture) else fail :unknown_license(id)
@@ -155,7 +155,7 @@ spec fn Scheduler.knows_both(self, place: Place, revision: Id) -> Bool {
 // invents a confirmation. Each one claims this for itself, since Go's documentation lists a
 // `claim every method` as not proved, even when it is. test/claims.sh sees that no report leaves it
 // out.
-spec fn keeps_histories(before: Scheduler, after: Scheduler) -> Bool {
+spec fn keeps_histories_and_kept_time(before: Scheduler, after: Scheduler) -> Bool {
   every place, booking in before.bookings {
     after.bookings.get(place) is some(kept) and has_same_past(booking, kept)
   }

@@ -81,6 +81,7 @@ spec fn Scheduler.is_right_hold(self, story: Id, reason: Reason, now: Moment) ->
       and is_period_end(first, exclusive.period, until))
 }
 
+// The earliest Moment that Stet has, so nothing can count before it.
 const earliest_micros = -(1 << 59)
 
 spec fn counted_before(first: Booking, time: Int) -> Int {
