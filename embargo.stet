@@ -5,7 +5,8 @@
 // A panic would cost the caller its Scheduler, and all that it had reported.
 must only panic explicitly
 
-part reports, bookings, decisions, periods, instructions, deadlines, forecasts, snapshots
+part reports, bookings, decisions, periods, instructions, deadlines, snapshots
+part forecasts, rehearsals, grants
 part rules, harms, proofs/periods, proofs/forecasts
 
 import bytes { Bytes }
