@@ -68,20 +68,21 @@ export fn Scheduler.forecast(
   steps.retain(step => is_wanted(step.change.place.title, title))
   held.retain(hold => is_wanted(hold.place.title, title))
   held.sort_by_int(hold => @position_of(hold.place))
-  Forecast { changes: @in_poll_order(steps), held }
+  Forecast { changes: in_poll_order(steps), held }
 }
 
-// One poll of all the stories would list their changes by urgency, and then as they were scheduled.
-fn Scheduler.in_poll_order(self, take steps: List<Step>) -> List<Change> {
+// Lists the changes as polls of the whole Scheduler would. No two steps tie, since a poll gives a
+// place at most one instruction.
+fn in_poll_order(take steps: List<Step>) -> List<Change> {
   claim every change in result {
     any step in old steps { step.change == change }
   }
 
-  steps.sort_by_int(step => @position_of(step.change.place))
-  steps.sort_by(step => (step.change.at, step.round, step.urgency))
+  steps.sort_by(step => (step.change.at, step.round, step.urgency, step.position))
   steps.map(step => step.change)
 }
 
+// Whether a forecast that's narrowed to one story or title, or to none, includes this one.
 fn is_wanted(id: Id, only: Id?) -> Bool { only is none or only == id }
 
 // The places that may show nothing at this time, and that someone may still be waiting for.

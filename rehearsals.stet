@@ -7,7 +7,8 @@ part of embargo
 data Rehearsal { scheduler: Scheduler, steps: List<Step> = [] }
 
 // A change, and where it comes among those at its time. `round` counts the polls at that time.
-data Step { change: Change, round: Int, urgency: Int }
+// `position` is its place's in the real Scheduler, since a copy numbers its places afresh.
+data Step { change: Change, round: Int, urgency: Int, position: Int }
 
 // A Scheduler with just these places of one story, and no licenses yet.
 fn Scheduler.excerpt(self, id: Id, places: [Place]) -> Scheduler {
@@ -106,16 +107,16 @@ fn Rehearsal.play_round(
     }
 
     proof same_terms_allow_the_same(before, original, change)
-    @steps.push(Step { change, round, urgency: urgency(given) })
+    position = original.position_of(given.place)
+    @steps.push(Step { change, round, urgency: urgency(given), position })
     @scheduler.confirm(given, now) catch _ { panic("a poll's instructions can be confirmed then") }
   }
 
   not instructions.is_empty()
 }
 
-// Once every place is right for `now`, the next time at which a license could change one. A
-// fallback doesn't matter while a picture before it is licensed, nor a slot while something else
-// holds its place.
+// Once every place is right for `now`, the next time at which a license could change one. Any
+// slot can change a live place. One that's down can only be freed by the slot that holds it.
 fn Scheduler.next_picture_change(self, edit coverage: Coverage, now: Moment) -> Moment? {
   claim identical(coverage.rights, old coverage.rights)
   claim if result is some(time) { now < time }
@@ -123,20 +124,33 @@ fn Scheduler.next_picture_change(self, edit coverage: Coverage, now: Moment) -> 
   var soonest: Moment? = none
   for place, booking in @bookings {
     revision = booking.approved else continue
-    var missing: Id? = none
-    if not booking.history.is_live() {
-      :hold(:unlicensed(picture)) = @decision(place, booking, now) else continue
-      missing = picture
-    }
-
-    for slot in revision.slots {
-      if not is_wanted(slot.pictures[0], missing) { continue }
-      for picture in slot.pictures {
-        run = coverage.next_run(picture, place.title, now) else continue
-        soonest = sooner(soonest, next_edge(run, now))
-        if run.has_opened(now) { break }
+    if booking.history.is_live() {
+      for slot in revision.slots {
+        soonest = sooner(soonest, next_slot_change(slot, edit coverage, place.title, now))
+      }
+    } else if @decision(place, booking, now) is :hold(:unlicensed(missing)) {
+      // A hold names the slot that blocks it by that slot's first picture.
+      for slot in revision.slots {
+        if slot.pictures[0] != missing { continue }
+        soonest = sooner(soonest, next_slot_change(slot, edit coverage, place.title, now))
       }
     }
+  }
+
+  soonest
+}
+
+// The next time at which a license could change a slot's picture. A fallback doesn't matter while a
+// picture before it is licensed.
+fn next_slot_change(slot: Slot, edit coverage: Coverage, title: Id, now: Moment) -> Moment? {
+  claim identical(coverage.rights, old coverage.rights)
+  claim if result is some(time) { now < time }
+
+  var soonest: Moment? = none
+  for picture in slot.pictures {
+    run = coverage.next_run(picture, title, now) else continue
+    soonest = sooner(soonest, next_edge(run, now))
+    if run.has_opened(now) { break }
   }
 
   soonest
