@@ -3,6 +3,8 @@
 
 part of embargo
 
+// Late work, recovery and snapshots.
+
 // The site has carried out an instruction, however old and however often before. If what that left
 // there isn't right, the next poll says how to put it right.
 pub fn late_work_is_put_right(
@@ -24,6 +26,11 @@ pub fn late_work_is_put_right(
   proof_only(is_corrected or confirmed.is_right(done.place, done.action.content(), now))
 }
 
+spec fn Scheduler.has_issued(self, instruction: Instruction) -> Bool {
+  booking = @bookings.get(instruction.place) else return false
+  booking.history.entries.get(instruction.number)?.action == instruction.action
+}
+
 // A site may be showing anything when its system recovers, whatever the Scheduler has on record. So
 // every place that has ever been scheduled is told what's right for it.
 pub fn recovery_leaves_nothing_wrong_up(take scheduler: Scheduler, now: Moment) -> ProofOnly<Bool> {
@@ -43,6 +50,74 @@ pub fn recovery_leaves_nothing_wrong_up(take scheduler: Scheduler, now: Moment) 
   )
 }
 
+// No one damaged byte can move an embargo, or anything else in a snapshot.
+pub proof fn damage_is_refused(scheduler: Scheduler, damaged: [u8], at: Size) {
+  claim if differs_only_at(scheduler.save(), damaged, at) { restore(damaged) fails }
+
+  if differs_only_at(scheduler.save(), damaged, at) {
+    one_changed_byte_breaks_the_seal(scheduler.save(), damaged, at)
+  }
+}
+
+// Unscheduled places.
+
+// An unscheduled place is only ever told to come down, and is told so if it may be up. Approving it
+// first and scheduling it afterwards doesn't change that.
+pub fn unscheduled_place_stays_down(
+  take scheduler: Scheduler,
+  place: Place,
+  revision: Id,
+  new_dates: Window?,
+  now: Moment,
+) -> ProofOnly<Bool> {
+  proved require not scheduler.is_scheduled(place)
+  claim result
+
+  spec may_be_up = scheduler.bookings.get(place) is some(booking) and is_owed(booking.history, none)
+  scheduler.approve(place, revision) catch _ {}
+  if new_dates is some(window) {
+    scheduler.schedule(place, window) catch _ {}
+  }
+
+  instructions = scheduler.poll(now)
+  spec is_told = any given in instructions { given.place == place }
+  proof_only(
+    (is_told or not may_be_up)
+      and every given in instructions { given.place != place or given.action is :withdraw }
+  )
+}
+
+// Exclusive periods.
+
+// However often a period stops and goes on, a sister waits at least that long on the calendar.
+pub proof fn sister_is_never_early(
+  scheduler: Scheduler,
+  sister: Place,
+  exclusive: Exclusive,
+  now: Moment,
+) {
+  require sister.title != exclusive.title and scheduler.has_waited(sister, exclusive, now)
+
+  spec first = scheduler.bookings[Place { story: sister.story, title: exclusive.title }]
+  claim has_started(first.history.entries, now.micros() - exclusive.period.micros())
+
+  count_fits_the_calendar(first, exclusive.period.micros(), now.micros())
+}
+
+// An edition that was last told to withdraw, and has no end date, loses none of its period by
+// staying down, beyond the time that was kept for an end date that it used to have.
+pub proof fn time_down_is_not_used_up(
+  first: Booking,
+  withdrawal: Entry,
+  since: Moment,
+  later: Moment,
+) {
+  require first.history.entries.last() == withdrawal and withdrawal.action is :withdraw
+  require first.window.until is none and withdrawal.issued_at <= since <= later
+  require every span in first.kept_time { span.until <= since }
+  claim counted_before(first, later.micros()) == counted_before(first, since.micros())
+}
+
 // Once the first title's publication has been confirmed, no other confirmation moves its period's
 // start, whatever it's dated.
 pub fn exclusive_start_stays(
@@ -60,57 +135,11 @@ pub fn exclusive_start_stays(
   proof_only(has_started(scheduler.bookings[first].history.entries, time.micros()) == had_started)
 }
 
-// However often a period stops and goes on, a sister waits at least that long on the calendar.
-pub proof fn sister_is_never_early(
-  scheduler: Scheduler,
-  sister: Place,
-  exclusive: Exclusive,
-  now: Moment,
-) {
-  require sister.title != exclusive.title and scheduler.has_waited(sister, exclusive, now)
-
-  spec first = scheduler.bookings[Place { story: sister.story, title: exclusive.title }]
-  claim has_started(first.history.entries, now.micros() - exclusive.period.micros())
-
-  count_fits_the_calendar(first, exclusive.period.micros(), now.micros())
-}
-
-// Whatever a poll tells the first title, it takes back none of the time that it has had by then.
-pub fn poll_holds_no_sister_again(
-  take scheduler: Scheduler,
-  sister: Place,
-  exclusive: Exclusive,
-  now: Moment,
-) -> ProofOnly<Bool> {
-  claim result
-
-  spec before = scheduler
-  _ = scheduler.poll(now)
-  spec first = Place { story: sister.story, title: exclusive.title }
-  prove scheduler.has_waited(sister, exclusive, now)
-      == before.has_waited(sister, exclusive, now) by {
-    if before.bookings.has(first) {
-      instructing_keeps_the_past(before.bookings[first], scheduler.bookings[first], now)
-    }
+spec fn Scheduler.has_published(self, place: Place) -> Bool {
+  booking = @bookings.get(place) else return false
+  any entry in booking.history.entries {
+    entry.action is not :withdraw and entry.confirmed_at is not none
   }
-
-  proof_only(
-    scheduler.has_waited(sister, exclusive, now) == before.has_waited(sister, exclusive, now)
-  )
-}
-
-// An edition that was last told to withdraw, and has no end date, loses none of its period by
-// staying down, beyond the time that was kept for an end date that it used to have.
-pub proof fn time_down_is_not_used_up(
-  first: Booking,
-  withdrawal: Entry,
-  since: Moment,
-  later: Moment,
-) {
-  require first.history.entries.last() == withdrawal and withdrawal.action is :withdraw
-  require first.window.until is none and withdrawal.issued_at <= since <= later
-  require every span in first.kept_time { span.until <= since }
-  claim counted_before(first, later.micros()) == counted_before(first, since.micros())
 }
 
 // While the first title's edition is up, confirming a later instruction there doesn't move the
@@ -142,37 +171,11 @@ pub fn running_period_keeps_its_end(
   proof_only(has_had(after, period, time.micros()) == has_had(before, period, time.micros()))
 }
 
-// An unscheduled place is only ever told to come down, and is told so if it may be up. Approving it
-// first and scheduling it afterwards doesn't change that.
-pub fn unscheduled_place_stays_down(
+// Whatever a poll tells the first title, a sister has waited long enough by that poll's time just
+// if it had before. This says nothing of later times: a poll that's dated in the past can take back
+// the time since, and so hold a sister again.
+pub fn poll_changes_no_wait_at_its_own_time(
   take scheduler: Scheduler,
-  place: Place,
-  revision: Id,
-  new_dates: Window?,
-  now: Moment,
-) -> ProofOnly<Bool> {
-  proved require not scheduler.is_scheduled(place)
-  claim result
-
-  spec may_be_up = scheduler.bookings.get(place) is some(booking) and is_owed(booking.history, none)
-  scheduler.approve(place, revision) catch _ {}
-  if new_dates is some(window) {
-    scheduler.schedule(place, window) catch _ {}
-  }
-
-  instructions = scheduler.poll(now)
-  spec is_told = any given in instructions { given.place == place }
-  proof_only(
-    (is_told or not may_be_up)
-      and every given in instructions { given.place != place or given.action is :withdraw }
-  )
-}
-
-// Unscheduling frees no sister early. Nor does it hold one again, unless it takes away the first
-// title's end date, and that has passed.
-pub fn unscheduling_keeps_the_exclusive(
-  take scheduler: Scheduler,
-  place: Place,
   sister: Place,
   exclusive: Exclusive,
   now: Moment,
@@ -180,12 +183,18 @@ pub fn unscheduling_keeps_the_exclusive(
   claim result
 
   spec before = scheduler
-  scheduler.unschedule(place) catch _ {}
+  _ = scheduler.poll(now)
   spec first = Place { story: sister.story, title: exclusive.title }
-  spec had_ended = before.bookings.get(first)?.window.until is some(end) and end <= now
-  spec was_free = before.has_waited(sister, exclusive, now)
-  spec is_free = scheduler.has_waited(sister, exclusive, now)
-  proof_only(is_free == was_free or (was_free and place == first and had_ended))
+  prove scheduler.has_waited(sister, exclusive, now)
+      == before.has_waited(sister, exclusive, now) by {
+    if before.bookings.has(first) {
+      instructing_keeps_the_past(before.bookings[first], scheduler.bookings[first], now)
+    }
+  }
+
+  proof_only(
+    scheduler.has_waited(sister, exclusive, now) == before.has_waited(sister, exclusive, now)
+  )
 }
 
 pub type Event = scheduled(Place, Window) | unscheduled(Place) | polled(Moment)
@@ -233,6 +242,29 @@ pub fn finished_period_stays_over(
   proof_only(scheduler.has_waited(sister, exclusive, later))
 }
 
+// This adds two things to `finished_period_stays_over`, and needs no poll to have come first.
+// Unscheduling never frees a sister early. And it can only hold one again by taking away the first
+// title's end date after that has passed, which loses any time since then that no poll has kept.
+pub fn unscheduling_keeps_the_exclusive(
+  take scheduler: Scheduler,
+  place: Place,
+  sister: Place,
+  exclusive: Exclusive,
+  now: Moment,
+) -> ProofOnly<Bool> {
+  claim result
+
+  spec before = scheduler
+  scheduler.unschedule(place) catch _ {}
+  spec first = Place { story: sister.story, title: exclusive.title }
+  spec had_ended = before.bookings.get(first)?.window.until is some(end) and end <= now
+  spec was_free = before.has_waited(sister, exclusive, now)
+  spec is_free = scheduler.has_waited(sister, exclusive, now)
+  proof_only(is_free == was_free or (was_free and place == first and had_ended))
+}
+
+// Sleeping until a deadline.
+
 // While the system sleeps until its deadline, what was right for a place stays right.
 pub proof fn sleeping_is_safe(
   scheduler: Scheduler,
@@ -253,15 +285,6 @@ pub proof fn sleeping_is_safe(
   }
 }
 
-// No one damaged byte can move an embargo, or anything else in a snapshot.
-pub proof fn damage_is_refused(scheduler: Scheduler, damaged: [u8], at: Size) {
-  claim if differs_only_at(scheduler.save(), damaged, at) { restore(damaged) fails }
-
-  if differs_only_at(scheduler.save(), damaged, at) {
-    one_changed_byte_breaks_the_seal(scheduler.save(), damaged, at)
-  }
-}
-
 spec fn is_before(time: Moment, deadline: Moment?) -> Bool {
   if deadline is some(at) { time < at } else { true }
 }
@@ -279,16 +302,4 @@ proof fn clearance_stays(scheduler: Scheduler, place: Place, now: Moment, later:
   claim scheduler.is_cleared(place, later) == scheduler.is_cleared(place, now)
 
   licenses_stay(scheduler, place.title, now, later)
-}
-
-spec fn Scheduler.has_issued(self, instruction: Instruction) -> Bool {
-  booking = @bookings.get(instruction.place) else return false
-  booking.history.entries.get(instruction.number)?.action == instruction.action
-}
-
-spec fn Scheduler.has_published(self, place: Place) -> Bool {
-  booking = @bookings.get(place) else return false
-  any entry in booking.history.entries {
-    entry.action is not :withdraw and entry.confirmed_at is not none
-  }
 }
