@@ -4,14 +4,11 @@ import (
 	"errors"
 	"fmt"
 	"reflect"
-	"sync"
 	"testing"
 	"time"
 
 	"stet/embargo"
 )
-
-const year = 365 * day
 
 func TestAForecastRefusesBadArguments(t *testing.T) {
 	n := newNewsroom(t)
@@ -43,38 +40,27 @@ func TestDesksForecastWhileThePublisherSyncs(t *testing.T) {
 		t.Fatalf("got %v", want)
 	}
 
-	var running sync.WaitGroup
-	for range 8 {
-		running.Add(1)
-		go func() {
-			defer running.Done()
-			for range 50 {
-				got, err := n.Scheduler.Forecast(launch, launch.Add(year), nil, &sister)
-				if err != nil || !reflect.DeepEqual(got, want) {
-					t.Errorf("got %v and %v, want %v", got, err, want)
-				}
+	n.syncWhileDesksWork(t, func(int) {
+		for range 50 {
+			got, err := n.Scheduler.Forecast(launch, launch.Add(year), nil, &sister)
+			if err != nil || !reflect.DeepEqual(got, want) {
+				t.Errorf("got %v and %v, want %v", got, err, want)
 			}
-		}()
-	}
-	for range 50 {
-		n.syncAt(t, 0, nil)
-	}
-	running.Wait()
+		}
+	})
 	n.expectSite(t, site{ocean: original, front: "publish blurb"})
 }
 
 func TestAYearOfTenThousandFeaturesInSixTitles(t *testing.T) {
-	if testing.Short() {
-		t.Skip("too slow under the race detector")
-	}
+	skipIfShort(t)
 
 	// Each story's picture lapses at a time of its own, and they all fall back on the same one.
 	const stories = 10_000
 	s := newNewsroom(t).Scheduler
+	reportFeatures(t, s, stories)
 	for index := range stories {
-		story := fmt.Sprint("story", index)
+		story := storyID(index)
 		picture, lapse := story+"-agency.jpg", launch.Add(3*day+time.Duration(index)*50*time.Minute)
-		check(t, reportFeature(s, story, sixTitles))
 		check(t, s.SetLicense(picture, "contract-1", licenseUntil(lapse, sixTitles)))
 		slots := []embargo.Slot{{Pictures: []string{picture, "house.jpg"}}}
 		check(t, s.AddRevision(story, embargo.Revision{ID: "r8", Slots: slots}))
@@ -85,9 +71,7 @@ func TestAYearOfTenThousandFeaturesInSixTitles(t *testing.T) {
 
 	// That one is renewed every day, which mustn't cost every story a poll.
 	for days := range 366 {
-		from := launch.Add(time.Duration(days) * day)
-		license := licenseUntil(from.Add(day), sixTitles)
-		license.Window.From = &from
+		license := licenseFor(sixTitles, time.Duration(days)*day, day)
 		check(t, s.SetLicense("house.jpg", fmt.Sprint("day", days), license))
 	}
 
@@ -100,7 +84,7 @@ func TestAYearOfTenThousandFeaturesInSixTitles(t *testing.T) {
 		}
 	}
 
-	story := "story5000"
+	story := storyID(5000)
 	whole := fastest(1, func() { forecastYear(nil, 13*stories) })
 	one := fastest(5, func() { forecastYear(&story, 13) })
 	poll := fastest(5, func() {
@@ -113,14 +97,4 @@ func TestAYearOfTenThousandFeaturesInSixTitles(t *testing.T) {
 	if whole > 1000*poll || one > poll {
 		t.Error("the forecast is too slow")
 	}
-}
-
-func fastest(tries int, work func()) time.Duration {
-	best := year
-	for range tries {
-		start := time.Now()
-		work()
-		best = min(best, time.Since(start))
-	}
-	return best
 }

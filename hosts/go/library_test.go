@@ -2,18 +2,14 @@ package main
 
 import (
 	"errors"
-	"fmt"
 	"maps"
 	"math"
 	"slices"
-	"sync"
 	"testing"
 	"time"
 
 	"stet/embargo"
 )
-
-var sixTitles = []string{"ocean", "travel", "weekend", "science", "family", "photo"}
 
 func TestBadArgumentsAreRefusedAndLoseNothing(t *testing.T) {
 	n := newNewsroom(t)
@@ -81,72 +77,55 @@ func TestAnEmbargoIsAnInstantWhateverItsZone(t *testing.T) {
 }
 
 func TestDesksReportWhileThePublisherSyncs(t *testing.T) {
-	const desks = 8
 	n := newNewsroom(t)
+	n.syncWhileDesksWork(t, func(desk int) {
+		for range 20 { // Every report can be repeated.
+			if err := reportFeature(n.Scheduler, storyID(desk), sixTitles); err != nil {
+				t.Error(err)
+			}
+		}
+	})
+	n.syncAt(t, 0, nil)
+
 	want := site{}
-	var running sync.WaitGroup
 	for desk := range desks {
-		story := fmt.Sprint("story", desk)
+		story := storyID(desk)
 		want[edition(story, "ocean")] = "publish r7 + " + story + "-agency.jpg"
 		want[teaser(story, "ocean")] = "publish blurb"
-		running.Add(1)
-		go func() {
-			defer running.Done()
-			for range 20 { // Every report can be repeated.
-				if err := reportFeature(n.Scheduler, story, sixTitles); err != nil {
-					t.Error(err)
-				}
-			}
-		}()
 	}
-	for range 50 {
-		n.syncAt(t, 0, nil)
-	}
-	running.Wait()
-	n.syncAt(t, 0, nil)
 	n.expectSite(t, want)
 }
 
 func TestDesksUnscheduleWhileThePublisherSyncs(t *testing.T) {
-	const desks = 8
 	n := newNewsroom(t)
-	want := site{}
-	var running sync.WaitGroup
-	for desk := range desks {
-		story := fmt.Sprint("story", desk)
-		s, place := n.Scheduler, edition(story, "ocean")
-		check(t, reportFeature(s, story, sixTitles))
-		n.syncAt(t, 0, nil)
-		want[place] = "publish r7 + " + story + "-agency.jpg"
-		running.Add(1)
-		go func() {
-			defer running.Done()
-			for range 200 {
-				err := errors.Join(s.Unschedule(place), s.Schedule(place, embargo.Window{}), s.Approve(place, "r7"))
-				if err != nil {
-					t.Error(err)
-				}
-			}
-		}()
-	}
-	for range 50 {
-		n.syncAt(t, 0, nil)
-	}
-	running.Wait()
+	s := n.Scheduler
+	reportFeatures(t, s, desks)
 	n.syncAt(t, 0, nil)
+	n.syncWhileDesksWork(t, func(desk int) {
+		place := edition(storyID(desk), "ocean")
+		for range 200 {
+			err := errors.Join(s.Unschedule(place), s.Schedule(place, embargo.Window{}), s.Approve(place, "r7"))
+			if err != nil {
+				t.Error(err)
+			}
+		}
+	})
+	n.syncAt(t, 0, nil)
+
+	want := site{}
+	for desk := range desks {
+		story := storyID(desk)
+		want[edition(story, "ocean")] = "publish r7 + " + story + "-agency.jpg"
+	}
 	n.expectSite(t, want)
 }
 
 func TestTenThousandFeaturesInSixTitles(t *testing.T) {
-	if testing.Short() {
-		t.Skip("too slow under the race detector")
-	}
+	skipIfShort(t)
 
 	const stories = 10_000
 	n := newNewsroom(t)
-	for story := range stories {
-		check(t, reportFeature(n.Scheduler, fmt.Sprint("story", story), sixTitles))
-	}
+	reportFeatures(t, n.Scheduler, stories)
 	for _, stage := range []struct{ days, placesEach int }{{-1, 0}, {0, 2}, {2, 7}, {7, 7}, {30, 0}} {
 		n.syncAt(t, time.Duration(stage.days)*day, nil)
 		if len(n.site) != stories*stage.placesEach {
@@ -168,15 +147,11 @@ func TestTenThousandFeaturesInSixTitles(t *testing.T) {
 }
 
 func TestATitleDropsOutOfTenThousandFeatures(t *testing.T) {
-	if testing.Short() {
-		t.Skip("too slow under the race detector")
-	}
+	skipIfShort(t)
 
 	const stories = 10_000
 	n := newNewsroom(t)
-	for story := range stories {
-		check(t, reportFeature(n.Scheduler, fmt.Sprint("story", story), sixTitles))
-	}
+	reportFeatures(t, n.Scheduler, stories)
 	n.syncAt(t, 0, nil)
 	n.syncAt(t, 2*day, nil)
 	want := maps.Clone(n.site)
@@ -184,7 +159,7 @@ func TestATitleDropsOutOfTenThousandFeatures(t *testing.T) {
 
 	start := time.Now()
 	for story := range stories {
-		n.report(t, unschedule(edition(fmt.Sprint("story", story), "ocean")))
+		n.report(t, unschedule(edition(storyID(story), "ocean")))
 	}
 	t.Logf("each unscheduling took %v", time.Since(start)/stories)
 	n.syncAt(t, 3*day, nil)

@@ -10,18 +10,6 @@ import (
 	"stet/embargo"
 )
 
-func schedule(place embargo.Place, window embargo.Window) Report {
-	return func(s *embargo.Scheduler) error { return s.Schedule(place, window) }
-}
-
-func unschedule(place embargo.Place) Report {
-	return func(s *embargo.Scheduler) error { return s.Unschedule(place) }
-}
-
-func approve(place embargo.Place, revision string) Report {
-	return func(s *embargo.Scheduler) error { return s.Approve(place, revision) }
-}
-
 func TestRecoveryDoesNotBringBackAnUnscheduledEditionsTeaser(t *testing.T) {
 	n := newNewsroom(t)
 	check(t, reportFeature(n.Scheduler, "reef", twoTitles))
@@ -84,21 +72,21 @@ func TestRecoveryDecidesTheSameFromAnySnapshotAndAnyEarlierReport(t *testing.T) 
 }
 
 func anyPlaceReport(rng *rand.Rand) Report {
-	place := trialPlaces[rng.IntN(len(trialPlaces))]
+	place := featurePlaces[rng.IntN(len(featurePlaces))]
 	revision := []string{"r7", "blurb"}[rng.IntN(2)]
 	until := launch.Add(time.Duration(1+rng.IntN(2)) * day)
 	return []Report{
 		schedule(place, embargo.Window{Until: &until}),
 		unschedule(place),
 		approve(place, revision),
-		func(s *embargo.Scheduler) error { return s.RevokeApproval(place, revision) },
+		revokeApproval(place, revision),
 	}[rng.IntN(4)]
 }
 
 // decisions lists what Decide gives for each place, at launch and a day later.
 func decisions(scheduler *embargo.Scheduler) []any {
 	var answers []any
-	for _, place := range trialPlaces {
+	for _, place := range featurePlaces {
 		for _, at := range []time.Time{launch, launch.Add(day)} {
 			decision, err := scheduler.Decide(place, at)
 			answers = append(answers, decision, err)

@@ -1,7 +1,6 @@
 package main
 
 import (
-	"fmt"
 	"slices"
 	"testing"
 	"time"
@@ -20,14 +19,12 @@ func confirmAll(t *testing.T, s *embargo.Scheduler) []embargo.Instruction {
 }
 
 func TestATitleDropsOutOfThirtyThousandStoriesAndComesBack(t *testing.T) {
-	if testing.Short() {
-		t.Skip("too slow under the race detector")
-	}
+	skipIfShort(t)
 
 	s := newNewsroom(t).Scheduler
 	var places []embargo.Place
 	for index := range 30_000 {
-		story := fmt.Sprint("story", index)
+		story := storyID(index)
 		reportPictured(t, s, story)
 		places = append(places, edition(story, "travel"))
 	}
@@ -67,23 +64,18 @@ func TestATitleDropsOutOfThirtyThousandStoriesAndComesBack(t *testing.T) {
 }
 
 func TestNoReportSlowsDownAsStoriesAreAdded(t *testing.T) {
-	if testing.Short() {
-		t.Skip("too slow under the race detector")
-	}
+	skipIfShort(t)
 
 	const timed = 2000
 	few, many := newNewsroom(t).Scheduler, newNewsroom(t).Scheduler
-	for s, stories := range map[*embargo.Scheduler]int{few: timed, many: 30_000} {
-		for index := range stories {
-			check(t, reportFeature(s, fmt.Sprint("story", index), sixTitles))
-		}
-	}
+	reportFeatures(t, few, timed)
+	reportFeatures(t, many, 30_000)
 
 	for kind := range everyKindOfReport("") {
 		timeIn := func(s *embargo.Scheduler) time.Duration {
 			return fastest(1, func() {
 				for index := range timed {
-					check(t, everyKindOfReport(fmt.Sprint("story", index))[kind](s))
+					check(t, everyKindOfReport(storyID(index))[kind](s))
 				}
 			})
 		}

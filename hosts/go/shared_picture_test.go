@@ -11,13 +11,6 @@ import (
 	"stet/embargo"
 )
 
-var forEver = embargo.License{Titles: sixTitles}
-
-func licenseFor(titles []string, start, length time.Duration) embargo.License {
-	from, until := launch.Add(start), launch.Add(start+length)
-	return embargo.License{Titles: titles, Window: embargo.Window{From: &from, Until: &until}}
-}
-
 func shuffledTitles(seed int) []string {
 	titles := slices.Clone(sixTitles)
 	rand.New(rand.NewPCG(uint64(seed), 0)).Shuffle(len(titles), reflect.Swapper(titles))
@@ -39,16 +32,6 @@ var (
 	}}
 )
 
-// reportPictured approves a story with these slots in six titles.
-func reportPictured(t *testing.T, s *embargo.Scheduler, story string, slots ...embargo.Slot) {
-	check(t, s.AddStory(story))
-	check(t, s.AddRevision(story, embargo.Revision{ID: "r1", Slots: slots}))
-	for _, title := range sixTitles {
-		check(t, s.Schedule(edition(story, title), embargo.Window{}))
-		check(t, s.Approve(edition(story, title), "r1"))
-	}
-}
-
 // A use reports a story that has house.jpg among its pictures.
 type use func(t *testing.T, s *embargo.Scheduler, story string)
 
@@ -60,13 +43,11 @@ func asUnusedFallback(t *testing.T, s *embargo.Scheduler, story string) {
 // forecastShared expects a licensing to give the same forecast as one endless license, and nearly as
 // fast. That's the yardstick, so that this holds on a slow machine too.
 func forecastShared(t *testing.T, stories int, report use, house licensing) embargo.Forecast {
-	if testing.Short() {
-		t.Skip("too slow under the race detector")
-	}
+	skipIfShort(t)
 
 	s := newNewsroom(t).Scheduler
 	for index := range stories {
-		report(t, s, fmt.Sprint("story", index))
+		report(t, s, storyID(index))
 	}
 
 	var forecast embargo.Forecast

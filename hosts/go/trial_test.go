@@ -49,10 +49,7 @@ func (s *stopwatch) set(isRunning bool, now time.Time) {
 	}
 }
 
-var (
-	trialPlaces   = []embargo.Place{ocean, travel, front}
-	trialPictures = []string{"reef-agency.jpg", "reef-freelance.jpg"}
-)
+var trialPictures = []string{"reef-agency.jpg", "reef-freelance.jpg"}
 
 func newTrial(t *testing.T, seed uint64) *trial {
 	r := &trial{
@@ -124,7 +121,7 @@ func (r *trial) expectNotScheduled(place embargo.Place, err error) {
 
 // happen makes one report, reissues, or lets some time pass.
 func (r *trial) happen() {
-	place := trialPlaces[r.rng.IntN(len(trialPlaces))]
+	place := featurePlaces[r.rng.IntN(len(featurePlaces))]
 	picture := trialPictures[r.rng.IntN(len(trialPictures))]
 	revision := []string{"r7", "blurb"}[r.rng.IntN(2)]
 	soon := r.now.Add(time.Duration(r.rng.IntN(4)) * day)
@@ -135,7 +132,7 @@ func (r *trial) happen() {
 			r.report(r.t, schedule(place, embargo.Window{}))
 		}
 		r.approved[place] = revision
-		r.report(r.t, func(s *embargo.Scheduler) error { return s.Approve(place, revision) })
+		r.report(r.t, approve(place, revision))
 	case 2:
 		if r.unscheduled[place] {
 			r.expectNotScheduled(place, r.Scheduler.RevokeApproval(place, revision))
@@ -144,7 +141,7 @@ func (r *trial) happen() {
 		if r.approved[place] == revision {
 			delete(r.approved, place)
 		}
-		r.report(r.t, func(s *embargo.Scheduler) error { return s.RevokeApproval(place, revision) })
+		r.report(r.t, revokeApproval(place, revision))
 	case 3:
 		r.embargoedUntil = soon
 		r.report(r.t, func(s *embargo.Scheduler) error { return s.SetEmbargo("reef", "journal", soon) })
@@ -225,7 +222,7 @@ func (r *trial) sync() {
 }
 
 func (r *trial) expectSiteRight() {
-	for _, place := range trialPlaces {
+	for _, place := range featurePlaces {
 		// Nothing wrong may stay up, but a place that's down may wait for the store. A sister waits
 		// longer if a publication's confirmation was lost, or a withdrawal was slow.
 		mayWait := r.isStoreDown || place == travel
