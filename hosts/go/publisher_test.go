@@ -8,22 +8,6 @@ import (
 	"stet/embargo"
 )
 
-func TestExclusivePeriodRunsFromTheRealPublicationAndSurvivesARestart(t *testing.T) {
-	n := newNewsroom(t)
-	check(t, reportFeature(n.Scheduler, "reef", twoTitles))
-	n.titleDown = "ocean"
-	n.syncAt(t, 0, errOutage)
-	n.expectSite(t, site{})
-	n.titleDown = ""
-	n.syncAt(t, day, nil)
-
-	n.restart(t)
-	n.syncAt(t, 3*day-time.Nanosecond, nil)
-	n.expectSite(t, site{ocean: original, front: "publish blurb"})
-	n.syncAt(t, 3*day, nil)
-	n.expectSite(t, site{ocean: original, front: "publish blurb", travel: original})
-}
-
 func TestSleepingUntilEachDeadlineGivesTheFirstTitleItsWholePeriod(t *testing.T) {
 	n := newNewsroom(t)
 	check(t, reportFeature(n.Scheduler, "reef", twoTitles))
@@ -97,25 +81,6 @@ func TestACorrectionReplacesItsRevisionWhileTheStoreIsDown(t *testing.T) {
 	n.expectSite(t, site{ocean: "replace with r8", front: "publish blurb"})
 }
 
-func TestReissuePutsTheSiteRightAfterACrashWhileTheStoreWasDown(t *testing.T) {
-	// The crash forgets a replacement on day 8, or a withdrawal on day 30.
-	for _, crash := range []time.Duration{8 * day, 30 * day} {
-		n := newNewsroom(t)
-		check(t, reportFeature(n.Scheduler, "reef", twoTitles))
-		n.syncAt(t, 0, nil)
-		n.isStoreDown = true
-		n.syncAt(t, crash, errOutage)
-		n.isStoreDown = false
-		n.recoverFromCrash(t)
-
-		// With the first picture renewed, the snapshot by itself gives no reason to change ocean.
-		renewal := licenseUntil(launch.Add(60*day), twoTitles)
-		check(t, n.Scheduler.SetLicense("reef-agency.jpg", "contract-3", renewal))
-		n.syncAt(t, 31*day, nil)
-		n.expectSite(t, site{ocean: original, front: "publish blurb", travel: original})
-	}
-}
-
 func TestAnEmbargoReportedDuringASyncStopsThePublication(t *testing.T) {
 	n := newNewsroom(t)
 	check(t, reportFeature(n.Scheduler, "reef", twoTitles))
@@ -137,55 +102,6 @@ func TestAPictureThatLapsesDuringASyncIsNotPublished(t *testing.T) {
 	}
 	n.syncAt(t, 7*day-time.Second, nil)
 	n.expectSite(t, site{ocean: "publish r7 + reef-freelance.jpg", front: "publish blurb"})
-}
-
-func TestALapsedPictureInAnUnconfirmedEditionIsReplacedWhileTheStoreIsDown(t *testing.T) {
-	carryOn := func(*newsroom, *testing.T) {}
-	for _, interrupt := range []func(*newsroom, *testing.T){carryOn, (*newsroom).restart, (*newsroom).recoverFromCrash} {
-		n := newNewsroom(t)
-		check(t, reportFeature(n.Scheduler, "reef", twoTitles))
-
-		// The edition goes up, but the site's answer is lost.
-		n.CarryOut = func(instruction embargo.Instruction) error {
-			return errors.Join(n.carryOut(instruction), errOutage)
-		}
-		n.syncAt(t, 0, errOutage)
-		n.CarryOut = n.carryOut
-		interrupt(n, t)
-
-		n.isStoreDown = true
-		n.syncAt(t, 8*day, errOutage)
-		n.expectSite(t, site{ocean: "publish r7 + reef-freelance.jpg"})
-	}
-}
-
-func TestAStoryThatWasEmbargoedJustBeforeACrashStaysDown(t *testing.T) {
-	n := newNewsroom(t)
-	check(t, reportFeature(n.Scheduler, "reef", twoTitles))
-	n.syncAt(t, 0, nil)
-	n.isStoreDown = true
-	n.report(t, func(s *embargo.Scheduler) error { return s.SetEmbargo("reef", "court", launch.Add(5*day)) })
-	n.syncAt(t, day, errOutage)
-	n.expectSite(t, site{})
-
-	n.isStoreDown = false
-	n.recoverFromCrash(t)
-	n.syncAt(t, day, nil)
-	n.expectSite(t, site{})
-	n.syncAt(t, 5*day, nil)
-	n.expectSite(t, site{ocean: original, front: "publish blurb"})
-	n.syncAt(t, 6*day, nil)
-	n.expectSite(t, site{ocean: original, front: "publish blurb", travel: original})
-}
-
-func TestRecoveryGivesNoSchedulerIfItsReportsCannotBeRepeated(t *testing.T) {
-	n := newNewsroom(t)
-	n.syncAt(t, 0, nil)
-	var recovered Publisher
-	err := recovered.Recover(n.snapshot, []Report{func(*embargo.Scheduler) error { return errOutage }})
-	if recovered.Scheduler != nil || !errors.Is(err, errOutage) {
-		t.Fatalf("Recover gave %v, %v", recovered.Scheduler, err)
-	}
 }
 
 func TestAPlaceThatIsUnscheduledDuringASyncIsNotPublished(t *testing.T) {

@@ -2,6 +2,7 @@ package main
 
 import (
 	"errors"
+	"maps"
 	"math/rand/v2"
 	"reflect"
 	"testing"
@@ -9,6 +10,105 @@ import (
 
 	"stet/embargo"
 )
+
+func TestExclusivePeriodRunsFromTheRealPublicationAndSurvivesARestart(t *testing.T) {
+	n := newNewsroom(t)
+	check(t, reportFeature(n.Scheduler, "reef", twoTitles))
+	n.titleDown = "ocean"
+	n.syncAt(t, 0, errOutage)
+	n.expectSite(t, site{})
+	n.titleDown = ""
+	n.syncAt(t, day, nil)
+
+	n.restart(t)
+	n.syncAt(t, 3*day-time.Nanosecond, nil)
+	n.expectSite(t, site{ocean: original, front: "publish blurb"})
+	n.syncAt(t, 3*day, nil)
+	n.expectSite(t, site{ocean: original, front: "publish blurb", travel: original})
+}
+
+func TestAStoryThatWasEmbargoedJustBeforeACrashStaysDown(t *testing.T) {
+	n := newNewsroom(t)
+	check(t, reportFeature(n.Scheduler, "reef", twoTitles))
+	n.syncAt(t, 0, nil)
+	n.isStoreDown = true
+	n.report(t, func(s *embargo.Scheduler) error { return s.SetEmbargo("reef", "court", launch.Add(5*day)) })
+	n.syncAt(t, day, errOutage)
+	n.expectSite(t, site{})
+
+	n.isStoreDown = false
+	n.recoverFromCrash(t)
+	n.syncAt(t, day, nil)
+	n.expectSite(t, site{})
+	n.syncAt(t, 5*day, nil)
+	n.expectSite(t, site{ocean: original, front: "publish blurb"})
+	n.syncAt(t, 6*day, nil)
+	n.expectSite(t, site{ocean: original, front: "publish blurb", travel: original})
+}
+
+func TestReissuePutsTheSiteRightAfterACrashWhileTheStoreWasDown(t *testing.T) {
+	// The crash forgets a replacement on day 8, or a withdrawal on day 30.
+	for _, crash := range []time.Duration{8 * day, 30 * day} {
+		n := newNewsroom(t)
+		check(t, reportFeature(n.Scheduler, "reef", twoTitles))
+		n.syncAt(t, 0, nil)
+		n.isStoreDown = true
+		n.syncAt(t, crash, errOutage)
+		n.isStoreDown = false
+		n.recoverFromCrash(t)
+
+		// With the first picture renewed, the snapshot by itself gives no reason to change ocean.
+		renewal := licenseUntil(launch.Add(60*day), twoTitles)
+		check(t, n.Scheduler.SetLicense("reef-agency.jpg", "contract-3", renewal))
+		n.syncAt(t, 31*day, nil)
+		n.expectSite(t, site{ocean: original, front: "publish blurb", travel: original})
+	}
+}
+
+func TestAfterRecoveryAPlaceThatIsStoredAsDownWaitsForTheStore(t *testing.T) {
+	n := newNewsroom(t)
+	embargoUntil := func(end time.Duration) Report {
+		return func(s *embargo.Scheduler) error { return s.SetEmbargo("reef", "journal", launch.Add(end)) }
+	}
+	check(t, n.Scheduler.AddStory("reef"))
+	check(t, n.Scheduler.AddRevision("reef", embargo.Revision{ID: "r1"}))
+	n.report(t, embargoUntil(10*time.Hour))
+	for _, place := range []embargo.Place{ocean, travel} {
+		n.report(t, schedule(place, embargo.Window{}))
+		n.report(t, approve(place, "r1"))
+	}
+	n.syncAt(t, 10*time.Hour, nil)
+	n.report(t, embargoUntil(20*time.Hour))
+	n.syncAt(t, 11*time.Hour, nil)
+
+	n.isStoreDown = true
+	n.recoverFromCrash(t)
+	n.syncAt(t, 20*time.Hour, errOutage)
+	n.expectSite(t, site{})
+	n.isStoreDown = false
+	n.syncAt(t, 21*time.Hour, nil)
+	n.expectSite(t, site{ocean: "publish r1", travel: "publish r1"})
+}
+
+func TestALapsedPictureInAnUnconfirmedEditionIsReplacedWhileTheStoreIsDown(t *testing.T) {
+	carryOn := func(*newsroom, *testing.T) {}
+	for _, interrupt := range []func(*newsroom, *testing.T){carryOn, (*newsroom).restart, (*newsroom).recoverFromCrash} {
+		n := newNewsroom(t)
+		check(t, reportFeature(n.Scheduler, "reef", twoTitles))
+
+		// The edition goes up, but the site's answer is lost.
+		n.CarryOut = func(instruction embargo.Instruction) error {
+			return errors.Join(n.carryOut(instruction), errOutage)
+		}
+		n.syncAt(t, 0, errOutage)
+		n.CarryOut = n.carryOut
+		interrupt(n, t)
+
+		n.isStoreDown = true
+		n.syncAt(t, 8*day, errOutage)
+		n.expectSite(t, site{ocean: "publish r7 + reef-freelance.jpg"})
+	}
+}
 
 func TestRecoveryDoesNotBringBackAnUnscheduledEditionsTeaser(t *testing.T) {
 	n := newNewsroom(t)
@@ -27,6 +127,16 @@ func TestRecoveryDoesNotBringBackAnUnscheduledEditionsTeaser(t *testing.T) {
 	n.expectSite(t, site{ocean: original})
 }
 
+func TestRecoveryGivesNoSchedulerIfItsReportsCannotBeRepeated(t *testing.T) {
+	n := newNewsroom(t)
+	n.syncAt(t, 0, nil)
+	var recovered Publisher
+	err := recovered.Recover(n.snapshot, []Report{func(*embargo.Scheduler) error { return errOutage }})
+	if recovered.Scheduler != nil || !errors.Is(err, errOutage) {
+		t.Fatalf("Recover gave %v, %v", recovered.Scheduler, err)
+	}
+}
+
 func TestRecoveryRefusesAnApprovalWhoseSchedulingIsMissing(t *testing.T) {
 	n := newNewsroom(t)
 	check(t, reportFeature(n.Scheduler, "reef", twoTitles))
@@ -37,6 +147,32 @@ func TestRecoveryRefusesAnApprovalWhoseSchedulingIsMissing(t *testing.T) {
 	if recovered.Scheduler != nil || !errors.Is(err, embargo.ProblemNotScheduled{Value: food}) {
 		t.Fatalf("Recover gave %v, %v", recovered.Scheduler, err)
 	}
+}
+
+func TestRecoveryFromAnySnapshotLeavesNothingWrongUp(t *testing.T) {
+	type backup struct {
+		snapshot []byte
+		upTime   stopwatch
+	}
+
+	forSeeds(t, func(r *trial) {
+		var backups []backup
+		for range 12 {
+			backups = append(backups, backup{r.snapshot, r.storedUpTime})
+			r.sync()
+			r.happen()
+		}
+
+		atCrash := r.site
+		r.isCalm, r.isStoreDown = true, false
+		for _, backup := range backups {
+			r.site, r.snapshot, r.upTime = maps.Clone(atCrash), backup.snapshot, backup.upTime
+			r.recoverFromCrash(r.t)
+			_, err := r.Sync()
+			check(r.t, err)
+			r.expectSiteRight()
+		}
+	})
 }
 
 func TestRecoveryDecidesTheSameFromAnySnapshotAndAnyEarlierReport(t *testing.T) {
@@ -93,29 +229,4 @@ func decisions(scheduler *embargo.Scheduler) []any {
 		}
 	}
 	return answers
-}
-
-func TestAfterRecoveryAPlaceThatIsStoredAsDownWaitsForTheStore(t *testing.T) {
-	n := newNewsroom(t)
-	embargoUntil := func(end time.Duration) Report {
-		return func(s *embargo.Scheduler) error { return s.SetEmbargo("reef", "journal", launch.Add(end)) }
-	}
-	check(t, n.Scheduler.AddStory("reef"))
-	check(t, n.Scheduler.AddRevision("reef", embargo.Revision{ID: "r1"}))
-	n.report(t, embargoUntil(10*time.Hour))
-	for _, place := range []embargo.Place{ocean, travel} {
-		n.report(t, schedule(place, embargo.Window{}))
-		n.report(t, approve(place, "r1"))
-	}
-	n.syncAt(t, 10*time.Hour, nil)
-	n.report(t, embargoUntil(20*time.Hour))
-	n.syncAt(t, 11*time.Hour, nil)
-
-	n.isStoreDown = true
-	n.recoverFromCrash(t)
-	n.syncAt(t, 20*time.Hour, errOutage)
-	n.expectSite(t, site{})
-	n.isStoreDown = false
-	n.syncAt(t, 21*time.Hour, nil)
-	n.expectSite(t, site{ocean: "publish r1", travel: "publish r1"})
 }

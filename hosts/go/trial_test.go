@@ -3,7 +3,6 @@ package main
 import (
 	"errors"
 	"fmt"
-	"maps"
 	"math/rand/v2"
 	"slices"
 	"strings"
@@ -241,32 +240,6 @@ func TestTheSiteFollowsTheRulesWhateverHappens(t *testing.T) {
 				r.upTime = r.storedUpTime // A withdrawal that's lost doesn't stop the period.
 			}
 			r.sync()
-		}
-	})
-}
-
-func TestRecoveryFromAnySnapshotLeavesNothingWrongUp(t *testing.T) {
-	type backup struct {
-		snapshot []byte
-		upTime   stopwatch
-	}
-
-	forSeeds(t, func(r *trial) {
-		var backups []backup
-		for range 12 {
-			backups = append(backups, backup{r.snapshot, r.storedUpTime})
-			r.sync()
-			r.happen()
-		}
-
-		atCrash := r.site
-		r.isCalm, r.isStoreDown = true, false
-		for _, backup := range backups {
-			r.site, r.snapshot, r.upTime = maps.Clone(atCrash), backup.snapshot, backup.upTime
-			r.recoverFromCrash(r.t)
-			_, err := r.Sync()
-			check(r.t, err)
-			r.expectSiteRight()
 		}
 	})
 }
