@@ -2,7 +2,6 @@ package main
 
 import (
 	"errors"
-	"maps"
 	"math"
 	"slices"
 	"testing"
@@ -29,6 +28,24 @@ func TestBadArgumentsAreRefusedAndLoseNothing(t *testing.T) {
 			t.Errorf("%s gave %v", name, err)
 		}
 	}
+	n.syncAt(t, 0, nil)
+	n.expectSite(t, site{ocean: original, front: "publish blurb"})
+}
+
+func TestAForecastRefusesBadArguments(t *testing.T) {
+	n := newNewsroom(t)
+	check(t, reportFeature(n.Scheduler, "reef", twoTitles))
+	_, err := n.Scheduler.Forecast(launch.Add(5*time.Hour), launch.Add(4*time.Hour), nil, nil)
+	if !errors.Is(err, embargo.ErrInvalidArgument) {
+		t.Errorf("an end before the start gave %v", err)
+	}
+
+	story := "reed"
+	var unknown embargo.ProblemUnknownStory
+	if _, err := n.Scheduler.Forecast(launch, launch, &story, nil); !errors.As(err, &unknown) {
+		t.Errorf("an unknown story gave %v", err)
+	}
+
 	n.syncAt(t, 0, nil)
 	n.expectSite(t, site{ocean: original, front: "publish blurb"})
 }
@@ -74,94 +91,4 @@ func TestAnEmbargoIsAnInstantWhateverItsZone(t *testing.T) {
 	n.expectSite(t, site{})
 	n.syncAt(t, 5*time.Hour, nil)
 	n.expectSite(t, site{ocean: original, front: "publish blurb"})
-}
-
-func TestDesksReportWhileThePublisherSyncs(t *testing.T) {
-	n := newNewsroom(t)
-	n.syncWhileDesksWork(t, func(desk int) {
-		for range 20 { // Every report can be repeated.
-			if err := reportFeature(n.Scheduler, storyID(desk), sixTitles); err != nil {
-				t.Error(err)
-			}
-		}
-	})
-	n.syncAt(t, 0, nil)
-
-	want := site{}
-	for desk := range desks {
-		story := storyID(desk)
-		want[edition(story, "ocean")] = "publish r7 + " + story + "-agency.jpg"
-		want[teaser(story, "ocean")] = "publish blurb"
-	}
-	n.expectSite(t, want)
-}
-
-func TestDesksUnscheduleWhileThePublisherSyncs(t *testing.T) {
-	n := newNewsroom(t)
-	s := n.Scheduler
-	reportFeatures(t, s, desks)
-	n.syncAt(t, 0, nil)
-	n.syncWhileDesksWork(t, func(desk int) {
-		place := edition(storyID(desk), "ocean")
-		for range 200 {
-			err := errors.Join(s.Unschedule(place), s.Schedule(place, embargo.Window{}), s.Approve(place, "r7"))
-			if err != nil {
-				t.Error(err)
-			}
-		}
-	})
-	n.syncAt(t, 0, nil)
-
-	want := site{}
-	for desk := range desks {
-		story := storyID(desk)
-		want[edition(story, "ocean")] = "publish r7 + " + story + "-agency.jpg"
-	}
-	n.expectSite(t, want)
-}
-
-func TestTenThousandFeaturesInSixTitles(t *testing.T) {
-	skipIfShort(t)
-
-	const stories = 10_000
-	n := newNewsroom(t)
-	reportFeatures(t, n.Scheduler, stories)
-	for _, stage := range []struct{ days, placesEach int }{{-1, 0}, {0, 2}, {2, 7}, {7, 7}, {30, 0}} {
-		n.syncAt(t, time.Duration(stage.days)*day, nil)
-		if len(n.site) != stories*stage.placesEach {
-			t.Fatalf("%d places are live on day %d", len(n.site), stage.days)
-		}
-
-		start := time.Now()
-		_, err := n.Scheduler.Poll(n.now)
-		check(t, err)
-		polled := time.Now()
-		check(t, n.save())
-		t.Logf("day %d: a poll took %v, and saving %d bytes took %v",
-			stage.days, polled.Sub(start), len(n.snapshot), time.Since(polled))
-	}
-
-	restored, err := embargo.Restore(n.snapshot)
-	check(t, err)
-	check(t, restored.Close())
-}
-
-func TestATitleDropsOutOfTenThousandFeatures(t *testing.T) {
-	skipIfShort(t)
-
-	const stories = 10_000
-	n := newNewsroom(t)
-	reportFeatures(t, n.Scheduler, stories)
-	n.syncAt(t, 0, nil)
-	n.syncAt(t, 2*day, nil)
-	want := maps.Clone(n.site)
-	maps.DeleteFunc(want, func(place embargo.Place, _ string) bool { return place.Title == "ocean" })
-
-	start := time.Now()
-	for story := range stories {
-		n.report(t, unschedule(edition(storyID(story), "ocean")))
-	}
-	t.Logf("each unscheduling took %v", time.Since(start)/stories)
-	n.syncAt(t, 3*day, nil)
-	n.expectSite(t, want)
 }

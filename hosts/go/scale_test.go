@@ -1,12 +1,110 @@
+// The library with tens of thousands of stories. shared_picture_test.go has many licenses.
+
 package main
 
 import (
+	"fmt"
+	"maps"
 	"slices"
 	"testing"
 	"time"
 
 	"stet/embargo"
 )
+
+func TestTenThousandFeaturesInSixTitles(t *testing.T) {
+	skipIfShort(t)
+
+	const stories = 10_000
+	n := newNewsroom(t)
+	reportFeatures(t, n.Scheduler, stories)
+	for _, stage := range []struct{ days, placesEach int }{{-1, 0}, {0, 2}, {2, 7}, {7, 7}, {30, 0}} {
+		n.syncAt(t, time.Duration(stage.days)*day, nil)
+		if len(n.site) != stories*stage.placesEach {
+			t.Fatalf("%d places are live on day %d", len(n.site), stage.days)
+		}
+
+		start := time.Now()
+		_, err := n.Scheduler.Poll(n.now)
+		check(t, err)
+		polled := time.Now()
+		check(t, n.save())
+		t.Logf("day %d: a poll took %v, and saving %d bytes took %v",
+			stage.days, polled.Sub(start), len(n.snapshot), time.Since(polled))
+	}
+
+	restored, err := embargo.Restore(n.snapshot)
+	check(t, err)
+	check(t, restored.Close())
+}
+
+func TestAYearOfTenThousandFeaturesInSixTitles(t *testing.T) {
+	skipIfShort(t)
+
+	// Each story's picture lapses at a time of its own, and they all fall back on the same one.
+	const stories = 10_000
+	s := newNewsroom(t).Scheduler
+	reportFeatures(t, s, stories)
+	for index := range stories {
+		story := storyID(index)
+		picture, lapse := story+"-agency.jpg", launch.Add(3*day+time.Duration(index)*50*time.Minute)
+		check(t, s.SetLicense(picture, "contract-1", licenseUntil(lapse, sixTitles)))
+		slots := []embargo.Slot{{Pictures: []string{picture, "house.jpg"}}}
+		check(t, s.AddRevision(story, embargo.Revision{ID: "r8", Slots: slots}))
+		for _, title := range sixTitles {
+			check(t, s.Approve(edition(story, title), "r8"))
+		}
+	}
+
+	// That one is renewed every day, which mustn't cost every story a poll.
+	for days := range 366 {
+		license := licenseFor(sixTitles, time.Duration(days)*day, day)
+		check(t, s.SetLicense("house.jpg", fmt.Sprint("day", days), license))
+	}
+
+	// Seven places go up for each story, and six have their picture replaced.
+	forecastYear := func(story *string, changes int) {
+		forecast, err := s.Forecast(launch, launch.Add(year), story, nil)
+		check(t, err)
+		if len(forecast.Changes) != changes || len(forecast.Held) != 0 {
+			t.Fatalf("%d changes, and %d places held", len(forecast.Changes), len(forecast.Held))
+		}
+	}
+
+	story := storyID(5000)
+	whole := fastest(1, func() { forecastYear(nil, 13*stories) })
+	one := fastest(5, func() { forecastYear(&story, 13) })
+	poll := fastest(5, func() {
+		_, err := s.Poll(launch.Add(-day)) // The cheapest poll, since everything is embargoed.
+		check(t, err)
+	})
+	t.Logf("the year took %v, one story's %v, and a poll %v", whole, one, poll)
+
+	// A poll is the yardstick, so that this holds on a slow machine too.
+	if whole > 1000*poll || one > poll {
+		t.Error("the forecast is too slow")
+	}
+}
+
+func TestATitleDropsOutOfTenThousandFeatures(t *testing.T) {
+	skipIfShort(t)
+
+	const stories = 10_000
+	n := newNewsroom(t)
+	reportFeatures(t, n.Scheduler, stories)
+	n.syncAt(t, 0, nil)
+	n.syncAt(t, 2*day, nil)
+	want := maps.Clone(n.site)
+	maps.DeleteFunc(want, func(place embargo.Place, _ string) bool { return place.Title == "ocean" })
+
+	start := time.Now()
+	for story := range stories {
+		n.report(t, unschedule(edition(storyID(story), "ocean")))
+	}
+	t.Logf("each unscheduling took %v", time.Since(start)/stories)
+	n.syncAt(t, 3*day, nil)
+	n.expectSite(t, want)
+}
 
 // confirmAll polls at launch, and confirms every instruction.
 func confirmAll(t *testing.T, s *embargo.Scheduler) []embargo.Instruction {
