@@ -23,9 +23,9 @@ func TestDesksReportWhileThePublisherSyncs(t *testing.T) {
 
 	want := site{}
 	for desk := range desks {
-		story := storyID(desk)
-		want[edition(story, "ocean")] = "publish r7 + " + story + "-agency.jpg"
-		want[teaser(story, "ocean")] = "publish blurb"
+		place := edition(storyID(desk), "ocean")
+		want[place] = originalIn(place)
+		want[teaser(place.Story, "ocean")] = "publish blurb"
 	}
 	n.expectSite(t, want)
 }
@@ -48,8 +48,8 @@ func TestDesksUnscheduleWhileThePublisherSyncs(t *testing.T) {
 
 	want := site{}
 	for desk := range desks {
-		story := storyID(desk)
-		want[edition(story, "ocean")] = "publish r7 + " + story + "-agency.jpg"
+		place := edition(storyID(desk), "ocean")
+		want[place] = originalIn(place)
 	}
 	n.expectSite(t, want)
 }

@@ -30,6 +30,9 @@ const (
 	fallback = "replace with r7 + reef-freelance.jpg"
 )
 
+// originalIn is original, for an edition of any story that reportFeature has reported.
+func originalIn(place embargo.Place) string { return "publish r7 + " + place.Story + "-agency.jpg" }
+
 func check(t *testing.T, err error) {
 	t.Helper()
 	if err != nil {

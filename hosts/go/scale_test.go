@@ -86,79 +86,77 @@ func TestAYearOfTenThousandFeaturesInSixTitles(t *testing.T) {
 	}
 }
 
-func TestATitleDropsOutOfTenThousandFeatures(t *testing.T) {
-	skipIfShort(t)
-
-	const stories = 10_000
-	n := newNewsroom(t)
-	reportFeatures(t, n.Scheduler, stories)
-	n.syncAt(t, 0, nil)
-	n.syncAt(t, 2*day, nil)
-	want := maps.Clone(n.site)
-	maps.DeleteFunc(want, func(place embargo.Place, _ string) bool { return place.Title == "ocean" })
-
-	start := time.Now()
-	for story := range stories {
-		n.report(t, unschedule(edition(storyID(story), "ocean")))
-	}
-	t.Logf("each unscheduling took %v", time.Since(start)/stories)
-	n.syncAt(t, 3*day, nil)
-	n.expectSite(t, want)
-}
-
-// confirmAll polls at launch, and confirms every instruction.
-func confirmAll(t *testing.T, s *embargo.Scheduler) []embargo.Instruction {
-	instructions, err := s.Poll(launch)
-	check(t, err)
-	for _, instruction := range instructions {
-		check(t, s.Confirm(instruction, launch))
-	}
-	return instructions
-}
-
 func TestATitleDropsOutOfThirtyThousandStoriesAndComesBack(t *testing.T) {
 	skipIfShort(t)
 
-	s := newNewsroom(t).Scheduler
-	var places []embargo.Place
-	for index := range 30_000 {
-		story := storyID(index)
-		reportPictured(t, s, story)
-		places = append(places, edition(story, "travel"))
-	}
-	confirmAll(t, s)
+	const stories = 30_000
+	n := newNewsroom(t)
+	s := n.Scheduler
+	reportFeatures(t, s, stories)
+	n.syncAt(t, 0, nil)
+	n.syncAt(t, 2*day, nil)
+	n.now = launch.Add(3 * day)
 
-	reportEach := func(limit time.Duration, report func(embargo.Place) error) time.Duration {
-		t.Helper()
-		start := time.Now()
-		for done, place := range places {
-			check(t, report(place))
-			if time.Since(start) > limit {
-				t.Fatalf("only %d reports were made in %v", done, limit)
+	setDates := func(place embargo.Place) error { return s.Schedule(place, embargo.Window{}) }
+	approveR7 := func(place embargo.Place) error { return s.Approve(place, "r7") }
+
+	// Travel is a sister. Ocean had the stories first, and has their teasers.
+	for _, title := range []string{"travel", "ocean"} {
+		var editions, teasers []embargo.Place
+		for index := range stories {
+			editions = append(editions, edition(storyID(index), title))
+			if title == "ocean" {
+				teasers = append(teasers, teaser(storyID(index), title))
 			}
 		}
-		t.Logf("the reports took %v", time.Since(start))
-		return time.Since(start)
+
+		// Changing their dates is the yardstick, so that this holds on a slow machine too.
+		limit := 20*reportEach(t, editions, year, setDates) + 2*time.Second
+
+		want := maps.Clone(n.site)
+		maps.DeleteFunc(want, func(place embargo.Place, _ string) bool { return place.Title == title })
+		reportEach(t, editions, limit, s.Unschedule)
+		n.expectPoll(t, slices.Concat(teasers, editions), 1, func(embargo.Place) string { return "withdraw" })
+		n.syncAt(t, 3*day, nil)
+		n.expectSite(t, want)
+
+		// The editions come back in their new order, and the teasers don't come back.
+		slices.Reverse(editions)
+		reportEach(t, editions, limit, setDates)
+		reportEach(t, editions, limit, approveR7)
+		n.expectPoll(t, editions, 2, originalIn)
+		n.syncAt(t, 3*day, nil)
+		for _, place := range editions {
+			want[place] = originalIn(place)
+		}
+		n.expectSite(t, want)
 	}
-	expectEach := func(number int, action string) {
-		t.Helper()
-		if !slices.EqualFunc(confirmAll(t, s), places, func(given embargo.Instruction, place embargo.Place) bool {
-			return given.Place == place && int(given.Number) == number && describe(given.Action) == action
-		}) {
-			t.Fatalf("the places weren't each told to %s, in order", action)
+}
+
+// reportEach makes a report on each place within a time limit, and gives the time that they took.
+func reportEach(t *testing.T, places []embargo.Place, limit time.Duration, report func(embargo.Place) error) time.Duration {
+	t.Helper()
+	start := time.Now()
+	for done, place := range places {
+		check(t, report(place))
+		if time.Since(start) > limit {
+			t.Fatalf("only %d reports were made in %v", done, limit)
 		}
 	}
+	t.Logf("the reports took %v", time.Since(start))
+	return time.Since(start)
+}
 
-	// Changing their dates is the yardstick, so that this holds on a slow machine too.
-	setDates := func(place embargo.Place) error { return s.Schedule(place, embargo.Window{}) }
-	limit := 20*reportEach(year, setDates) + 2*time.Second
-
-	reportEach(limit, s.Unschedule)
-	expectEach(1, "withdraw")
-	slices.Reverse(places)
-	reportEach(limit, setDates)
-	reportEach(limit, func(place embargo.Place) error { return s.Approve(place, "r1") })
-	expectEach(2, "publish r1")
+// expectPoll expects a poll to instruct just these places, in order, each with this number.
+func (n *newsroom) expectPoll(t *testing.T, places []embargo.Place, number int, action func(embargo.Place) string) {
+	t.Helper()
+	instructions, err := n.Scheduler.Poll(n.now)
+	check(t, err)
+	if !slices.EqualFunc(instructions, places, func(given embargo.Instruction, place embargo.Place) bool {
+		return given.Place == place && int(given.Number) == number && describe(given.Action) == action(place)
+	}) {
+		t.Fatalf("the places weren't each given instruction %d, such as to %s, in order", number, action(places[0]))
+	}
 }
 
 func TestNoReportSlowsDownAsStoriesAreAdded(t *testing.T) {
