@@ -167,38 +167,45 @@ func TestNoReportSlowsDownAsStoriesAreAdded(t *testing.T) {
 	reportFeatures(t, few, timed)
 	reportFeatures(t, many, 30_000)
 
-	for kind := range everyKindOfReport("") {
+	for kind, named := range everyKindOfReport("") {
 		timeIn := func(s *embargo.Scheduler) time.Duration {
 			return fastest(1, func() {
 				for index := range timed {
-					check(t, everyKindOfReport(storyID(index))[kind](s))
+					if err := everyKindOfReport(storyID(index))[kind].report(s); err != nil {
+						t.Fatalf("%s gave %v", named.name, err)
+					}
 				}
 			})
 		}
 		if small, large := timeIn(few), timeIn(many); large > 5*small+time.Second {
-			t.Errorf("report %d took %v among few stories, and %v among many", kind, small, large)
+			t.Errorf("%s took %v among few stories, and %v among many", named.name, small, large)
 		}
 	}
 }
 
+type namedReport struct {
+	name   string
+	report Report
+}
+
 // everyKindOfReport gives reports that a feature accepts in this order.
-func everyKindOfReport(story string) []Report {
+func everyKindOfReport(story string) []namedReport {
 	first, itsTeaser := edition(story, "ocean"), teaser(story, "ocean")
-	return []Report{
-		unschedule(itsTeaser),
-		schedule(itsTeaser, embargo.Window{}),
-		unschedule(first),
-		schedule(first, embargo.Window{}),
-		schedule(first, embargo.Window{Until: &launch}),
-		schedule(edition(story, "food"), embargo.Window{}),
-		schedule(teaser(story, "food"), embargo.Window{}),
-		approve(first, "r7"),
-		func(s *embargo.Scheduler) error { return s.RevokeApproval(first, "r7") },
-		func(s *embargo.Scheduler) error { return s.AddStory(story + " sequel") },
-		func(s *embargo.Scheduler) error { return s.AddRevision(story, embargo.Revision{ID: "r8"}) },
-		func(s *embargo.Scheduler) error { return s.SetEmbargo(story, "court", launch) },
-		func(s *embargo.Scheduler) error { return s.SetExclusive(story, nil) },
-		func(s *embargo.Scheduler) error { return s.SetLicense("house.jpg", story, forEver) },
-		func(s *embargo.Scheduler) error { return s.RevokeLicense("house.jpg", story) },
+	return []namedReport{
+		{"unscheduling a teaser", unschedule(itsTeaser)},
+		{"scheduling a teaser again", schedule(itsTeaser, embargo.Window{})},
+		{"unscheduling an edition", unschedule(first)},
+		{"scheduling an edition again", schedule(first, embargo.Window{})},
+		{"changing an edition's dates", schedule(first, embargo.Window{Until: &launch})},
+		{"scheduling a new edition", schedule(edition(story, "food"), embargo.Window{})},
+		{"scheduling a new teaser", schedule(teaser(story, "food"), embargo.Window{})},
+		{"approving", approve(first, "r7")},
+		{"revoking an approval", revokeApproval(first, "r7")},
+		{"adding a story", func(s *embargo.Scheduler) error { return s.AddStory(story + " sequel") }},
+		{"adding a revision", func(s *embargo.Scheduler) error { return s.AddRevision(story, embargo.Revision{ID: "r8"}) }},
+		{"setting an embargo", func(s *embargo.Scheduler) error { return s.SetEmbargo(story, "court", launch) }},
+		{"removing an exclusive", func(s *embargo.Scheduler) error { return s.SetExclusive(story, nil) }},
+		{"setting a license", func(s *embargo.Scheduler) error { return s.SetLicense("house.jpg", story, forEver) }},
+		{"revoking a license", func(s *embargo.Scheduler) error { return s.RevokeLicense("house.jpg", story) }},
 	}
 }
