@@ -35,6 +35,19 @@ func newNewsroom(t *testing.T) *newsroom {
 	return n
 }
 
+// launchInOcean gives a newsroom in which the demo's feature has just gone up, in ocean alone. It
+// also gives the snapshot that was stored before that.
+func launchInOcean(t *testing.T) (n *newsroom, beforeLaunch []byte) {
+	t.Helper()
+	n = newNewsroom(t)
+	check(t, reportFeature(n.Scheduler, "reef", []string{"ocean"}))
+	n.syncAt(t, -day, nil)
+	beforeLaunch = n.snapshot
+	n.syncAt(t, 0, nil)
+	n.expectSite(t, site{ocean: original, front: "publish blurb"})
+	return n, beforeLaunch
+}
+
 func (n *newsroom) store(snapshot []byte) error {
 	if n.isStoreDown {
 		return errOutage

@@ -45,6 +45,28 @@ func TestOneTitlesOutageDoesNotHoldUpAnothersWithdrawal(t *testing.T) {
 	n.expectSite(t, site{})
 }
 
+func TestALapsedPictureStaysUpWhileItsReplacementFails(t *testing.T) {
+	n, _ := launchInOcean(t)
+	n.CarryOut = func(instruction embargo.Instruction) error {
+		if _, isReplace := instruction.Action.(embargo.ActionReplace); isReplace {
+			return errOutage
+		}
+		return n.carryOut(instruction)
+	}
+	n.now = launch.Add(7 * day)
+	if next, err := n.Sync(); next != nil || !errors.Is(err, errOutage) {
+		t.Fatalf("Sync gave %v, %v", next, err)
+	}
+	n.expectSite(t, site{ocean: original, front: "publish blurb"})
+
+	n.CarryOut = n.carryOut
+	n.now = launch.Add(7*day + time.Hour)
+	if next, err := n.Sync(); err != nil || next == nil || !next.Equal(launch.Add(30*day)) {
+		t.Fatalf("Sync gave %v, %v", next, err)
+	}
+	n.expectSite(t, site{ocean: fallback, front: "publish blurb"})
+}
+
 func TestWithdrawalsGoAheadAndPublicationsWaitWhileTheStoreIsDown(t *testing.T) {
 	n := newNewsroom(t)
 	check(t, reportFeature(n.Scheduler, "reef", twoTitles))

@@ -90,6 +90,17 @@ func TestAfterRecoveryAPlaceThatIsStoredAsDownWaitsForTheStore(t *testing.T) {
 	n.expectSite(t, site{ocean: "publish r1", travel: "publish r1"})
 }
 
+func TestAfterRecoveryALapsedPictureThatTheSnapshotMissedWaitsForTheStore(t *testing.T) {
+	n, beforeLaunch := launchInOcean(t)
+	n.isStoreDown, n.snapshot = true, beforeLaunch
+	n.recoverFromCrash(t)
+	n.syncAt(t, 7*day, errOutage)
+	n.expectSite(t, site{ocean: original})
+	n.isStoreDown = false
+	n.syncAt(t, 7*day+time.Hour, nil)
+	n.expectSite(t, site{ocean: "publish r7 + reef-freelance.jpg", front: "publish blurb"})
+}
+
 func TestALapsedPictureInAnUnconfirmedEditionIsReplacedWhileTheStoreIsDown(t *testing.T) {
 	carryOn := func(*newsroom, *testing.T) {}
 	for _, interrupt := range []func(*newsroom, *testing.T){carryOn, (*newsroom).restart, (*newsroom).recoverFromCrash} {
@@ -125,6 +136,21 @@ func TestRecoveryDoesNotBringBackAnUnscheduledEditionsTeaser(t *testing.T) {
 	n.recoverFromCrash(t)
 	n.syncAt(t, day, nil)
 	n.expectSite(t, site{ocean: original})
+}
+
+func TestADamagedSnapshotLeavesThePublisherItsScheduler(t *testing.T) {
+	n, _ := launchInOcean(t)
+	running, damaged := n.Scheduler, n.snapshot[:len(n.snapshot)-1]
+	for name, err := range map[string]error{"Restart": n.Restart(damaged), "Recover": n.Recover(damaged, nil)} {
+		if !errors.As(err, new(embargo.ProblemUnreadableSnapshot)) {
+			t.Errorf("%s gave %v", name, err)
+		}
+	}
+	if n.Scheduler != running {
+		t.Fatal("the Publisher has lost its Scheduler")
+	}
+	n.syncAt(t, 7*day, nil)
+	n.expectSite(t, site{ocean: fallback, front: "publish blurb"})
 }
 
 func TestRecoveryGivesNoSchedulerIfItsReportsCannotBeRepeated(t *testing.T) {
