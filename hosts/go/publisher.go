@@ -25,7 +25,11 @@ type Publisher struct {
 	stored []byte
 }
 
-var errOutOfDate = errors.New("the instruction is out of date")
+// These say why an instruction was skipped.
+var (
+	errOutOfDate    = errors.New("the instruction is out of date")
+	errHeldForStore = errors.New("the publication has to wait for the store")
+)
 
 // Sync carries out instructions until there are none left, and returns the next deadline, if any.
 // Call it again at that deadline, after any report, and soon after an error.
@@ -51,30 +55,68 @@ func (p *Publisher) Sync() (*time.Time, error) {
 	}
 }
 
-// carryOutAll saves the Scheduler, and then carries out and confirms its instructions.
-// It goes on after an error, so that one title's outage doesn't hold up the others.
+// carryOutAll saves the Scheduler, and then carries out and confirms its instructions, one at a
+// time. It goes on after an error, so a title that fails doesn't stop the others. One that's slow
+// to answer does delay them.
 func (p *Publisher) carryOutAll(instructions []embargo.Instruction) (int, error) {
-	saveErr := p.save()
-	storedLive := sync.OnceValues(p.storedLive)
-	confirmed, errs := 0, []error{saveErr}
-	for _, instruction := range instructions {
-		// No place goes up that a crash would make us forget. Any other instruction may remove
-		// something that's no longer allowed, so it can't wait for the store.
-		_, isPublish := instruction.Action.(embargo.ActionPublish)
-		if saveErr != nil && isPublish {
-			if live, err := storedLive(); !live[instruction.Place] {
-				errs = append(errs, err)
-				continue
-			}
-		}
-
-		err := p.carryOutAndConfirm(instruction)
-		if err == nil {
-			confirmed++
-		}
+	var errs []error
+	carryOut := p.carryOutAndConfirm
+	if err := p.save(); err != nil {
 		errs = append(errs, err)
+		carryOut = p.holdingForStore(carryOut)
+	}
+
+	confirmed := 0
+	for _, instruction := range instructions {
+		switch err := carryOut(instruction); err {
+		case nil:
+			confirmed++
+		case errHeldForStore: // The store's own error says why.
+		default:
+			errs = append(errs, err)
+		}
 	}
 	return confirmed, errors.Join(errs...)
+}
+
+// holdingForStore adds the rule for a poll that couldn't be saved: no place goes up that a crash
+// would make us forget. So a publication is held, unless the stored snapshot has its place as
+// possibly live. Anything else may remove what's no longer allowed, so it can't wait for the store.
+func (p *Publisher) holdingForStore(carryOut func(embargo.Instruction) error) func(embargo.Instruction) error {
+	storedLive := sync.OnceValues(p.storedLive) // It's slow, so withdrawals don't wait for it.
+	return func(instruction embargo.Instruction) error {
+		if _, isPublish := instruction.Action.(embargo.ActionPublish); !isPublish {
+			return carryOut(instruction)
+		}
+		live, err := storedLive()
+		if err != nil {
+			return err
+		}
+		if !live[instruction.Place] {
+			return errHeldForStore
+		}
+		return carryOut(instruction)
+	}
+}
+
+// storedLive gives the places that may be live, going by the stored snapshot. The running Scheduler
+// can't say, since Reissue puts every place in doubt.
+func (p *Publisher) storedLive() (map[embargo.Place]bool, error) {
+	if p.stored == nil {
+		return nil, nil
+	}
+	stored, err := embargo.Restore(p.stored)
+	if err != nil {
+		return nil, err
+	}
+	defer stored.Close()
+
+	places, err := stored.PossiblyLive()
+	live := make(map[embargo.Place]bool, len(places))
+	for _, place := range places {
+		live[place] = true
+	}
+	return live, err
 }
 
 func (p *Publisher) carryOutAndConfirm(instruction embargo.Instruction) error {
@@ -122,24 +164,4 @@ func (p *Publisher) save() error {
 	}
 	p.stored = snapshot
 	return nil
-}
-
-// storedLive gives the places that may be live, going by the stored snapshot. The running Scheduler
-// can't say, since Reissue puts every place in doubt.
-func (p *Publisher) storedLive() (map[embargo.Place]bool, error) {
-	if p.stored == nil {
-		return nil, nil
-	}
-	stored, err := embargo.Restore(p.stored)
-	if err != nil {
-		return nil, err
-	}
-	defer stored.Close()
-
-	places, err := stored.PossiblyLive()
-	live := make(map[embargo.Place]bool, len(places))
-	for _, place := range places {
-		live[place] = true
-	}
-	return live, err
 }
