@@ -27,24 +27,26 @@ These are the ones that neither SPEC.md nor README.md gives.
 - A new revision changes nothing until it's approved, and its fallback pictures are approved with it. The last approval reported wins, and revoking it doesn't bring back an earlier one.
 - A license covers its picture in the titles that it lists, in any story. An empty list covers none.
 - When a license is renewed, the preferred picture, or the withdrawn edition, comes back with no new approval.
-- An edition that isn't scheduled is refused as such even if it has teasers that are.
+- A call that names an unscheduled edition is refused as not scheduled, even if that edition has teasers that are scheduled.
 
 ### Instructions and confirmations
 - A poll lists teasers' withdrawals, then editions' withdrawals, then replacements, and then publications. Within each kind, places are in the order that they were scheduled. Changing a scheduled place's dates doesn't move it.
 - An unconfirmed publication may have happened, so it's withdrawn like a confirmed one. Only a live place is told to replace.
 - An instruction is dated by its first confirmation. If it has been superseded, a confirmation that's dated before it counts from when it was issued.
 - A second confirmation is taken for a second copy, and not a repeated message. A repeated message can then cost a needless instruction, and take a teaser down until its edition is confirmed again.
+- Each time that a superseded instruction is confirmed, and differs from the last one, the next poll gives that place a new instruction.
 
 ### Exclusive periods
 - A story has at most one exclusive. If it's given to another title, it's counted from that title's first confirmed publication.
 - A replacement doesn't stop a period, a teaser's time doesn't count toward it, and no moment counts twice.
 - A publication that's confirmed after it was withdrawn counts from its confirmation's date until that withdrawal's poll, or not at all if that poll came first.
+- If the clock goes back, and the first title is then told to withdraw, it has had only the time before that poll, even if it had been up for longer.
 - Taking the first title down after it has had its period doesn't hold the sisters again, unless the period is lengthened.
 - A poll keeps the time since an end date for any edition, even before it's given the exclusive. It keeps nothing for one that has no confirmed publication yet, even if one is later confirmed with an earlier date.
 - A period that would end more than about 18,000 years after 1970 has no end.
 
 ### Forecasts
-- A withdrawal's reason is the one that holds the place just before that poll.
+- A withdrawal's reason is the one that holds the place just before that poll. For an unscheduled place, that's "not scheduled".
 - A change's lapsed pictures come from the place's highest-numbered confirmed instruction and every later one, or from all of them if none is confirmed. They're those with no license for that title at the change's time, once each, by instruction and then by slot. A publication can have them too.
 - The held places are judged after the changes, and are in the order that they were scheduled. A scheduled teaser whose edition isn't scheduled is held.
 - A story or a title with no places gives two empty lists.

@@ -1,5 +1,5 @@
 #!/bin/sh
-# Releases the Go package, and runs its caller's tests.
+# Releases the Go package, and runs its caller's tests and README.md's example.
 set -e
 
 # A plain build would replace the release in dist/go with one that calls every claim not proved.
@@ -13,6 +13,11 @@ echo "$docs" | grep 'Claims proved' >/dev/null
 prose=$(echo "$docs" | tr -s ' \t\n' ' ' | sed 's/to and from Go is tested, but not proved//')
 if echo "$prose" | grep -o 'not proved.\{0,200\}'; then exit 1; fi
 
-go vet .
+# README.md shows the example, and what it prints.
+readme_block() { sed -n "/^\`\`\`$1\$/,/^\`\`\`\$/p" ../../README.md | sed '1d;$d'; }
+[ "$(readme_block go)" = "$(cat example/main.go)" ] || { echo "README.md's example differs"; exit 1; }
+[ "$(readme_block text)" = "$(go run ./example)" ] || { echo "README.md's output differs"; exit 1; }
+
+go vet ./...
 go test -count=1 .
 go test -count=1 -race -short .
